@@ -1,0 +1,35 @@
+fn read_in_chunks(bytes: [u8], chunk_size: Size = 1000, column_field: Str = "type") -> Tally {
+  var at = 0
+  read("area", column_field, () => {
+    if at == bytes.size { return none }
+    chunk = copy bytes[at..].first_items(chunk_size)
+    at += chunk.size
+    chunk
+  })
+}
+
+test "records are counted by their categories, wherever the file is cut into chunks" {
+  text = "\u{feff}Type,id, AREA \r\nRats,1,Élm\r\n\"Noise, loud\",\"2\n\",Ash\r\n\r\nRats ,3,Élm"
+  tally = read_in_chunks(text, each(1, 2, 7, 1000))
+  expect tally.rows == ["Ash", "Élm"] and tally.columns == ["Noise, loud", "Rats"]
+  expect tally.entries
+    == [Entry { row: 1, column: 1, count: 2 }, Entry { row: 0, column: 0, count: 1 }]
+}
+
+test "a record with no categories is still counted" {
+  tally = read_in_chunks("area,type\n,\n")
+  expect tally.rows == ["(blank)"] and tally.entries == [Entry { row: 0, column: 0, count: 1 }]
+}
+
+test "a file that can't be counted in full is refused" {
+  expect read_in_chunks(each("", "area,type\n")) fails Problem.no_records
+  expect read_in_chunks("area,kind\na,b\n") fails Problem.no_such_column("type", ["area", "kind"])
+  expect read_in_chunks("area,type,Type\na,b,c\n") fails Problem.repeated_column("type")
+  expect read_in_chunks("area,type\na,b\n", column_field: "Area") fails Problem.same_column
+  expect read_in_chunks("area,type\na,b\n{each("a", "a,b,c")}\n") fails Problem.wrong_cell_count(3)
+  expect read_in_chunks("area,type\na,\"b\n") fails csv.ParseError { kind: :unclosed_quote, .. }
+  expect read_in_chunks(concat(["area,type\na,", [0xff]])) fails csv.ParseError {
+    kind: :invalid_utf8,
+    ..,
+  }
+}
