@@ -2,6 +2,7 @@
 //
 // Each category has a branch, which names the groups around it, and a group is whatever has its
 // branch as a prefix. So no value of a Tree can have a cycle, or a category that's in two places.
+import unicode
 import ./names
 
 // Names of groups, from the outermost inward. The empty branch is the top level.
@@ -138,4 +139,89 @@ pub fn Tree.groups(self) -> Set<Branch> {
   }
 
   groups
+}
+
+// Why an edit was refused. A refused edit changes nothing.
+pub table Refusal | message: Str {
+  blank_name      | "A group needs a name."
+  name_taken      | "Another group already has that name."
+  into_itself     | "A group can't go inside itself."
+}
+
+// Names are unique among the groups, so that no move can turn two groups into one.
+pub fn Tree.has_group_named(self, name: Str) -> Bool {
+  @branches.any((_, branch) => branch.has(name))
+}
+
+fn Tree.free_name(self, typed: Str) -> Text {
+  name = unicode.trim(typed)
+  if name.is_empty() { fail Refusal.blank_name }
+  if @has_group_named(name) { fail Refusal.name_taken }
+  name
+}
+
+// Puts the nodes in a new, merged group, inside the innermost group that they all share.
+pub fn Tree.add_group(edit self, nodes: [Node], name: Str) -> Branch {
+  require nodes.size > 0
+
+  var branch = @parent(nodes[0])
+  for node in nodes { branch.truncate(branch.common_prefix(@parent(node)).size) }
+  branch.push(@free_name(name))
+  @move(nodes, branch)
+  @merged.add(branch)
+  branch
+}
+
+// A node that's inside another of the nodes stays inside it.
+pub fn Tree.move(edit self, nodes: [Node], destination: Branch) {
+  if is_within_any(destination, nodes) { fail Refusal.into_itself }
+
+  outermost = nodes.filter(node => not is_within_any(@parent(node), nodes))
+  for node in outermost {
+    match node {
+      :category(name) => @branches[name] = destination
+      :group(branch) => @replace_prefix(branch, destination + branch.last_items(1))
+    }
+  }
+
+  @tidy()
+}
+
+fn is_within_any(branch: [Text], nodes: [Node]) -> Bool {
+  nodes.any(node => node is :group(group) and branch.starts_with(group))
+}
+
+// Removes a group, and leaves its members where it was.
+pub fn Tree.dissolve(edit self, group: Branch) {
+  @merged.swap_remove(group)
+  @replace_prefix(group, @parent(:group(group)))
+  @tidy()
+}
+
+pub fn Tree.rename(edit self, group: Branch, name: Str) -> Branch {
+  if group.last() == unicode.trim(name) { return group }
+
+  var renamed = @parent(:group(group))
+  renamed.push(@free_name(name))
+  @replace_prefix(group, renamed)
+  renamed
+}
+
+pub fn Tree.toggle_merged(edit self, group: Branch) {
+  if not @merged.swap_remove(group) { @merged.add(group) }
+}
+
+fn Tree.replace_prefix(edit self, from: Branch, to: Branch) {
+  for _, edit branch in @branches { branch = with_prefix_replaced(branch, from, to) }
+  @merged = Set.of(@merged.map(branch => with_prefix_replaced(branch, from, to)))
+}
+
+fn with_prefix_replaced(branch: Branch, from: Branch, to: Branch) -> Branch {
+  if branch.strip_prefix(from) is some(rest) { to + rest } else { branch }
+}
+
+// A group ends when its last member leaves.
+fn Tree.tidy(edit self) {
+  @branches.retain((_, branch) => not branch.is_empty())
+  @merged.retain_all(@groups())
 }
