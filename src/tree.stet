@@ -179,7 +179,7 @@ pub fn Tree.move(edit self, nodes: [Node], destination: Branch) {
   outermost = nodes.filter(node => not is_within_any(@parent(node), nodes))
   for node in outermost {
     match node {
-      :category(name) => @branches[name] = destination
+      :category(name) => @branches[name] = copy destination
       :group(branch) => @replace_prefix(branch, destination + branch.last_items(1))
     }
   }
