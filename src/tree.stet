@@ -180,7 +180,7 @@ pub fn Tree.move(edit self, nodes: [Node], destination: Branch) {
   for node in outermost {
     match node {
       :category(name) => @branches[name] = copy destination
-      :group(branch) => @replace_prefix(branch, destination + branch.last_items(1))
+      :group(branch) => @replace_prefix(branch, (copy destination) + branch.last_items(1))
     }
   }
 

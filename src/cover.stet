@@ -1,0 +1,112 @@
+// Chooses which cells to hide along with the small ones, so that none can be worked out.
+//
+// Think of each row and each column as a point, and of each cell as a link between its two. Going
+// round a loop of links, you can add 1 and take 1 by turns and every total still adds up. So a cell
+// on a loop of hidden cells has a second possible value. Zeros are never hidden, and a reader may
+// know that, so a loop mustn't take 1 from a count of 1.
+//
+// Each small count in turn gets the cheapest loop, where cells that are already hidden are free.
+import graph { UnionFind }
+import ./counts { Counts }
+import ./published { Threshold, is_small }
+
+// Rows are numbered first, and then columns.
+type Point = Size
+
+data Route { cost: Int, points: List<Point> }
+
+type Cover {
+  counts: read Counts,
+  hidden: List<List<Bool>>,
+  // Within one of these sets, the loops found so far lead from any point to any other.
+  looped: UnionFind = UnionFind.new(),
+}
+
+// Returns whether to hide each cell.
+pub fn propose(counts: Counts, threshold: Threshold) -> List<List<Bool>> {
+  hidden = counts.cells.map(row => row.map(count => is_small(count, threshold)))
+  var cover = Cover { counts, hidden }
+  for row, cells in counts.cells {
+    for column, count in cells {
+      if is_small(count, threshold) { cover.put_on_loop(row, counts.height + column) }
+    }
+  }
+
+  take cover.hidden
+}
+
+fn Cover.put_on_loop(edit self, row: Point, column: Point) {
+  if @looped.find(row) == @looped.find(column) { return }
+
+  // The search is much quicker from the end that has fewer links.
+  (start, goal) = if @counts.width <= @counts.height { (row, column) } else { (column, row) }
+  routes = [true, false].filter_map(is_forward => @cheapest_route(start, goal, is_forward))
+  route = routes.min_by(each => each.cost) else panic("a cell makes a loop with its totals")
+  for step in 1..route.points.size {
+    (at_row, at_column) = @cell_between(route.points[step - 1], route.points[step])
+    @hidden[at_row][at_column] = true
+  }
+
+  for point in route.points { _ = @looped.union(point, goal) }
+}
+
+fn Cover.cell_between(self, from: Point, to: Point) -> (Int, Int) {
+  (min(from, to), max(from, to) - @counts.height)
+}
+
+// What it costs to have this link in a loop, or none if it can't be in one that runs this way.
+fn Cover.link_cost(self, from: Point, to: Point, is_forward: Bool) -> Int? {
+  (row, column) = @cell_between(from, to)
+  count = @counts.cells[row][column]
+  (is_last_row, is_last_column) = (row == @counts.height - 1, column == @counts.width - 1)
+
+  // A step from a row to a column adds 1. A total is on the other side of its sum, so there it's
+  // the reverse, and for the grand total it's reversed twice.
+  is_row_to_column = (from < to) == is_forward
+  adds_one = is_row_to_column == (is_last_row == is_last_column)
+  if count == 0 or (count == 1 and not adds_one) { return none }
+  if @hidden[row][column] { return 0 }
+
+  // A total costs more than any route through ordinary cells.
+  if is_last_row or is_last_column { count + @counts.grand_total() } else { count }
+}
+
+// Dijkstra's search for the rest of a loop through the link from `goal` to `start`. It can stop at
+// any point that's already looped with the goal.
+fn Cover.cheapest_route(edit self, start: Point, goal: Point, is_forward: Bool) -> Route? {
+  _ = try @link_cost(goal, start, is_forward)
+
+  (rows, points) = (@counts.height, @counts.height + @counts.width)
+  goal_set = @looped.find(goal)
+  var costs = List.filled(points, Int.max_value()), previous = List.filled(points, start)
+  var queue = Heap<(Int, Bool, Point)>()
+  costs[start] = 0
+  queue.push((0, true, start), (a, b) => a < b)
+  while queue.pop((a, b) => a < b) is some((cost, is_short_of_goal, from)) {
+    if not is_short_of_goal { return Route { cost, points: trace_back(previous, from) } }
+    if cost > costs[from] { continue }
+
+    (first, end) = if from < rows { (rows, points) } else { (0, rows) }
+    for to in first..end {
+      if from == start and to == goal { continue }
+      total = cost + (@link_cost(from, to, is_forward) else continue)
+      if total >= costs[to] { continue }
+      costs[to] = total
+      previous[to] = from
+      queue.push((total, @looped.find(to) != goal_set, to), (a, b) => a < b)
+    }
+  }
+
+  none
+}
+
+// The start is its own previous point.
+fn trace_back(previous: [Point], end: Point) -> List<Point> {
+  var points: List<Point> = [end], at = end
+  while previous[at] != at {
+    at = previous[at]
+    points.push(at)
+  }
+
+  points
+}
