@@ -9,11 +9,17 @@ pub data Counts { height: Size, width: Size, cells: List<List<Int>> }
 pub fn Counts.grand_total(self) -> Int { @cells[@height - 1][@width - 1] }
 
 // Whether a category is counted in the line at this position, which may be that of the totals.
-spec fn is_in_line(layout: Layout, category: Int, at: Int) -> Bool {
+pub spec fn is_in_line(layout: Layout, category: Int, at: Int) -> Bool {
   at == layout.lines.size or layout.line_of.get(category) == at
 }
 
-spec fn records_in(entries: [Entry], rows: Layout, columns: Layout, row: Int, column: Int) -> Int {
+pub spec fn records_in(
+  entries: [Entry],
+  rows: Layout,
+  columns: Layout,
+  row: Int,
+  column: Int,
+) -> Int {
   entries.sum(entry => {
     if is_in_line(rows, entry.row, row) and is_in_line(columns, entry.column, column) {
       entry.count

@@ -9,6 +9,7 @@ import ./names
 pub data Entry { row: Size, column: Size, count: Size }
 
 pub data Tally { rows: List<Text>, columns: List<Text>, entries: List<Entry> }
+  where entries.all(entry => entry.row < rows.size and entry.column < columns.size)
 
 // The categories are put in order of name, since the order of the records could give something
 // away.

@@ -1,0 +1,136 @@
+// What the analyst has chosen, and the table that comes of it.
+import ./counts { Counts, is_in_line }
+import ./cover
+import ./published { Published, Threshold, is_small }
+import ./tally { Tally }
+import ./tree { Layout, Node, Tree }
+
+pub type Axis = rows | columns
+
+pub data PerAxis<T> { rows: T, columns: T }
+
+pub fn PerAxis.on(self, axis: Axis) -> edit T {
+  if axis is :rows { @rows } else { @columns }
+}
+
+pub fn categories(records: Tally, axis: Axis) -> [Text] {
+  if axis is :rows { records.rows } else { records.columns }
+}
+
+pub const default_threshold = 5
+
+pub data Plan {
+  threshold: Threshold = default_threshold,
+  trees: PerAxis<Tree> = PerAxis { rows: Tree {}, columns: Tree {} },
+}
+
+pub data Draft { layouts: PerAxis<Layout>, counts: Counts, public: Published, detail: Detail }
+
+// Whether the line at this position holds a category. The totals, which come last, hold them all.
+spec fn line_holds(tree: Tree, lines: [Node], at: Int, categories: [Text], category: Int) -> Bool {
+  at == lines.size
+    or (lines.get(at) is some(line)
+      and categories.get(category) is some(name)
+      and tree.holds(line, name))
+}
+
+spec fn true_count(
+  records: Tally,
+  plan: Plan,
+  layouts: PerAxis<Layout>,
+  row: Int,
+  column: Int,
+) -> Int {
+  records.entries.sum(entry => {
+    is_in_cell = line_holds(plan.trees.rows, layouts.rows.lines, row, records.rows, entry.row)
+      and line_holds(
+        plan.trees.columns, layouts.columns.lines, column, records.columns, entry.column,
+      )
+    if is_in_cell { entry.count } else { 0 }
+  })
+}
+
+pub fn Draft.of(records: Tally, plan: Plan) -> Draft {
+  // The table keeps to the chosen threshold, and each published cell counts just the records whose
+  // categories are in its row and its column.
+  claim result.public.threshold == plan.threshold
+  claim result.public.cells.size == result.layouts.rows.lines.size + 1
+  claim result.public.width == result.layouts.columns.lines.size + 1
+  claim every row in 0..result.public.cells.size {
+    every column in 0..result.public.width {
+      if result.public.cells[row][column] is some(count) {
+        count == true_count(records, plan, result.layouts, row, column)
+      }
+    }
+  }
+
+  rows = plan.trees.rows.layout(records.rows)
+  columns = plan.trees.columns.layout(records.columns)
+  counts = Counts.of(records.entries, rows, columns)
+  spec layouts = PerAxis { rows, columns }
+  prove every row in 0..counts.height {
+    every column in 0..counts.width {
+      counts.cells[row][column] == true_count(records, plan, layouts, row, column)
+    }
+  } by {
+    prove every entry in records.entries {
+      is_in_line(rows, entry.row, row)
+        == line_holds(plan.trees.rows, rows.lines, row, records.rows, entry.row)
+    }
+
+    prove every entry in records.entries {
+      is_in_line(columns, entry.column, column)
+        == line_holds(plan.trees.columns, columns.lines, column, records.columns, entry.column)
+    }
+  }
+
+  public = Published.new(counts, plan.threshold, cover.propose(counts, plan.threshold))
+  detail = Detail.of(counts, public)
+  Draft { layouts: PerAxis { rows, columns }, counts, public, detail }
+}
+
+// How much of the table survives. Totals are counted only in `hidden_totals`.
+pub data Detail {
+  shown_records: Int = 0,
+  shown_cells: Int = 0,  // Zeros aren't included.
+  small_cells: Int = 0,
+  covering_cells: Int = 0,
+  hidden_totals: Int = 0,
+}
+
+fn Detail.of(counts: Counts, public: Published) -> Detail {
+  var detail = Detail {}
+  for row, cells in counts.cells {
+    for column, count in cells {
+      is_hidden = public.cells[row][column] is none
+      if row == counts.height - 1 or column == counts.width - 1 {
+        if is_hidden { detail.hidden_totals += 1 }
+      } else if is_small(count, public.threshold) {
+        detail.small_cells += 1
+      } else if is_hidden {
+        detail.covering_cells += 1
+      } else if count > 0 {
+        detail.shown_cells += 1
+        detail.shown_records += count
+      }
+    }
+  }
+
+  detail
+}
+
+// A heading for each line and then for the totals, no two of them alike. Where a group has the name
+// of a category, it's the group's that changes.
+pub fn headings(lines: [Node]) -> List<Text> {
+  var found: List<Text> = lines.map(line => line.name()), taken = Set<Text>()
+  found.push("Total")
+  taken.add("Total")
+  for (is_group, suffix) in [(false, " (category)"), (true, " (group)")] {
+    for at, line in lines {
+      if (line is :group(_)) != is_group { continue }
+      while not taken.add(found[at]) { found[at].add(suffix) }
+    }
+  }
+
+  found
+}
