@@ -1,0 +1,64 @@
+// The file that's published: the table, a blank line, and the definitions of its groups. They share
+// one file so that a table can't be found beside the definitions of another.
+import csv
+import ./draft { Axis, Draft, PerAxis, Plan, categories, headings }
+import ./published { Published }
+import ./tally { Tally }
+import ./tree { Layout }
+
+// `fields` names the columns of the records that the table's rows and columns come from.
+pub fn to_csv(records: Tally, fields: PerAxis<Text>, plan: Plan) -> Text {
+  result = Draft.of(records, plan)
+  cells = table_csv(result.public, result.layouts, fields)
+  "{cells}\r\n{definitions_csv(records, plan, result.layouts, fields)}"
+}
+
+// Every hidden cell is written the same way, so as not to say which are the small ones.
+fn table_csv(public: Published, layouts: PerAxis<Layout>, fields: PerAxis<Text>) -> Text {
+  var out = csv.Writer.for_people(',')
+  out.write_row(["{fields.rows} by {fields.columns}"] + headings(layouts.columns.lines))
+  for row, heading in headings(layouts.rows.lines) {
+    out.write_cell(heading)
+    for cell in public.cells[row] {
+      out.write_cell(if cell is some(count) { "{count}" } else { "hidden" })
+    }
+
+    out.end_row()
+  }
+
+  out.take_text()
+}
+
+// A row for each category in the records, with the heading that it's counted under and the groups
+// around it, from the outermost inward.
+fn definitions_csv(
+  records: Tally,
+  plan: Plan,
+  layouts: PerAxis<Layout>,
+  fields: PerAxis<Text>,
+) -> Text {
+  var rows = List<List<Text>>()
+  var header: List<Text> = ["Field", "Category", "Counted under"]
+  var levels = 0
+  for axis in Axis.all {
+    layout = layouts.on(axis)
+    titles = headings(layout.lines)
+    names = categories(records, axis)
+    for at in List.filled_by(names.size, at => at).sorted_by(at => layout.line_of[at]) {
+      branch = plan.trees.on(axis).branch_of(names[at])
+      levels = max(levels, branch.size)
+      rows.push([fields.on(axis), names[at], titles[layout.line_of[at]]] + branch)
+    }
+  }
+
+  for level in 1..=levels { header.push("Group level {level}") }
+
+  var out = csv.Writer.for_people(',')
+  out.write_row(header)
+  for edit row in rows {
+    row.grow_to(header.size, "")
+    out.write_row(row)
+  }
+
+  out.take_text()
+}

@@ -1,0 +1,98 @@
+import random
+import ./helpers { town }
+import ./tree { Node, Tree }
+
+const titles = PerAxis<Text> { rows: "area", columns: "type" }
+
+test "the table is followed by its definitions, which leave out categories that have no records" {
+  var plan = Plan {}
+  east =
+    plan.trees.rows.add_group([:category("Cove"), :category("Dell"), :category("Gone")], "East")
+  city = plan.trees.rows.add_group([:group(east), :category("Bay")], "City")
+  plan.trees.rows.toggle_merged(city)
+  expect to_csv(town(), titles, plan).replace("\r\n", "\n") == """
+    area by type,Litter,Noise,Rats,Total
+    East,130,60,160,350
+    Bay,hidden,40,hidden,63
+    Ash,hidden,30,hidden,42
+    Total,160,130,165,455
+
+    Field,Category,Counted under,Group level 1,Group level 2
+    area,Cove,East,City,East
+    area,Dell,East,City,East
+    area,Bay,Bay,City,
+    area,Ash,Ash,,
+    type,Litter,Litter,,
+    type,Noise,Noise,,
+    type,Rats,Rats,,
+
+    """
+}
+
+test "a category can't run as a formula in a spreadsheet" {
+  var pairs = Map<(Text, Text), Size>()
+  pairs[("=1+1", "@a,b")] = 9
+  cells = csv.rows(to_csv(Tally.of(pairs), titles, Plan {}), ',').flat_map(row => row)
+  expect cells.count(cell => cell == "'=1+1") == 3 and cells.count(cell => cell == "'@a,b") == 3
+}
+
+// The names are few, and some are those of categories, so that they clash.
+fn edit_at_random(edit tree: Tree, names: [Text], edit rng: random.Rng) {
+  nodes = tree.outline(names)
+  picked = List.filled_by(1 + rng.below(3), _ => nodes[rng.below(nodes.size)])
+  name = ["0", "1", "Total", "A", "B", "C", "D", "0 (group)"][rng.below(8)]
+  other = nodes[rng.below(nodes.size)]
+  match (rng.below(6), other) {
+    (0, :group(group)) => tree.dissolve(group)
+    (1, :group(group)) => _ = tree.rename(group, name) catch :name_taken { return }
+    (2 | 3, :group(group)) => tree.toggle_merged(group)
+    (4, _) => tree.move(picked, tree.parent(other)) catch :into_itself { return }
+    else => _ = tree.add_group(picked, name) catch :name_taken { return }
+  }
+}
+
+// This goes by the file alone, as a reader would, and counts the original records again.
+test "the file keeps every rule, however the groups are edited" (seed: u64) {
+  var rng = random.new(seed), pairs = Map<(Text, Text), Size>()
+  originals: List<(Text, Text)> = List.filled_by(
+    1 + rng.below(200),
+    _ => ("{rng.below(1 + rng.below(8))}", "{rng.below(1 + rng.below(6))}"),
+  )
+  for pair in originals { pairs.get_or_insert(pair, 0) += 1 }
+  records = Tally.of(pairs)
+  var plan = Plan { threshold: 2 + rng.below(9) }
+  for axis in Axis.all {
+    for _ in 0..rng.below(12) {
+      edit_at_random(edit plan.trees.on(axis), categories(records, axis), edit rng)
+    }
+  }
+
+  (top, bottom) = to_csv(records, titles, plan).cut_text("\r\n\r\n")
+  grid = csv.rows(top, ',')
+  definitions = csv.rows(bottom else panic("there are no definitions"), ',')
+  (total_row, total_column) = (grid.size - 1, grid[0].size - 1)
+  var truth = List.filled(grid.size, List.filled(grid[0].size, 0))
+  for (area, kind) in originals {
+    row = only_position(grid.map(cells => cells[0]), definitions, "area", area)
+    column = only_position(grid[0], definitions, "type", kind)
+    for r in [row, total_row] {
+      for c in [column, total_column] { truth[r][c] += 1 }
+    }
+  }
+
+  for row in 1..=total_row {
+    expect grid[row].count(cell => cell == "hidden") != 1
+    for column in 1..=total_column {
+      expect grid.count(cells => cells[column] == "hidden") != 1
+      if grid[row][column] == "hidden" { continue }
+      expect grid[row][column] == "{truth[row][column]}"
+      expect truth[row][column] == 0 or truth[row][column] >= plan.threshold
+    }
+  }
+}
+
+fn only_position(labels: [Text], definitions: [List<Text>], field: Str, category: Str) -> Int {
+  matches = definitions.filter(row => row[0] == field and row[1] == category)
+  expect matches.size == 1 and labels.count(label => label == matches[0][2]) == 1
+  labels.find(matches[0][2]) else panic("it was just counted")
+}
