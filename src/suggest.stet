@@ -1,0 +1,164 @@
+// Finds merges that would put more records in cells that are shown. A quick estimate picks the
+// likely ones, and each of those is then tried in full.
+import ./draft { Axis, Draft, Plan, categories }
+import ./published { Threshold, is_small }
+import ./tally { Tally }
+import ./tree { Branch, Node, Tree }
+
+const max_suggestions = 20
+
+// A search tries about this many cells' worth of tables, which for a small table is every merge.
+const work_budget = 3_000_000
+const work_per_category = 50
+const min_trials = 10
+
+const max_joined_name_chars = 40
+
+// `plan` is the plan after the merge, and `group` is the merged group in it.
+pub data Suggestion { axis: Axis, group: Branch, plan: Plan, more_records: Int, more_cells: Int }
+
+// Two lines are paired only if they're directly in the same group, so that the analyst's nesting
+// says which merges make sense.
+type Merge = pair(Node, Node) | open_group(Branch)
+
+data Candidate { merge: Merge, estimate: Estimate }
+
+// `rescued` is the records that would no longer be in small cells, and `size` is all that are
+// merged.
+data Estimate { rescued: Int, size: Int }
+
+fn Estimate.rank(self) -> (Int, Int) { (-@rescued, @size) }
+
+// Returns the best first. With `about`, it considers only merges that take in that line.
+pub fn merges(records: Tally, plan: Plan, about: (Axis, Node)? = none) -> List<Suggestion> {
+  current = Draft.of(records, plan)
+  work = current.counts.height * current.counts.width
+    + records.entries.size
+    + work_per_category * (records.rows.size + records.columns.size)
+  trials = max(work_budget / work, min_trials)
+
+  var found = List<Suggestion>()
+  for axis in Axis.all {
+    if about is some((wanted, _)) and wanted != axis { continue }
+    for candidate in shortlist(current, plan, axis, about.map(((_, line)) => line), trials / 2) {
+      var changed = copy plan
+      group = apply(edit changed.trees.on(axis), candidate.merge, categories(records, axis))
+      detail = Draft.of(records, changed).detail
+      more_records = detail.shown_records - current.detail.shown_records
+      more_cells = detail.shown_cells - current.detail.shown_cells
+      if more_records > 0 {
+        found.push(Suggestion { axis, group, plan: changed, more_records, more_cells })
+      }
+    }
+  }
+
+  found.sort_by(each => (-each.more_records, -each.more_cells))
+  found.truncate(max_suggestions)
+  found
+}
+
+// A row or a column. Its total is the last of its counts.
+data Line { node: Node, parent: Branch, counts: List<Int> }
+
+fn lines_of(current: Draft, tree: Tree, axis: Axis) -> List<Line> {
+  cells = current.counts.cells
+  nodes = current.layouts.on(axis).lines
+  List.filled_by(nodes.size, at => Line {
+    node: nodes[at],
+    parent: tree.parent(nodes[at]),
+    counts: if axis is :rows { cells[at] } else { cells.map(row => row[at]) },
+  })
+}
+
+fn shortlist(current: Draft, plan: Plan, axis: Axis, about: Node?, limit: Size) -> List<Candidate> {
+  tree = plan.trees.on(axis)
+  lines = lines_of(current, tree, axis)
+  subjects =
+    List.filled_by(lines.size, at => at).filter(at => about is none or about == lines[at].node)
+
+  // Each line gets a share of the list, so that one sparse line can't fill it.
+  var found = List<Candidate>(), seen = Set<(Int, Int)>()
+  for at in subjects {
+    for (other, estimate) in partners(lines, at, plan.threshold)
+        .first_items(limit.ceil_div(subjects.size)) {
+      (first, second) = (min(at, other), max(at, other))
+      if seen.add((first, second)) {
+        found.push(Candidate { merge: :pair(lines[first].node, lines[second].node), estimate })
+      }
+    }
+  }
+
+  for group in tree.groups() {
+    if not subjects.any(at => lines[at].parent.starts_with(group)) { continue }
+    members = lines.filter(line => line.parent.starts_with(group))
+    found.push(Candidate {
+      merge: :open_group(group),
+      estimate: estimate_group(members, plan.threshold),
+    })
+  }
+
+  found.sort_by(each => each.estimate.rank())
+  found.truncate(limit)
+  found
+}
+
+// The lines that the one at `at` could be paired with, the likeliest first.
+fn partners(lines: [Line], at: Int, threshold: Threshold) -> List<(Int, Estimate)> {
+  var found = List<(Int, Estimate)>()
+  for other, line in lines {
+    if other != at and line.parent == lines[at].parent {
+      found.push((other, estimate_pair(lines[at].counts, line.counts, threshold)))
+    }
+  }
+
+  found.sort_by(((_, estimate)) => estimate.rank())
+  found
+}
+
+fn estimate_pair(first: [Int], second: [Int], threshold: Threshold) -> Estimate {
+  last = first.size - 1
+  var rescued = 0
+  for at in 0..last {
+    rescued += if_small(first[at], threshold)
+      + if_small(second[at], threshold)
+      - if_small(first[at] + second[at], threshold)
+  }
+
+  Estimate { rescued, size: first[last] + second[last] }
+}
+
+fn estimate_group(members: [Line], threshold: Threshold) -> Estimate {
+  var sums = List.filled(members[0].counts.size, 0), rescued = 0
+  for member in members {
+    rescued += estimate_pair(sums, member.counts, threshold).rescued
+    for at, count in member.counts { sums[at] += count }
+  }
+
+  Estimate { rescued, size: sums[sums.size - 1] }
+}
+
+fn if_small(count: Int, threshold: Threshold) -> Int {
+  if is_small(count, threshold) { count } else { 0 }
+}
+
+// Returns the merged group.
+fn apply(edit tree: Tree, merge: Merge, names: [Text]) -> Branch {
+  match merge {
+    :pair(first, second) => tree.add_group([first, second], pair_name(tree, first, second, names))
+    :open_group(group) => {
+      tree.toggle_merged(group)
+      group
+    }
+  }
+}
+
+fn pair_name(tree: Tree, first: Node, second: Node, names: [Text]) -> Text {
+  var name = "{first.name()} + {second.name()}"
+  if name.char_count() > max_joined_name_chars {
+    members = names.filter(each => tree.holds(first, each) or tree.holds(second, each))
+    if members.size > 2 { name = "{members[0]} + {members.size - 1} more" }
+  }
+
+  while tree.has_group_named(name) { name.add(" (new)") }
+  name
+}

@@ -1,0 +1,59 @@
+import random
+import ./helpers { records_of, town }
+
+fn summary(found: [Suggestion]) -> List<Text> {
+  found.map(each => "{each.group.join("/")}: {each.more_records} {each.more_cells}")
+}
+
+test "the merge that reveals the most records and keeps the most cells comes first" {
+  expect summary(merges(town(), Plan {}))[..2] == ["Ash + Bay: 35 1", "Noise + Rats: 35 1"]
+}
+
+test "nothing is suggested when nothing is hidden, or when nothing can help" {
+  expect merges(town(), Plan { threshold: 2 }).is_empty()
+  expect merges(records_of([[1, 1], [1, 1]]), Plan {}).is_empty()
+}
+
+test "an open group is suggested whole, and no pair crosses its edge" {
+  records = records_of([[2, 9], [2, 9], [2, 9], [9, 9]])
+  var plan = Plan {}
+  west = plan.trees.rows.add_group([:category("Ash"), :category("Bay"), :category("Cove")], "West")
+  plan.trees.rows.toggle_merged(west)
+  expect summary(merges(records, plan, (:rows, :category("Ash")))) == ["West: 33 2"]
+}
+
+test "a new group's name is free, and doesn't grow without end" {
+  long = "a".repeat(40)
+  var tree = Tree {}
+  _ = tree.add_group([:category("Cove")], "Ash + Bay")
+  _ = tree.add_group([:category("Dell"), :category("Elm")], long)
+  names: List<Text> = ["Ash", "Bay", "Cove", "Dell", "Elm"]
+  expect pair_name(tree, :category("Ash"), :category("Bay"), names) == "Ash + Bay (new)"
+  expect pair_name(tree, :group([long]), :category("Bay"), names) == "Bay + 2 more"
+}
+
+test "each suggestion keeps its promise, and no pair in a small table does better" (seed: u64) {
+  var rng = random.new(seed)
+  records =
+    records_of(List.filled_by(5, _ => List.filled_by(4, _ => [0, 1, 3, 6, 9, 20][rng.below(6)])))
+  before = Draft.of(records, Plan {}).detail
+  found = merges(records, Plan {})
+  for suggestion in found {
+    after = Draft.of(records, suggestion.plan).detail
+    expect suggestion.more_records > 0
+    expect after.shown_records == before.shown_records + suggestion.more_records
+    expect after.shown_cells == before.shown_cells + suggestion.more_cells
+  }
+
+  best = before.shown_records + (found.first()?.more_records else 0)
+  for axis in Axis.all {
+    names = categories(records, axis)
+    for at, first in names {
+      for second in names[..at] {
+        var plan = Plan {}
+        _ = plan.trees.on(axis).add_group([:category(first), :category(second)], "Both")
+        expect Draft.of(records, plan).detail.shown_records <= best
+      }
+    }
+  }
+}
