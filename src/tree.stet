@@ -2,6 +2,7 @@
 //
 // Each category has a branch, which names the groups around it, and a group is whatever has its
 // branch as a prefix. So no value of a Tree can have a cycle, or a category that's in two places.
+import json { Json }
 import unicode
 import ./names
 
@@ -16,6 +17,8 @@ pub data Tree {
   // The groups that are published as one line. The members of any other are published separately.
   merged: Set<Branch> = Set(),
 }
+
+pub Tree is Json
 
 pub fn Node.name(self) -> Str {
   match self {

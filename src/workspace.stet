@@ -1,0 +1,96 @@
+// The three files of a session: the records, the saved groups and the export.
+import io
+import json { Json }
+import ./draft { Axis, PerAxis, Plan, default_threshold }
+import ./export
+import ./published { Threshold }
+import ./tally { Tally, column_key }
+import ./tree { Tree }
+
+pub data Paths { records: Path, groups: Path, export: Path }
+
+// Trees are kept by the name of their column, so one file serves any table made from the records.
+data SavedGroups { threshold: Threshold, trees: Map<Text, Tree> }
+
+SavedGroups is Json { is_saved = true }
+
+pub type Workspace {
+  pub readonly paths: Paths,
+  pub readonly fields: PerAxis<Text>,
+  // What the groups file held when it was last read or written.
+  saved: SavedGroups,
+}
+
+pub table Conflict | message: LogLine {
+  groups_changed   | "something else has changed the groups file"
+  export_is_input  | "that's the file of records or of groups"
+}
+
+pub Conflict is Shown {
+  fn text(self) -> LogLine { @message }
+}
+
+pub fn read_records(path: Path, fields: PerAxis<Text>) -> Tally {
+  var input = io.reader(path)
+  tally.read(fields.rows, fields.columns, () => input.next())
+}
+
+// Fails if the groups file is there but isn't one, so that it's never saved over.
+pub fn Workspace.open(paths: Paths, fields: PerAxis<Text>) -> Workspace {
+  saved = json.decode_strict<SavedGroups>(
+    io.read(paths.groups)
+  ) catch io.Error { reason: :missing, .. } {
+    SavedGroups { threshold: default_threshold, trees: Map() }
+  }
+
+  Workspace { paths, fields, saved }
+}
+
+pub fn Workspace.saved_plan(self) -> Plan {
+  var plan = Plan { threshold: @saved.threshold }
+  for axis in Axis.all {
+    if @saved.trees.get(column_key(@fields.on(axis))) is some(found) { plan.trees.on(axis) = found }
+  }
+
+  plan
+}
+
+fn Workspace.with_plan(self, plan: Plan) -> SavedGroups {
+  var updated = SavedGroups { ..@saved, threshold: plan.threshold }
+  for axis in Axis.all {
+    updated.trees[column_key(@fields.on(axis))] = plan.trees.on(axis)
+  }
+
+  updated
+}
+
+// What the groups file holds once this plan is saved.
+pub fn Workspace.groups_json(self, plan: Plan) -> Text {
+  "{json.pretty(json.encode(@with_plan(plan)))}\n"
+}
+
+pub fn Workspace.save_changes(edit self, plan: Plan) {
+  if plan == @saved_plan() { return }
+
+  text = @groups_json(plan)
+  io.update(@paths.groups, wait: 2s, had => {
+    if had is some(bytes) and json.try_decode<SavedGroups>(bytes.utf8_lossy()) != @saved {
+      fail Conflict.groups_changed
+    }
+
+    copy text.bytes
+  })
+
+  @saved = @with_plan(plan)
+}
+
+pub fn Workspace.has_export(self) -> Bool { io.exists(@paths.export) }
+
+pub fn Workspace.write_export(self, records: Tally, plan: Plan) {
+  if io.is_same_file(@paths.export, @paths.records)
+      or io.is_same_file(@paths.export, @paths.groups) {
+    fail Conflict.export_is_input
+  }
+
+  io.save(@paths.export, export.to_csv(records, @fields, plan))
+}

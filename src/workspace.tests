@@ -1,0 +1,52 @@
+import system { FakeDisk }
+import tasks
+import ./helpers { town }
+
+with Fs, Disk, FileInfo, FileControl = FakeDisk.new()
+
+fn start(rows: Str = "area", columns: Str = "type", out: Path = "out.csv") -> Workspace {
+  Workspace.open(
+    Paths { records: "in.csv", groups: "groups.json", export: out },
+    PerAxis<Text> { rows, columns },
+  )
+}
+
+fn plan_with(group: Str) -> Plan {
+  var plan = Plan { threshold: 7 }
+  _ = plan.trees.rows.add_group([:category("Ash"), :category("Bay")], group)
+  plan
+}
+
+fn save_new(take session: Workspace, group: Str) { session.save_changes(plan_with(group)) }
+
+test "groups follow their column, and outlast a session on other columns" {
+  save_new(start(), "West")
+  save_new(start("ward", "month"), "Inner")
+  expect start().saved_plan() == plan_with("West")
+  expect start("type", "AREA").saved_plan().trees.columns == plan_with("West").trees.rows
+}
+
+test "a file that isn't a groups file is refused" {
+  Fs.files["groups.json"] = copy each("area,type", `{}`, `{"threshold":1,"trees":{}}`).bytes
+  expect start() fails json.Error { .. }
+}
+
+test "when two sessions save at once, one is kept and the other is told" {
+  session = start()
+  saved = tasks.map(["West", "Shore"], group => {
+    save_new(session, group) catch :groups_changed { return false }
+    true
+  })
+
+  expect saved.count(is_saved => is_saved) == 1
+  expect start().saved_plan() == plan_with(if saved[0] { "West" } else { "Shore" })
+}
+
+test "an export never replaces the records or the groups" {
+  Fs.files["in.csv"] = copy "area,type".bytes
+  save_new(start(), "West")
+  before = Fs.files
+  expect start(out: "./in.csv").write_export(town(), Plan {}) fails :export_is_input
+  expect start(out: "groups.json").write_export(town(), Plan {}) fails :export_is_input
+  expect Fs.files == before
+}
