@@ -1,0 +1,42 @@
+// A plan with all that the screen needs of it, worked out once and not for every frame.
+import ./draft { Axis, Draft, PerAxis, Plan, categories, headings }
+import ./tally { Tally }
+import ./tree { Node }
+
+pub type Sheet {
+  pub readonly records: Frozen<Tally>,
+  pub readonly plan: Plan,
+  pub readonly draft: Draft,
+  pub readonly outlines: PerAxis<List<Node>>,
+  pub readonly headings: PerAxis<List<Text>>,
+}
+
+pub fn Sheet.new(records: Frozen<Tally>, plan: Plan) -> Sheet {
+  result = Draft.of(records.value, plan)
+  Sheet {
+    records,
+    plan,
+    outlines: PerAxis {
+      rows: plan.trees.rows.outline(records.rows),
+      columns: plan.trees.columns.outline(records.columns),
+    },
+    headings: PerAxis {
+      rows: headings(result.layouts.rows.lines),
+      columns: headings(result.layouts.columns.lines),
+    },
+    draft: result,
+  }
+}
+
+// The positions of the lines that count this node's records, in order. An open group has several,
+// and a category with no records has none.
+pub fn Sheet.lines_of(self, axis: Axis, node: Node) -> List<Size> {
+  var found = List<Size>()
+  for at, name in categories(@records.value, axis) {
+    if @plan.trees.on(axis).holds(node, name) { found.push(@draft.layouts.on(axis).line_of[at]) }
+  }
+
+  found.sort()
+  found.dedup()
+  found
+}
