@@ -3,7 +3,9 @@ import ./draft { Axis, PerAxis, Plan }
 import ./published { Threshold }
 import ./sheet { Sheet }
 import ./tally { Tally }
-import ./tree { Node, Tree }
+import ./tree { Branch, Node, Tree }
+
+pub type Dialog = new_group(typed: Text) | rename(group: Branch, typed: Text) | move(choice: Size)
 
 pub type App {
   pub readonly sheet: Frozen<Sheet>,
@@ -11,6 +13,11 @@ pub type App {
   pub readonly axis: Axis = :rows,
   // A position in each axis's outline.
   pub readonly cursors: PerAxis<Size> = PerAxis { rows: 0, columns: 0 },
+  // Nodes of the tree that's on the screen. Any change of plan clears them.
+  pub readonly marked: List<Node> = [],
+  past: List<Frozen<Plan>> = [],
+  undone: List<Frozen<Plan>> = [],
+  pub dialog: Dialog? = none,
   pub is_peeking: Bool = false,
   // What came of the last key.
   pub notice: Text = "",
@@ -42,12 +49,13 @@ fn App.select(edit self, axis: Axis, node: Node) {
 
 pub fn App.switch_axis(edit self) {
   @axis = if @axis is :rows { :columns } else { :rows }
+  @clear_marks()
 }
 
 // Selects the table's next or previous column, whichever tree is on the screen.
 pub fn App.step_column(edit self, step: Int) {
   at = (@selected_lines(:columns).first() else 0) + step
-  if @sheet.draft.layouts.columns.lines.get(at) is some(line) { @select(:columns, line) }
+  if @sheet.draft.layouts.columns.lines.get(at) is some(line) { @select(:columns, copy line) }
 }
 
 fn App.show_plan(edit self, plan: Plan) {
@@ -55,13 +63,112 @@ fn App.show_plan(edit self, plan: Plan) {
   @sheet = Frozen.of(Sheet.new(@sheet.records, plan))
   @select(:rows, row)
   @select(:columns, column)
+  @clear_marks()
 }
 
-pub fn App.step_threshold(edit self, step: Int) {
-  threshold = Threshold.of(@sheet.plan.threshold + step) else {
-    @notice = "The threshold can't go past {@sheet.plan.threshold}."
-    return
+// Every change that can be undone comes through here.
+fn App.change_plan(edit self, plan: Plan) {
+  if plan != @sheet.plan {
+    @past.push(Frozen.of(@sheet.plan))
+    @undone.clear()
   }
 
-  @show_plan(Plan { ..@sheet.plan, threshold })
+  @show_plan(plan)
+}
+
+// `change` returns the node to select afterward.
+fn App.change_tree<E>(edit self, change: fn(edit Tree) -> Node fails E) {
+  var plan = copy @sheet.plan
+  node = change(edit plan.trees.on(@axis))
+  @change_plan(plan)
+  @select(@axis, node)
+}
+
+pub fn App.undo(edit self) {
+  plan = @past.pop() else return @tell("There's nothing to undo.")
+  @undone.push(Frozen.of(@sheet.plan))
+  @show_plan(plan.value)
+}
+
+pub fn App.redo(edit self) {
+  plan = @undone.pop() else return @tell("There's nothing to redo.")
+  @past.push(Frozen.of(@sheet.plan))
+  @show_plan(plan.value)
+}
+
+pub fn App.tell(edit self, notice: Str) { @notice = notice }
+
+pub fn App.step_threshold(edit self, step: Int) {
+  current = @sheet.plan.threshold
+  threshold =
+    Threshold.of(current + step) else return @tell("The threshold can't go past {current}.")
+  @change_plan(Plan { ..@sheet.plan, threshold })
+}
+
+// This moves down too, so that a run of items can be marked with one key.
+pub fn App.toggle_mark(edit self) {
+  node = @selected()
+  if @marked.has(node) { @marked.retain(each => each != node) } else { @marked.push(node) }
+  @move_cursor(min(@cursors.on(@axis) + 1, @outline().size - 1))
+}
+
+pub fn App.clear_marks(edit self) { @marked.clear() }
+
+// What grouping and moving act on.
+pub fn App.chosen(self) -> List<Node> {
+  if @marked.is_empty() { [@selected()] } else { @marked }
+}
+
+pub fn App.add_group(edit self, name: Str) {
+  nodes = @chosen()
+  @change_tree((edit groups) => :group(groups.add_group(nodes, name)))
+}
+
+pub fn App.rename(edit self, group: Branch, name: Str) {
+  @change_tree((edit groups) => :group(groups.rename(group, name)))
+}
+
+// The top level, and then every group.
+pub fn App.destinations(self) -> List<Branch> {
+  var found: List<Branch> = [[]]
+  for node in @outline() {
+    if node is :group(group) { found.push(group) }
+  }
+
+  found
+}
+
+pub fn App.move_to(edit self, destination: Branch) {
+  nodes = @chosen()
+  @change_tree((edit groups) => {
+    groups.move(nodes, destination)
+    if nodes[0] is :group(moved) { :group(destination + moved.last_items(1)) } else { nodes[0] }
+  })
+}
+
+fn App.selected_group(edit self) -> Branch? {
+  if @selected() is :group(group) { return group }
+  @tell("That isn't a group. To make one, mark items with Space and press g.")
+  none
+}
+
+pub fn App.start_rename(edit self) {
+  group = @selected_group() else return
+  @dialog = :rename(group, @selected().name())
+}
+
+pub fn App.toggle_merged(edit self) {
+  group = @selected_group() else return
+  @change_tree((edit groups) => {
+    groups.toggle_merged(group)
+    :group(group)
+  })
+}
+
+pub fn App.dissolve(edit self) {
+  group = @selected_group() else return
+  @change_tree((edit groups) => {
+    groups.dissolve(group)
+    :group(group)
+  })
 }

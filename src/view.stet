@@ -2,6 +2,7 @@
 import extra/term_ui as ui
 import extra/tui { Run, Style }
 import ./app { App }
+import ./dialogs
 import ./draft { PerAxis }
 import ./sheet { Sheet }
 import ./table_view { covering_style, muted, small_style }
@@ -25,9 +26,19 @@ pub fn show(edit app: App, edit files: Workspace) {
   if ui.is_pressed(:right) { app.step_column(1) }
   if ui.is_pressed(:char('q'), help: "quit") { ui.quit() }
   ui.key_help()
+  dialogs.show(edit app)
 }
 
 fn tree_keys(edit app: App) {
+  if ui.is_pressed(:char(' '), help: "mark") { app.toggle_mark() }
+  if ui.is_pressed(:escape) { app.clear_marks() }
+  if ui.is_pressed(:char('g'), help: "group") { app.dialog = :new_group("") }
+  if ui.is_pressed(:enter) { app.toggle_merged() }
+  if ui.is_pressed(:char('m')) { app.dialog = :move(0) }
+  if ui.is_pressed(:char('r')) { app.start_rename() }
+  if ui.is_pressed(:char('d')) { app.dissolve() }
+  if ui.is_pressed(:char('u')) { app.undo() }
+  if ui.is_pressed(:char('U')) { app.redo() }
   if ui.is_pressed(:tab, help: "other tree") { app.switch_axis() }
   if ui.is_pressed(:char('+')) or ui.is_pressed(:char('=')) { app.step_threshold(1) }
   if ui.is_pressed(:char('-')) { app.step_threshold(-1) }
@@ -37,14 +48,13 @@ fn summary(sheet: Sheet) {
   detail = sheet.draft.detail
   total = sheet.draft.counts.grand_total()
   cells = detail.shown_cells + detail.small_cells + detail.covering_cells
+
+  // This rounds down, so 100% means every record.
+  records = "{detail.shown_records * 100 / total}% of {total.with_commas()} records shown"
   ui.row(gap: 2, padding: (1, 0), () => {
     ui.label("Threshold {sheet.plan.threshold}", style: Style { bold: true })
     ui.progress_bar(detail.shown_records, total, style: Style { color: :green })
-
-    // This rounds down, so 100% means every record.
-    ui.label(
-      "{detail.shown_records * 100 / total}% of {total.with_commas()} records shown, in {detail.shown_cells.with_commas()} of {cells.with_commas()} counts"
-    )
+    ui.label("{records}, in {detail.shown_cells.with_commas()} of {cells.with_commas()} counts")
   })
 }
 
@@ -102,7 +112,8 @@ fn tree_item(app: App, node: Node) {
     dim: is_absorbed or lines.is_empty(),
   }
 
-  ui.label(" {"  ".repeat(parent.size)}{icon}{node.name()}{note}", style: style)
+  mark = if app.marked.has(node) { "*" } else { " " }
+  ui.label("{mark}{"  ".repeat(parent.size)}{icon}{node.name()}{note}", style: style)
 }
 
 fn table_panel(title: Str, sheet: Sheet, selected: PerAxis<List<Size>>, is_peeking: Bool) {

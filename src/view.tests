@@ -51,3 +51,55 @@ test "each tree keeps its own selection" {
   _ = desk.press("\t")
   expect desk.app.selected() == :category("Bay")
 }
+
+test "marked items become a merged group, which can be opened, renamed and dissolved" {
+  var desk = Desk.new()
+  expect desk.press("  g").contains("New group of 2 items")
+  expect desk.press("West\r").contains("West 30 70 5 105")
+  screen = desk.press("\r")
+  expect screen.contains("□ West") and screen.contains("Ash × 30 <5 42")
+  expect desk.press("\rrern quarter\r").contains("Western quarter 30 70 5 105")
+  _ = desk.press("d")
+  expect desk.app.sheet.plan == Plan {}
+  expect desk.press(each("d", "r", "\r")).contains("That isn't a group.")
+}
+
+test "columns are grouped in the other tree, and marks don't follow there" {
+  var desk = Desk.new()
+  expect desk.press(" \t{down}  gPests\r").contains("Ash 32 10 42")
+}
+
+test "items move into a group, but a group doesn't move into itself" {
+  var desk = Desk.new()
+  expect desk.press("gWest\r{down}{down}m{down}\r").contains("West 30 70 5 105")
+  expect desk.press("\x1b[Hm{down}\r").contains("A group can't go inside itself.")
+}
+
+test "a name that's refused can be corrected or given up" {
+  var desk = Desk.new()
+  expect desk.press("g\r").contains("A group needs a name.")
+  expect desk.press("A\rgA\r").contains("Another group already has that name.")
+  expect not desk.press("\x1b").contains("New group") and desk.app.tree().groups().size == 1
+}
+
+test "changes are undone and redone, until a new one is made" {
+  var desk = Desk.new()
+  _ = desk.press("  gWest\r+")
+  changed = desk.app.sheet.plan
+  expect desk.press("uuu").contains("nothing to undo") and desk.app.sheet.plan == Plan {}
+  _ = desk.press("UU")
+  expect desk.app.sheet.plan == changed
+  expect desk.press("u-U").contains("nothing to redo")
+}
+
+test "no keys break the screen, at any size" (choices: List<u8>, width: u8, height: u8) {
+  var desk = Desk.new((width, height % 40))
+  _ = desk.press("")
+  for choice in choices.first_items(60) {
+    events = desk.session.active_events()
+    desk.session.send_event(events[choice % events.size])
+    _ = desk.press("")
+    expect desk.app.sheet.draft.counts.grand_total() == 455
+    expect desk.app.marked.all(node => desk.app.outline().has(node))
+  }
+}

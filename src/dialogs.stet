@@ -1,0 +1,60 @@
+// The boxes that open over the main screen.
+import extra/term_ui as ui
+import ./app { App }
+import ./tree { Branch, Node, Refusal }
+
+pub fn show(edit app: App) {
+  var open = app.dialog else return
+  is_done = match edit open {
+    :new_group(typed) => {
+      title = "New group of {app.chosen().size.with_noun("item", "items")}"
+      ask(title, edit typed, edit app, (edit state, name) => state.add_group(name))
+    }
+    :rename(group, typed) =>
+      ask("Rename the group", edit typed, edit app, (edit state, name) => state.rename(group, name))
+    :move(choice) => ask_destination(edit choice, edit app)
+  }
+
+  app.dialog = if is_done { none } else { open }
+}
+
+// Like the other dialogs, this returns true when it should close. A refusal leaves it open.
+fn ask(title: Str, edit typed: Text, edit app: App, act: fn(edit App, Str) fails Refusal) -> Bool {
+  var is_done = false
+  ui.dialog("ask", title, () => {
+    if ui.text_input("answer", edit typed) {
+      is_done = attempt(edit app, (edit state) => act(edit state, typed))
+    }
+
+    if ui.is_pressed(:escape, help: "cancel") { is_done = true }
+  })
+
+  is_done
+}
+
+fn ask_destination(edit choice: Size, edit app: App) -> Bool {
+  places = app.destinations()
+  var is_done = false
+  ui.dialog("move", "Move {app.chosen().size.with_noun("item", "items")} to", () => {
+    choice = ui.list("places", places.size, choice, height: :fixed(min(places.size, 12)), at => {
+      ui.label("{"  ".repeat(places[at].size)}{Node.group(places[at]).name()}")
+    })
+
+    if ui.is_pressed(:enter, help: "move") {
+      is_done = attempt(edit app, (edit state) => state.move_to(places[choice]))
+    }
+
+    if ui.is_pressed(:escape, help: "cancel") { is_done = true }
+  })
+
+  is_done
+}
+
+fn attempt(edit app: App, act: fn(edit App) fails Refusal) -> Bool {
+  act(edit app) catch refusal {
+    app.tell(refusal.message)
+    return false
+  }
+
+  true
+}
