@@ -2,10 +2,24 @@
 import ./draft { Axis, PerAxis, Plan }
 import ./published { Threshold }
 import ./sheet { Sheet }
+import ./suggest { Suggestion }
 import ./tally { Tally }
 import ./tree { Branch, Node, Tree }
 
 pub type Dialog = new_group(typed: Text) | rename(group: Branch, typed: Text) | move(choice: Size)
+
+// Merges that the analyst is looking through. `preview` is what the selected one would give.
+pub data Offer { suggestions: Frozen<List<Suggestion>>, choice: Size, preview: Frozen<Sheet> }
+
+fn Offer.new(records: Frozen<Tally>, suggestions: Frozen<List<Suggestion>>, choice: Size) -> Offer {
+  Offer {
+    suggestions,
+    choice,
+    preview: Frozen.of(Sheet.new(records, suggestions.value[choice].plan)),
+  }
+}
+
+pub fn Offer.selected(self) -> read Suggestion { @suggestions.value[@choice] }
 
 pub type App {
   pub readonly sheet: Frozen<Sheet>,
@@ -17,6 +31,7 @@ pub type App {
   pub readonly marked: List<Node> = [],
   past: List<Frozen<Plan>> = [],
   undone: List<Frozen<Plan>> = [],
+  pub readonly offer: Offer? = none,
   pub dialog: Dialog? = none,
   pub is_peeking: Bool = false,
   // What came of the last key.
@@ -64,6 +79,7 @@ fn App.show_plan(edit self, plan: Plan) {
   @select(:rows, row)
   @select(:columns, column)
   @clear_marks()
+  @close_offer()
 }
 
 // Every change that can be undone comes through here.
@@ -172,3 +188,36 @@ pub fn App.dissolve(edit self) {
     :group(group)
   })
 }
+
+pub fn App.suggest_merges(edit self) { @open_offer(none) }
+
+pub fn App.suggest_for_selection(edit self) {
+  [at] = @selected_lines(@axis) else return @tell("Select just one row or column of the table.")
+  @open_offer((@axis, @sheet.draft.layouts.on(@axis).lines[at]))
+}
+
+fn App.open_offer(edit self, about: (Axis, Node)?) {
+  found = suggest.merges(@sheet.records.value, @sheet.plan, about)
+  if found.is_empty() {
+    return @tell("No single merge was found that would reveal more.")
+  }
+
+  @offer = Offer.new(@sheet.records, Frozen.of(found), 0)
+}
+
+pub fn App.preview(edit self, choice: Size) {
+  if @offer is some(open) and open.choice != choice {
+    @offer = Offer.new(@sheet.records, open.suggestions, choice)
+  }
+}
+
+pub fn App.accept_offer(edit self) {
+  open = @offer.take() else return
+  suggestion = open.selected()
+  @change_plan(suggestion.plan)
+  @axis = suggestion.axis
+  @select(@axis, :group(suggestion.group))
+  @tell("Merged. Press r to rename the group, or u to undo.")
+}
+
+pub fn App.close_offer(edit self) { @offer = none }

@@ -1,5 +1,6 @@
 // Finds merges that would put more records in cells that are shown. A quick estimate picks the
 // likely ones, and each of those is then tried in full.
+import unicode
 import ./draft { Axis, Draft, Plan, categories }
 import ./published { Threshold, is_small }
 import ./tally { Tally }
@@ -144,7 +145,12 @@ fn if_small(count: Int, threshold: Threshold) -> Int {
 // Returns the merged group.
 fn apply(edit tree: Tree, merge: Merge, names: [Text]) -> Branch {
   match merge {
-    :pair(first, second) => tree.add_group([first, second], pair_name(tree, first, second, names))
+    :pair(first, second) => tree.add_group(
+      [first, second],
+      pair_name(tree, first, second, names),
+    ) catch _ {
+      panic("pair_name chooses a free name")
+    }
     :open_group(group) => {
       tree.toggle_merged(group)
       group
@@ -153,7 +159,7 @@ fn apply(edit tree: Tree, merge: Merge, names: [Text]) -> Branch {
 }
 
 fn pair_name(tree: Tree, first: Node, second: Node, names: [Text]) -> Text {
-  var name = "{first.name()} + {second.name()}"
+  var name: Text = unicode.trim("{first.name()} + {second.name()}")
   if name.char_count() > max_joined_name_chars {
     members = names.filter(each => tree.holds(first, each) or tree.holds(second, each))
     if members.size > 2 { name = "{members[0]} + {members.size - 1} more" }

@@ -1,10 +1,11 @@
 // What the screen shows, and what each key does.
 import extra/term_ui as ui
 import extra/tui { Run, Style }
-import ./app { App }
+import ./app { App, Offer }
 import ./dialogs
 import ./draft { PerAxis }
 import ./sheet { Sheet }
+import ./suggest { Suggestion }
 import ./table_view { covering_style, muted, small_style }
 import ./tree { Node }
 import ./workspace { Workspace }
@@ -12,6 +13,24 @@ import ./workspace { Workspace }
 const side_width: ui.Length = :percent(30)
 
 pub fn show(edit app: App, edit files: Workspace) {
+  ui.intercept_keys(_ => {
+    app.notice.clear()
+    false
+  })
+
+  if copy app.offer is some(offer) {
+    offer_screen(edit app, offer)
+  } else {
+    tree_screen(edit app, edit files)
+  }
+
+  if ui.is_pressed(:char('v')) { app.is_peeking = not app.is_peeking }
+  if ui.is_pressed(:char('q'), help: "quit") { ui.quit() }
+  ui.key_help()
+  dialogs.show(edit app)
+}
+
+fn tree_screen(edit app: App, edit files: Workspace) {
   summary(app.sheet.value)
   ui.row(height: :fill, () => {
     tree_panel(edit app, files.fields)
@@ -19,14 +38,42 @@ pub fn show(edit app: App, edit files: Workspace) {
     table_panel("Table", app.sheet.value, selected, app.is_peeking)
   })
 
-  status_line(edit app)
+  status_line(app, app.sheet.value)
   tree_keys(edit app)
-  if ui.is_pressed(:char('v')) { app.is_peeking = not app.is_peeking }
-  if ui.is_pressed(:left) { app.step_column(-1) }
-  if ui.is_pressed(:right) { app.step_column(1) }
-  if ui.is_pressed(:char('q'), help: "quit") { ui.quit() }
-  ui.key_help()
-  dialogs.show(edit app)
+}
+
+fn offer_screen(edit app: App, offer: Offer) {
+  preview = offer.preview.value
+  summary(preview)
+  ui.row(height: :fill, () => {
+    ui.panel("Suggested merges", width: side_width, () => {
+      suggestions = offer.suggestions.value
+      app.preview(
+        ui.list("offer", suggestions.size, offer.choice, at => offer_item(suggestions[at]))
+      )
+    })
+
+    merge = offer.selected()
+    var selected = PerAxis<List<Size>> { rows: [], columns: [] }
+    selected.on(merge.axis) = preview.lines_of(merge.axis, :group(merge.group))
+    table_panel("Preview", preview, selected, app.is_peeking)
+  })
+
+  status_line(app, preview)
+  if ui.is_pressed(:enter, help: "merge") { app.accept_offer() }
+  if ui.is_pressed(:escape, help: "back") { app.close_offer() }
+}
+
+fn offer_item(suggestion: Suggestion) {
+  ui.text(Node.group(suggestion.group).name())
+  ui.styled_text([
+    Run { text: "  {signed(suggestion.more_records, "record")}", style: Style { color: :green } },
+    Run { text: "\n  {signed(suggestion.more_cells, "count")}", style: muted },
+  ])
+}
+
+fn signed(change: Int, noun: Str) -> Text {
+  "{if change < 0 { "-" } else { "+" }}{change.abs().with_noun(noun, "{noun}s")}"
 }
 
 fn tree_keys(edit app: App) {
@@ -39,6 +86,10 @@ fn tree_keys(edit app: App) {
   if ui.is_pressed(:char('d')) { app.dissolve() }
   if ui.is_pressed(:char('u')) { app.undo() }
   if ui.is_pressed(:char('U')) { app.redo() }
+  if ui.is_pressed(:char('s'), help: "suggest") { app.suggest_merges() }
+  if ui.is_pressed(:char('S')) { app.suggest_for_selection() }
+  if ui.is_pressed(:left) { app.step_column(-1) }
+  if ui.is_pressed(:right) { app.step_column(1) }
   if ui.is_pressed(:tab, help: "other tree") { app.switch_axis() }
   if ui.is_pressed(:char('+')) or ui.is_pressed(:char('=')) { app.step_threshold(1) }
   if ui.is_pressed(:char('-')) { app.step_threshold(-1) }
@@ -59,29 +110,21 @@ fn summary(sheet: Sheet) {
 }
 
 // Shows the notice until the next key, and otherwise the legend.
-fn status_line(edit app: App) {
-  ui.intercept_keys(_ => {
-    app.notice.clear()
-    false
-  })
-
+fn status_line(app: App, sheet: Sheet) {
   if not app.notice.is_empty() { return ui.text(" {app.notice}", style: Style { bold: true }) }
 
-  detail = app.sheet.draft.detail
-  ui.styled_text(
-    runs: [
-      Run {
-        text: if app.is_peeking { " (n)" } else { " <{app.sheet.plan.threshold}" },
-        style: small_style,
-      },
-      Run { text: " too small: {detail.small_cells}   " },
-      Run { text: if app.is_peeking { "[n]" } else { "×" }, style: covering_style },
-      Run {
-        text: " hidden to cover them: {detail.covering_cells}   hidden totals: {detail.hidden_totals}",
-      },
-    ],
-    wraps: false,
-  )
+  detail = sheet.draft.detail
+  legend: List<Run> = [
+    Run {
+      text: if app.is_peeking { " (n)" } else { " <{sheet.plan.threshold}" },
+      style: small_style,
+    },
+    Run { text: " too small: {detail.small_cells}   " },
+    Run { text: if app.is_peeking { "[n]" } else { "×" }, style: covering_style },
+    Run { text: " hidden to cover them: {detail.covering_cells}   " },
+    Run { text: "hidden totals: {detail.hidden_totals}" },
+  ]
+  ui.styled_text(legend, wraps: false)
 }
 
 fn tree_panel(edit app: App, fields: PerAxis<Text>) {

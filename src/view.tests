@@ -103,3 +103,20 @@ test "no keys break the screen, at any size" (choices: List<u8>, width: u8, heig
     expect desk.app.marked.all(node => desk.app.outline().has(node))
   }
 }
+
+test "a suggestion is previewed, and changes nothing until it's accepted" {
+  var desk = Desk.new()
+  screen = desk.press("s")
+  expect screen.contains("+35 records") and screen.contains("Ash + Bay 30 70 5 105")
+  expect desk.press("\x1b").contains("92% of 455") and desk.app.sheet.plan == Plan {}
+  expect desk.press("s{down}\r").contains("100% of 455")
+  expect desk.app.selected() == :group(["Noise + Rats"])
+  expect desk.press("s").contains("No single merge")
+  expect desk.press("u").contains("92% of 455")
+}
+
+test "S suggests only merges of the selected line" {
+  var desk = Desk.new()
+  screen = desk.press("S")
+  expect screen.contains("Ash + Bay") and not screen.contains("Noise + Rats")
+}
