@@ -6,7 +6,11 @@ import ./suggest { Suggestion }
 import ./tally { Tally }
 import ./tree { Branch, Node, Tree }
 
-pub type Dialog = new_group(typed: Text) | rename(group: Branch, typed: Text) | move(choice: Size)
+pub type Dialog =
+  | new_group(typed: Text)
+  | rename(group: Branch, typed: Text)
+  | move(choice: Size)
+  | replace_export
 
 // Merges that the analyst is looking through. `preview` is what the selected one would give.
 pub data Offer { suggestions: Frozen<List<Suggestion>>, choice: Size, preview: Frozen<Sheet> }
@@ -36,6 +40,7 @@ pub type App {
   pub is_peeking: Bool = false,
   // What came of the last key.
   pub notice: Text = "",
+  pub save_warning: Text = "",
 }
 
 pub fn App.new(take records: Tally, plan: Plan) -> App {

@@ -2,8 +2,9 @@
 import extra/term_ui as ui
 import ./app { App }
 import ./tree { Branch, Node, Refusal }
+import ./workspace { Workspace }
 
-pub fn show(edit app: App) {
+pub fn show(edit app: App, files: Workspace) {
   var open = app.dialog else return
   is_done = match edit open {
     :new_group(typed) => {
@@ -13,6 +14,7 @@ pub fn show(edit app: App) {
     :rename(group, typed) =>
       ask("Rename the group", edit typed, edit app, (edit state, name) => state.rename(group, name))
     :move(choice) => ask_destination(edit choice, edit app)
+    :replace_export => confirm_export(edit app, files)
   }
 
   app.dialog = if is_done { none } else { open }
@@ -57,4 +59,32 @@ fn attempt(edit app: App, act: fn(edit App) fails Refusal) -> Bool {
   }
 
   true
+}
+
+pub fn start_export(edit app: App, files: Workspace) {
+  is_there = files.has_export() catch e { return app.tell("Not exported: {e}") }
+  if is_there { app.dialog = :replace_export } else { export(edit app, files) }
+}
+
+fn confirm_export(edit app: App, files: Workspace) -> Bool {
+  var is_done = false
+  ui.dialog("export", "Export", () => {
+    ui.text("{files.paths.export.display()} is already there. Replace it?")
+    if ui.is_pressed(:char('y'), help: "replace") {
+      export(edit app, files)
+      is_done = true
+    }
+
+    if ui.is_pressed(:char('n'), help: "keep") or ui.is_pressed(:escape) { is_done = true }
+  })
+
+  is_done
+}
+
+fn export(edit app: App, files: Workspace) {
+  files.write_export(app.sheet.records.value, app.sheet.plan) catch e {
+    return app.tell("Not exported: {e}")
+  }
+
+  app.tell("Exported the table and its groups to {files.paths.export.display()}.")
 }

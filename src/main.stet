@@ -74,6 +74,13 @@ fn run(options: Options) -> ui.Ending {
 
   // If a signal stopped the program, it exits by that signal once main has returned.
   if received is some(signal) { Signals.exit_with_signal(signal) }
+
+  plan = state.app.sheet.plan
+  state.files.save_changes(plan) catch e {
+    Console.print(state.files.groups_json(plan))
+    fail Failure { message: "can't save the groups, so they're printed above: {e}" }
+  }
+
   ending
 }
 

@@ -53,3 +53,22 @@ test "it says why it can't start" {
   Env.arguments = ["in.csv", "--threshold", "1"]
   expect main() == 2
 }
+
+test "groups and a threshold that were set just before SIGTERM are there the next time" {
+  run_as_written()
+  Env.arguments = ["in.csv", "--threshold", "10"]
+  Stdin.after(1s, "  gWest\r")
+  Signals.after(1100ms, :term)
+  _ = main()
+
+  Env.arguments = ["in.csv"]
+  Stdin.after(1s, "eq")
+  expect main() == 0 and Fs.files["published.csv"].contains("West,hidden,hidden")
+}
+
+test "groups that can't be saved are printed at the end" {
+  run_as_written()
+  Fs.free_bytes = 0
+  Stdin.after(1s, "gWest\rq")
+  expect main() == 1 and Stdout.out.contains(`"West"`)
+}

@@ -10,6 +10,7 @@ import ./table_view { covering_style, muted, small_style }
 import ./tree { Node }
 import ./workspace { Workspace }
 
+const save_interval = 500ms
 const side_width: ui.Length = :percent(30)
 
 pub fn show(edit app: App, edit files: Workspace) {
@@ -21,16 +22,28 @@ pub fn show(edit app: App, edit files: Workspace) {
   if copy app.offer is some(offer) {
     offer_screen(edit app, offer)
   } else {
-    tree_screen(edit app, edit files)
+    tree_screen(edit app, files)
   }
 
   if ui.is_pressed(:char('v')) { app.is_peeking = not app.is_peeking }
   if ui.is_pressed(:char('q'), help: "quit") { ui.quit() }
+  autosave(edit app, edit files)
   ui.key_help()
-  dialogs.show(edit app)
+  dialogs.show(edit app, files)
 }
 
-fn tree_screen(edit app: App, edit files: Workspace) {
+// A save that fails is tried again, and the warning stays until one works.
+fn autosave(edit app: App, edit files: Workspace) {
+  if app.sheet.plan == files.saved_plan() { return app.save_warning.clear() }
+
+  if ui.every("save", save_interval) {
+    files.save_changes(app.sheet.plan) catch e { app.save_warning = "Groups not saved: {e}" }
+  }
+
+  if not app.save_warning.is_empty() { ui.text(" {app.save_warning}", style: ui.theme().error) }
+}
+
+fn tree_screen(edit app: App, files: Workspace) {
   summary(app.sheet.value)
   ui.row(height: :fill, () => {
     tree_panel(edit app, files.fields)
@@ -40,6 +53,7 @@ fn tree_screen(edit app: App, edit files: Workspace) {
 
   status_line(app, app.sheet.value)
   tree_keys(edit app)
+  if ui.is_pressed(:char('e'), help: "export") { dialogs.start_export(edit app, files) }
 }
 
 fn offer_screen(edit app: App, offer: Offer) {

@@ -120,3 +120,27 @@ test "S suggests only merges of the selected line" {
   screen = desk.press("S")
   expect screen.contains("Ash + Bay") and not screen.contains("Noise + Rats")
 }
+
+fn exported() -> Text { Fs.files["out.csv"].utf8_lossy() }
+
+test "an export hides its counts even while they're on the screen, and asks before replacing" {
+  var desk = Desk.new()
+  expect desk.press("ve").contains("Exported") and exported().contains("Ash,hidden,30,hidden,42")
+  expect desk.press("s\re").contains("Replace it?")
+  expect not desk.press("n").contains("Exported") and exported().contains("hidden")
+  expect desk.press("ey").contains("Exported")
+    and exported().contains(`"Ash + Bay","30","70","5","105"`)
+}
+
+test "a full disk is reported, and the groups are saved once there's room" {
+  var desk = Desk.new()
+  Fs.free_bytes = 0
+  expect desk.press("+e").contains("Not exported")
+  desk.session.advance(1s)
+  expect desk.press("").contains("Groups not saved")
+  expect desk.press(down).contains("Groups not saved")
+
+  Fs.free_bytes = 1 << 20
+  desk.session.advance(1s)
+  expect not desk.press("").contains("not saved") and Desk.new().app.sheet.plan.threshold == 6
+}

@@ -33,9 +33,17 @@ fn main() {
   wait_for(terminal, edit screen, "Threshold 5")
   terminal.add("+".bytes)
   wait_for(terminal, edit screen, "Threshold 6")
+  terminal.add("s\re".bytes)
+  wait_for(terminal, edit screen, "Exported")
   terminal.add("q".bytes)
 
   // Read to the end, since it can't end while the terminal's buffer is full.
   while tasks.limit_waits(10s, () => terminal.next()) is not none {}
   if not exec.wait_for_end(child) is :exited(0) { panic("it didn't end cleanly") }
+
+  if not io.read_text("published.csv").contains(`"Ash + Bay","9","9"`) {
+    panic("the export is wrong")
+  }
+
+  if not io.read_text("groups.json").contains("Ash + Bay") { panic("the groups weren't saved") }
 }
