@@ -1,4 +1,5 @@
 // The state of the interface, and what the analyst can do to it. Nothing here uses a port.
+import unicode
 import ./draft { Axis, PerAxis, Plan }
 import ./published { Threshold }
 import ./sheet { Sheet }
@@ -10,7 +11,9 @@ pub type Dialog =
   | new_group(typed: Text)
   | rename(group: Branch, typed: Text)
   | move(choice: Size)
+  | find(typed: Text)
   | replace_export
+  | help
 
 // Merges that the analyst is looking through. `preview` is what the selected one would give.
 pub data Offer { suggestions: Frozen<List<Suggestion>>, choice: Size, preview: Frozen<Sheet> }
@@ -65,6 +68,17 @@ pub fn App.move_cursor(edit self, at: Size) { @cursors.on(@axis) = at }
 fn App.select(edit self, axis: Axis, node: Node) {
   outline = @sheet.outlines.on(axis)
   @cursors.on(axis) = outline.find(node) else min(@cursors.on(axis), outline.size - 1)
+}
+
+// Selects the next item whose name has this text, going round to the top if need be.
+pub fn App.find(edit self, text: Str) {
+  wanted = unicode.lower(text)
+  for step in 1..=@outline().size {
+    at = (@cursors.on(@axis) + step) % @outline().size
+    if unicode.lower(@outline()[at].name()).contains(wanted) { return @move_cursor(at) }
+  }
+
+  @tell("Nothing in this tree has that in its name.")
 }
 
 pub fn App.switch_axis(edit self) {

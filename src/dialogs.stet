@@ -4,6 +4,24 @@ import ./app { App }
 import ./tree { Branch, Node, Refusal }
 import ./workspace { Workspace }
 
+const help_text = """
+  Up, Down     move in the tree. The table follows
+  Left, Right  move across the table
+  Tab          switch between the rows' and the columns' trees
+  /            find a name
+  Space, Esc   mark an item, or clear the marks
+  g            put the marked items in a new group
+  m            move them into a group, or out of one
+  Enter        merge a group (■), or open it (□)
+  r, d         rename or dissolve a group
+  s, S         suggest merges for the table, or for this item
+  +, -         raise or lower the threshold
+  v            view the hidden counts, on this screen only
+  u, U         undo or redo
+  e            export the table with its group definitions
+  q            quit. The groups are saved as you go
+  """
+
 pub fn show(edit app: App, files: Workspace) {
   var open = app.dialog else return
   is_done = match edit open {
@@ -14,7 +32,9 @@ pub fn show(edit app: App, files: Workspace) {
     :rename(group, typed) =>
       ask("Rename the group", edit typed, edit app, (edit state, name) => state.rename(group, name))
     :move(choice) => ask_destination(edit choice, edit app)
+    :find(typed) => ask("Find", edit typed, edit app, (edit state, text) => state.find(text))
     :replace_export => confirm_export(edit app, files)
+    :help => help()
   }
 
   app.dialog = if is_done { none } else { open }
@@ -87,4 +107,14 @@ fn export(edit app: App, files: Workspace) {
   }
 
   app.tell("Exported the table and its groups to {files.paths.export.display()}.")
+}
+
+fn help() -> Bool {
+  var is_done = false
+  ui.dialog("help", "Keys", width: :fixed(66), () => {
+    ui.text(help_text)
+    is_done = ui.is_pressed(:escape, help: "close") or ui.is_pressed(:char('?'))
+  })
+
+  is_done
 }

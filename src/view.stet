@@ -26,6 +26,7 @@ pub fn show(edit app: App, edit files: Workspace) {
   }
 
   if ui.is_pressed(:char('v')) { app.is_peeking = not app.is_peeking }
+  if ui.is_pressed(:char('?'), help: "keys") { app.dialog = :help }
   if ui.is_pressed(:char('q'), help: "quit") { ui.quit() }
   autosave(edit app, edit files)
   ui.key_help()
@@ -102,6 +103,7 @@ fn tree_keys(edit app: App) {
   if ui.is_pressed(:char('U')) { app.redo() }
   if ui.is_pressed(:char('s'), help: "suggest") { app.suggest_merges() }
   if ui.is_pressed(:char('S')) { app.suggest_for_selection() }
+  if ui.is_pressed(:char('/')) { app.dialog = :find("") }
   if ui.is_pressed(:left) { app.step_column(-1) }
   if ui.is_pressed(:right) { app.step_column(1) }
   if ui.is_pressed(:tab, help: "other tree") { app.switch_axis() }

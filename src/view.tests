@@ -144,3 +144,11 @@ test "a full disk is reported, and the groups are saved once there's room" {
   desk.session.advance(1s)
   expect not desk.press("").contains("not saved") and Desk.new().app.sheet.plan.threshold == 6
 }
+
+test "/ finds the next name that matches, and ? lists the keys" {
+  var desk = Desk.new()
+  _ = desk.press("/E\r/E\r/E\r")
+  expect desk.app.selected() == :category("Cove")
+  expect desk.press("/z\r").contains("Nothing in this tree")
+  expect desk.press("?").contains("undo or redo") and not desk.press("?").contains("undo or redo")
+}
