@@ -3,7 +3,7 @@
 import ./counts { Counts }
 
 // Counts below this are hidden. A threshold of 1 would hide nothing.
-pub type Threshold = Size where it >= 2, "must be at least 2"
+pub type Threshold = Int where it >= 2
 
 pub fn is_small(count: Int, threshold: Threshold) -> Bool { 0 < count < threshold }
 
