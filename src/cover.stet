@@ -20,12 +20,18 @@ type Cover {
   hidden: List<List<Bool>>,
   // Within one of these sets, the loops found so far lead from any point to any other.
   looped: UnionFind = UnionFind.new(),
+  is_on_a_loop: List<Bool>,
 }
 
 // Returns whether to hide each cell.
 pub fn propose(counts: Counts, threshold: Threshold) -> List<List<Bool>> {
   hidden = counts.cells.map(row => row.map(count => is_small(count, threshold)))
-  var cover = Cover { counts, hidden }
+  var cover = Cover {
+    counts,
+    hidden,
+    is_on_a_loop: List.filled(counts.height + counts.width, false),
+  }
+
   for row, cells in counts.cells {
     for column, count in cells {
       if is_small(count, threshold) { cover.put_on_loop(row, counts.height + column) }
@@ -38,8 +44,7 @@ pub fn propose(counts: Counts, threshold: Threshold) -> List<List<Bool>> {
 fn Cover.put_on_loop(edit self, row: Point, column: Point) {
   if @looped.find(row) == @looped.find(column) { return }
 
-  // The search is much quicker from the end that has fewer links.
-  (start, goal) = if @counts.width <= @counts.height { (row, column) } else { (column, row) }
+  (start, goal) = if @starts_at_row(row, column) { (row, column) } else { (column, row) }
   routes = [true, false].filter_map(is_forward => @cheapest_route(start, goal, is_forward))
   route = routes.min_by(each => each.cost) else panic("a cell makes a loop with its totals")
   for step in 1..route.points.size {
@@ -47,7 +52,16 @@ fn Cover.put_on_loop(edit self, row: Point, column: Point) {
     @hidden[at_row][at_column] = true
   }
 
-  for point in route.points { _ = @looped.union(point, goal) }
+  for point in route.points {
+    _ = @looped.union(point, goal)
+    @is_on_a_loop[point] = true
+  }
+}
+
+// A search is far quicker from the end that's on no loop yet, or else the one with fewer links.
+fn Cover.starts_at_row(self, row: Point, column: Point) -> Bool {
+  if @is_on_a_loop[row] != @is_on_a_loop[column] { return @is_on_a_loop[column] }
+  @counts.width <= @counts.height
 }
 
 fn Cover.cell_between(self, from: Point, to: Point) -> (Int, Int) {
