@@ -135,9 +135,11 @@ pub fn App.tell(edit self, notice: Str) { @notice = notice }
 
 pub fn App.step_threshold(edit self, step: Int) {
   current = @sheet.plan.threshold
-  threshold =
-    Threshold.of(current + step) else return @tell("The threshold can't go past {current}.")
-  @change_plan(Plan { ..@sheet.plan, threshold })
+  if current.checked_add(step) is some(next) and Threshold.of(next) is some(threshold) {
+    @change_plan(Plan { ..@sheet.plan, threshold })
+  } else {
+    @tell("The threshold can't go past {current}.")
+  }
 }
 
 // This moves down too, so that a run of items can be marked with one key.

@@ -152,3 +152,10 @@ test "/ finds the next name that matches, and ? lists the keys" {
   expect desk.press("/z\r").contains("Nothing in this tree")
   expect desk.press("?").contains("undo or redo") and not desk.press("?").contains("undo or redo")
 }
+
+test "the largest threshold hides everything, and can't be raised" {
+  var desk = Desk.new()
+  desk.app = App.new(town(), Plan { threshold: Int.max_value() })
+  screen = desk.press("+")
+  expect screen.contains("can't go past") and screen.contains(" 0% of 455")
+}
