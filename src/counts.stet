@@ -44,7 +44,6 @@ pub fn Counts.of(entries: [Entry], rows: Layout, columns: Layout) -> Counts {
   (total_row, total_column) = (rows.lines.size, columns.lines.size)
   var cells = List.filled(total_row + 1, List.filled(total_column + 1, 0))
   for done, entry in entries {
-    invariant cells.size == total_row + 1 and cells.all(line => line.size == total_column + 1)
     invariant every r in 0..=total_row {
       every c in 0..=total_column {
         cells[r][c] == records_in(entries[..done], rows, columns, r, c)

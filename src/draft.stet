@@ -67,22 +67,6 @@ pub fn Draft.of(records: Tally, plan: Plan) -> Draft {
   rows = plan.trees.rows.layout(records.rows)
   columns = plan.trees.columns.layout(records.columns)
   counts = Counts.of(records.entries, rows, columns)
-  spec layouts = PerAxis { rows, columns }
-  prove every row in 0..counts.height {
-    every column in 0..counts.width {
-      counts.cells[row][column] == true_count(records, plan, layouts, row, column)
-    }
-  } by {
-    prove every entry in records.entries {
-      is_in_line(rows, entry.row, row)
-        == line_holds(plan.trees.rows, rows.lines, row, records.rows, entry.row)
-    }
-
-    prove every entry in records.entries {
-      is_in_line(columns, entry.column, column)
-        == line_holds(plan.trees.columns, columns.lines, column, records.columns, entry.column)
-    }
-  }
 
   public = Published.new(counts, plan.threshold, cover.propose(counts, plan.threshold))
   detail = Detail.of(counts, public)

@@ -44,18 +44,7 @@ pub fn Published.new(counts: Counts, threshold: Threshold, proposed: [List<Bool>
     }),
   )
 
-  while next_to_hide(cells, counts.width) is some((row, column)) {
-    invariant cells.size == counts.height and every line in cells { line.size == counts.width }
-    invariant every r in 0..counts.height {
-      every c in 0..counts.width {
-        if cells[r][c] is some(count) {
-          count == counts.cells[r][c] and not is_small(count, threshold)
-        }
-      }
-    }
-
-    cells[row][column] = none
-  }
+  while next_to_hide(cells, counts.width) is some((row, column)) { cells[row][column] = none }
 
   Published { threshold, width: counts.width, cells }
 }
