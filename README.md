@@ -54,7 +54,7 @@ screen and the export, are only tested.
 ## What's only tested
 - Every hidden count has a second value that fits all that's published, even for a reader who
   combines many rows and columns and knows that zeros are never hidden.
-- The program doesn't hide much more than it has to. Its choice is cheap, but not always the cheapest.
+- The program never hides a zero, and hides few other records. It doesn't always find the fewest.
 - Suggestions reveal what they promise. Editing, undo and saving work as described.
 
 That an export doesn't replace the records or the groups is checked on every export.
