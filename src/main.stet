@@ -13,6 +13,9 @@ import ./published { Threshold }
 import ./view
 import ./workspace { Paths, Workspace }
 
+// Files are only ever replaced whole, and only by the code that checks what it's replacing.
+claim never uses files except [files.read, Workspace.save_changes, Workspace.write_export]
+
 // Groups the categories of a table, and hides its small counts. FILE is CSV, with a header and then
 // one row for each record.
 data Options {

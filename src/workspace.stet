@@ -14,6 +14,8 @@ data SavedGroups { threshold: Threshold, trees: Map<Text, Tree> }
 
 SavedGroups is Json { is_saved = true }
 
+fn SavedGroups.file_text(self) -> Text { "{json.pretty(json.encode(self))}\n" }
+
 pub type Workspace {
   pub readonly paths: Paths,
   pub readonly fields: PerAxis<Text>,
@@ -65,11 +67,11 @@ fn Workspace.with_plan(self, plan: Plan) -> SavedGroups {
 }
 
 // What the groups file holds once this plan is saved.
-pub fn Workspace.groups_json(self, plan: Plan) -> Text {
-  "{json.pretty(json.encode(@with_plan(plan)))}\n"
-}
+pub fn Workspace.groups_json(self, plan: Plan) -> Text { @with_plan(plan).file_text() }
 
 pub fn Workspace.save_changes(edit self, plan: Plan) {
+  claim never uses files except [io.update]
+
   if plan == @saved_plan() { return }
 
   text = @groups_json(plan)
@@ -87,10 +89,29 @@ pub fn Workspace.save_changes(edit self, plan: Plan) {
 pub fn Workspace.has_export(self) -> Bool { io.exists(@paths.export) }
 
 pub fn Workspace.write_export(self, records: Tally, plan: Plan) {
+  claim never uses files except [files.read, io.save, Workspace.create_missing_groups]
+  claim before io.save(path, _, _) {
+    io.is_same_file(path, @paths.records) returned false
+      and io.is_same_file(path, @paths.groups) returned false
+  }
+
+  @create_missing_groups()
   if io.is_same_file(@paths.export, @paths.records)
       or io.is_same_file(@paths.export, @paths.groups) {
     fail Conflict.export_is_input
   }
 
   io.save(@paths.export, export.to_csv(records, @fields, plan))
+}
+
+// Links, and disks that ignore case, give a file other names, which can only be recognized once it
+// exists.
+fn Workspace.create_missing_groups(self) {
+  if io.stat(@paths.groups) is not none { return }
+
+  text = @saved.file_text()
+  io.update(@paths.groups, wait: 2s, had => copy (had else text.bytes)) catch e {
+    // If no file can be made there, the export can't take its place either.
+    if e.reason is not :missing | :denied | :read_only { fail e }
+  }
 }

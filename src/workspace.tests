@@ -1,3 +1,4 @@
+import file_details
 import system { FakeDisk }
 import tasks
 import ./helpers { town }
@@ -49,4 +50,25 @@ test "an export never replaces the records or the groups" {
   expect start(out: "./in.csv").write_export(town(), Plan {}) fails :export_is_input
   expect start(out: "groups.json").write_export(town(), Plan {}) fails :export_is_input
   expect Fs.files == before
+}
+
+test "nor does it take the place of groups that haven't been saved yet" {
+  Fs.ignores_case = true
+  file_details.make_symlink("groups.json", "link.csv")
+  session = start(out: match each(0..4) {
+    0 => "groups.json"
+    1 => "./groups.json"
+    2 => "link.csv"
+    else => "Groups.json"
+  })
+
+  expect session.write_export(town(), Plan {}) fails :export_is_input
+  save_new(session, "West")
+  expect start().saved_plan() == plan_with("West")
+}
+
+test "groups that can't be saved don't hold up an export" {
+  paths = Paths { records: "in.csv", groups: "nowhere/groups.json", export: "out.csv" }
+  Workspace.open(paths, start().fields).write_export(town(), Plan {})
+  expect Fs.files.keys() == ["out.csv"]
 }
