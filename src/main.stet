@@ -41,6 +41,11 @@ type Failure { message: LogLine }
 type State { app: App, files: Workspace }
 
 fn load(options: Options) -> State {
+  // A threshold that's asked for wins over the saved one.
+  claim if succeeds and options.threshold is some(asked) {
+    result.app.sheet.plan.threshold == asked
+  }
+
   paths = Paths {
     records: options.file.path(),
     groups: options.groups?.path() else "groups.json",

@@ -72,3 +72,43 @@ test "groups that can't be saved are printed at the end" {
   Stdin.after(1s, "gWest\rq")
   expect main() == 1 and Stdout.out.contains(`"West"`)
 }
+
+fn text_of(path: Str) -> Text { Fs.files[path].utf8_lossy() }
+
+fn export_with(arguments: Str) {
+  Env.arguments = arguments.words().map(word => "{word}")
+  Stdin.after(1s, "eq")
+  expect main() == 0
+}
+
+test "--threshold wins over the saved one, and is then saved in its place" {
+  run_as_written()
+  Fs.files["in.csv"] = concat(["neighborhood,type\n", "Ash,Rats\n".repeat(7)])
+  (saved, asked) = (each(2, 5, 7, 8), each(2, 5, 7, 8))
+  Fs.files["groups.json"] = concat([`{"trees":{},"threshold":`, "{saved}}"])
+  expected: Str = if asked <= 7 { "Ash,7,7" } else { "Ash,hidden,hidden" }
+
+  export_with("in.csv --threshold {asked} --out first.csv")
+  export_with("in.csv --out second.csv")
+  expect text_of("first.csv").contains(expected) and text_of("second.csv").contains(expected)
+}
+
+test "each option chooses its column or its file, and no other file is written" {
+  run_as_written()
+  records = Fs.files["in.csv"]
+  export_with("in.csv --rows type --columns neighborhood --threshold 2 --groups g.json --out t.csv")
+  expect Fs.files.keys().sorted() == ["g.json", "in.csv", "t.csv"]
+  expect Fs.files["in.csv"] == records and text_of("g.json").contains(`"threshold": 2`)
+  expect text_of("t.csv").starts_with("type by neighborhood,Ash,Bay,Total\r\nRats,2,7,9\r\n")
+}
+
+test "the records are left alone, even if they're named as the export or the groups" {
+  run_as_written()
+  records = Fs.files["in.csv"]
+  Env.arguments = ["in.csv", "--out", "in.csv"]
+  Stdin.after(1s, "ey")
+  Stdin.after(2s, "q")
+  expect main() == 0 and Stdout.out.contains("Not exported")
+  Env.arguments = ["in.csv", "--groups", "in.csv", "--threshold", "9"]
+  expect main() == 1 and Fs.files["in.csv"] == records
+}

@@ -10,6 +10,8 @@ pub type Sheet {
   pub readonly outlines: PerAxis<List<Node>>,
   pub readonly headings: PerAxis<List<Text>>,
 }
+  // The table on the screen keeps to the threshold that's shown above it.
+  claim @draft.public.threshold == @plan.threshold
 
 pub fn Sheet.new(records: Frozen<Tally>, plan: Plan) -> Sheet {
   result = Draft.of(records.value, plan)
