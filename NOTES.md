@@ -13,6 +13,7 @@
 5. No hidden count can be worked out exactly by adding and subtracting the published ones.
 6. A suggested merge reveals just what it promised.
 7. My records are never overwritten, and my groups are never lost without my being told.
+8. A hidden count is on the screen only after I press `v`, and is never in the export.
 
 ## Other rules
 - Categories are trimmed, and otherwise compared exactly, so "Noise" and "noise" are two. An empty one is counted as "(blank)".

@@ -45,6 +45,8 @@ fn autosave(edit app: App, edit files: Workspace) {
 }
 
 fn tree_screen(edit app: App, files: Workspace) {
+  claim before table_view.draw(_, _, _, is_peeking) { is_peeking == (old app).is_peeking }
+
   summary(app.sheet.value)
   ui.row(height: :fill, () => {
     tree_panel(edit app, files.fields)
@@ -58,6 +60,8 @@ fn tree_screen(edit app: App, files: Workspace) {
 }
 
 fn offer_screen(edit app: App, offer: Offer) {
+  claim before table_view.draw(_, _, _, is_peeking) { is_peeking == (old app).is_peeking }
+
   preview = offer.preview.value
   summary(preview)
   ui.row(height: :fill, () => {

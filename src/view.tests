@@ -1,7 +1,7 @@
 // A Session runs the view with no terminal.
 import system { FakeDisk }
 import ./draft { Plan }
-import ./helpers { town }
+import ./helpers { records_of, town }
 import ./workspace { Paths }
 
 with Fs, Disk, FileInfo, FileControl = FakeDisk.new()
@@ -42,6 +42,35 @@ test "v shows the hidden counts, and hides them again" {
   var desk = Desk.new()
   expect desk.press("v").contains("Ash [10] 30 (2) 42")
   expect desk.press("v").contains("Ash × 30 <5 42")
+}
+
+// No single merge brings back all of the small counts.
+fn sparse_desk() -> Desk {
+  var desk = Desk.new()
+  desk.app = App.new(records_of([[10, 30, 2], [20, 40, 3], [1, 60, 70], [80, 1, 90]]), Plan {})
+  desk
+}
+
+fn shows_a_hidden_count(screen: Str) -> Bool {
+  any digit in 0..10 { screen.contains("({digit}") or screen.contains("[{digit}") }
+}
+
+test "a preview hides its counts too, until v is pressed" {
+  var desk = sparse_desk()
+  screen = desk.press("s")
+  expect screen.contains("Preview") and not shows_a_hidden_count(screen)
+  expect not shows_a_hidden_count(desk.press(down))
+  expect shows_a_hidden_count(desk.press("v"))
+  expect not shows_a_hidden_count(desk.press("v"))
+}
+
+test "no other key shows a hidden count, on any screen" (choices: List<u8>) {
+  keys: List<Text> =
+    [down, right, "\r", "\t", "\x1b", "gA\r"] + "sS gmrduU+-/?eyn".char_list().map(key => "{key}")
+  var desk = sparse_desk()
+  for choice in choices.first_items(30) {
+    expect not shows_a_hidden_count(desk.press(keys[choice % keys.size]))
+  }
 }
 
 test "each tree keeps its own selection" {
