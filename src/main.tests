@@ -54,6 +54,12 @@ test "it says why it can't start" {
   expect main() == 2
 }
 
+test "it names the group that a groups file has twice" {
+  Fs.files["groups.json"] =
+    copy `{"threshold":5,"trees":{"type":{"branches":{"a":["In"],"b":["N","In"]}}}}`.bytes
+  expect main() == 1 and Log.lines[0].contains("more than one group is called In")
+}
+
 test "groups and a threshold that were set just before SIGTERM are there the next time" {
   run_as_written()
   Env.arguments = ["in.csv", "--threshold", "10"]

@@ -144,6 +144,32 @@ pub fn Tree.groups(self) -> Set<Branch> {
   groups
 }
 
+// What no edit leaves behind, though a file that was written by hand could have it.
+pub type Flaw = repeated_name(Text) | merged_but_empty(Text)
+
+pub Flaw is Shown {
+  fn text(self) -> LogLine {
+    match self {
+      :repeated_name(name) => "more than one group is called {name}"
+      :merged_but_empty(name) => "the merged group {name} has no members"
+    }
+  }
+}
+
+// With either flaw, an edit could join two groups, or merge an open one, without a word.
+pub fn Tree.check(self) {
+  groups = @groups()
+  var taken = Set<Text>()
+  for group in groups {
+    name: Text = Node.group(group).name()
+    if not taken.add(name) { fail Flaw.repeated_name(name) }
+  }
+
+  for group in @merged {
+    if not groups.has(group) { fail Flaw.merged_but_empty(Node.group(group).name()) }
+  }
+}
+
 // Why an edit was refused. A refused edit changes nothing.
 pub table Refusal | message: Str {
   blank_name      | "A group needs a name."

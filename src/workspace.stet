@@ -45,6 +45,7 @@ pub fn Workspace.open(paths: Paths, fields: PerAxis<Text>) -> Workspace {
     SavedGroups { threshold: default_threshold, trees: Map() }
   }
 
+  for _, tree in saved.trees { tree.check() }
   Workspace { paths, fields, saved }
 }
 

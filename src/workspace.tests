@@ -2,6 +2,7 @@ import file_details
 import system { FakeDisk }
 import tasks
 import ./helpers { town }
+import ./tree { Flaw }
 
 with Fs, Disk, FileInfo, FileControl = FakeDisk.new()
 
@@ -29,6 +30,23 @@ test "groups follow their column, and outlast a session on other columns" {
 
 test "a file that isn't a groups file is refused" {
   Fs.files["groups.json"] = copy each("area,type", `{}`, `{"threshold":1,"trees":{}}`).bytes
+  expect start() fails json.Error { .. }
+}
+
+fn write_tree(tree: Str) {
+  Fs.files["groups.json"] = concat([`{"threshold":5,"trees":{"area":`, tree, "}}"])
+}
+
+test "groups that no edit could have made are refused" {
+  write_tree(`{"branches":{"Ash":["In"],"Bay":["N","In"]},"merged":[["In"],["N","In"]]}`)
+  expect start() fails Flaw.repeated_name("In")
+  write_tree(`{"branches":{"Ash":["In","In"]}}`)
+  expect start() fails Flaw.repeated_name("In")
+
+  // Dissolving N would merge In.
+  write_tree(`{"branches":{"Ash":["N","In"]},"merged":[["In"]]}`)
+  expect start() fails Flaw.merged_but_empty("In")
+  write_tree(`{"branches":{"Ash":["N"],"Ash":["In"]}}`)
   expect start() fails json.Error { .. }
 }
 
