@@ -1,3 +1,5 @@
+import random
+
 const places: List<Text> = ["Ash", "Bay", "Cove", "Dell"]
 
 // North holds Dell and Shore, and Shore holds Bay and Cove.
@@ -76,4 +78,117 @@ test "a refused edit changes nothing" {
   expect tree.move([:category("Ash"), :group(["North"])], ["North", "Shore"]) fails :into_itself
   expect tree.rename(["North"], "North") == ["North"]
   expect tree == nested()
+}
+
+// A plain model of the edits, in which each item points to the name of its group.
+type Item = category(Text) | group(Text)
+
+type Model { parents: Map<Item, Text> = Map(), merged: Set<Text> = Set() }
+
+fn item_of(node: Node) -> Item {
+  if node is :group(_) { :group(node.name()) } else { :category(node.name()) }
+}
+
+fn Model.groups_around(self, item: Item) -> List<Text> {
+  parent = @parents.get(item) else return []
+  @groups_around(:group(parent)) + [parent]
+}
+
+fn Model.put(edit self, item: Item, group: Text?) {
+  if group is some(name) { @parents[item] = name } else { _ = @parents.swap_remove(item) }
+}
+
+fn Model.move(edit self, items: [Item], group: Text?) {
+  outermost = items.filter(item => not @groups_around(item).any(name => items.has(:group(name))))
+  for item in outermost { @put(item, group) }
+}
+
+// Hands a group's members to another, and removes it.
+fn Model.empty_into(edit self, name: Text, group: Text?) {
+  for item in @parents.keys() {
+    if @parents.get(item) == name { @put(item, group) }
+  }
+
+  @put(:group(name), none)
+}
+
+fn Model.to_tree(self, categories: [Text]) -> Tree {
+  var tree = Tree {}
+  for category in categories {
+    branch = @groups_around(:category(category))
+    if not branch.is_empty() { tree.branches[category] = branch }
+    for at, name in branch {
+      if @merged.has(name) { tree.merged.add(branch[..at + 1]) }
+    }
+  }
+
+  tree
+}
+
+fn edit_both(
+  edit tree: Tree,
+  edit model: Model,
+  nodes: [Node],
+  target: Node,
+  name: Text,
+  kind: Int,
+) {
+  items = nodes.map(node => item_of(node))
+  group: Branch = if target is :group(branch) { branch } else { tree.parent(target) }
+  match (kind, group.last()) {
+    (0, some(last)) => {
+      tree.dissolve(group)
+      model.empty_into(last, model.groups_around(:group(last)).last())
+    }
+    (1, some(last)) => {
+      _ = tree.rename(group, name)
+      model.put(:group(name), model.groups_around(:group(last)).last())
+      model.empty_into(last, name)
+      if model.merged.has(last) { model.merged.add(name) }
+    }
+    (2, some(last)) => {
+      tree.toggle_merged(group)
+      if not model.merged.swap_remove(last) { model.merged.add(last) }
+    }
+    (3 | 4, _) => if group.any(outer => items.has(:group(outer))) {
+      expect tree.move(nodes, group) fails :into_itself
+    } else {
+      tree.move(nodes, group)
+      model.move(items, group.last())
+    }
+    else => {
+      _ = tree.add_group(nodes, name)
+      common = model.groups_around(items[0])
+        .filter(outer => items.all(item => model.groups_around(item).has(outer)))
+      model.put(:group(name), common.last())
+      model.move(items, name)
+      model.merged.add(name)
+    }
+  }
+}
+
+test "edits agree with the model, at any depth, and leave no flaw" (seed: u64) {
+  categories: List<Text> = ["a", "b", "c", "d", "e", "f", "g", "h"]
+  var rng = random.new(seed), tree = Tree {}, model = Model {}
+  for step in 0..40 {
+    outline = tree.outline(categories)
+    nodes = List.filled_by(1 + rng.below(3), _ => outline[rng.below(outline.size)])
+    edit_both(
+      edit tree,
+      edit model,
+      nodes,
+      outline[rng.below(outline.size)],
+      "{step}",
+      rng.below(8),
+    )
+    expect tree == model.to_tree(categories)
+    expect tree.check() succeeds
+  }
+}
+
+test "a category goes all the way into a deep group" {
+  var tree = Tree {}
+  tree.branches["Bay"] = ["City", "North", "Shore", "Pier"]
+  tree.move([:category("Ash")], ["City", "North", "Shore", "Pier"])
+  expect sketch(tree) == "<City> .<North> ..<Shore> ...<Pier> ....Ash ....Bay Cove Dell"
 }
