@@ -201,19 +201,103 @@ pub fn Tree.add_group(edit self, nodes: [Node], name: Str) -> Branch {
   branch
 }
 
+// Whether the group at this depth of `branch` is one of the nodes, and no group around it is.
+spec fn is_outermost_of(nodes: [Node], branch: [Text], depth: Int) -> Bool {
+  (any node in nodes { node is :group(group) and group == branch[..depth] })
+    and is_outside(nodes, branch, depth - 1)
+}
+
+// Whether none of the nodes is a group of `branch`, as far as this depth.
+spec fn is_outside(nodes: [Node], branch: [Text], depth: Int) -> Bool {
+  every outer in 1..=depth {
+    every node in nodes { not (node is :group(group) and group == branch[..outer]) }
+  }
+}
+
 // A node that's inside another of the nodes stays inside it.
 pub fn Tree.move(edit self, nodes: [Node], destination: Branch) {
+  claim fails == any node in nodes { node is :group(group) and destination.starts_with(group) }
+  claim if fails { identical(self, old self) }
+
+  // A group takes all that's in it along.
+  claim every category: Text {
+    was = (old self).branch_of(category)
+    every depth in 1..=was.size {
+      if succeeds and is_outermost_of(nodes, was, depth) {
+        @branch_of(category) == destination + was[depth - 1..]
+      }
+    }
+  }
+
+  // Any other category goes to the destination if it's one of the nodes, and otherwise stays put.
+  claim every category: Text {
+    was = (old self).branch_of(category)
+    if succeeds and is_outside(nodes, was, was.size) {
+      @branch_of(category) == if nodes.has(:category(category)) { destination } else { was }
+    }
+  }
+
   if is_within_any(destination, nodes) { fail Refusal.into_itself }
 
-  outermost = nodes.filter(node => not is_within_any(@parent(node), nodes))
-  for node in outermost {
-    match node {
-      :category(name) => @branches[name] = copy destination
-      :group(branch) => @replace_prefix(branch, (copy destination) + branch.last_items(1))
+  before = copy self
+  @carry_groups(nodes, destination)
+  spec carried_tree = self
+  for done, node in nodes {
+    invariant every category: Text {
+      was = before.branch_of(category)
+      @branch_of(category)
+        == if nodes[..done].has(:category(category)) and is_outside(nodes, was, was.size) {
+          destination
+        } else {
+          carried_tree.branch_of(category)
+        }
+    }
+
+    if node is :category(name) and carried(before.branch_of(name), nodes, destination) is none {
+      @branches[name] = copy destination
     }
   }
 
   @tidy()
+}
+
+fn Tree.carry_groups(edit self, nodes: [Node], destination: Branch) {
+  claim every category: Text {
+    was = (old self).branch_of(category)
+    if is_outside(nodes, was, was.size) { @branch_of(category) == was }
+  }
+
+  claim every category: Text {
+    was = (old self).branch_of(category)
+    every depth in 1..=was.size {
+      if is_outermost_of(nodes, was, depth) {
+        @branch_of(category) == destination + was[depth - 1..]
+      }
+    }
+  }
+
+  for _, edit branch in @branches { branch = carried(branch, nodes, destination) else branch }
+  @merged = Set.of(@merged.map(group => carried(group, nodes, destination) else group))
+}
+
+// Where a branch ends up when the outermost of the nodes on it moves, or none if none is on it.
+fn carried(branch: [Text], nodes: [Node], destination: Branch) -> Branch? {
+  claim (result is none) == is_outside(nodes, branch, branch.size)
+  claim every depth in 1..=branch.size {
+    if is_outermost_of(nodes, branch, depth) {
+      result is some(now) and now == destination + branch[depth - 1..]
+    }
+  }
+
+  for depth in 0..branch.size {
+    invariant is_outside(nodes, branch, depth)
+
+    if nodes.any(node => node is :group(group) and group == branch[..depth + 1]) {
+      return destination + branch[depth..]
+    }
+  }
+
+  none
 }
 
 fn is_within_any(branch: [Text], nodes: [Node]) -> Bool {
@@ -222,12 +306,30 @@ fn is_within_any(branch: [Text], nodes: [Node]) -> Bool {
 
 // Removes a group, and leaves its members where it was.
 pub fn Tree.dissolve(edit self, group: Branch) {
+  claim every category: Text {
+    was = (old self).branch_of(category)
+    @branch_of(category)
+      == if was.starts_with(group) { was[..group.size - 1] + was[group.size..] } else { was }
+  }
+
   @merged.swap_remove(group)
   @replace_prefix(group, @parent(:group(group)))
   @tidy()
 }
 
 pub fn Tree.rename(edit self, group: Branch, name: Str) -> Branch {
+  claim if fails { identical(self, old self) }
+  claim if succeeds {
+    result.size == group.size and result[..group.size - 1] == group[..group.size - 1]
+  }
+
+  claim if succeeds {
+    every category: Text {
+      was = (old self).branch_of(category)
+      @branch_of(category) == if was.starts_with(group) { result + was[group.size..] } else { was }
+    }
+  }
+
   if group.last() == unicode.trim(name) { return group }
 
   var renamed = @parent(:group(group))
@@ -241,6 +343,13 @@ pub fn Tree.toggle_merged(edit self, group: Branch) {
 }
 
 fn Tree.replace_prefix(edit self, from: Branch, to: Branch) {
+  require from.size > 0
+
+  claim every category: Text {
+    was = (old self).branch_of(category)
+    @branch_of(category) == if was.starts_with(from) { to + was[from.size..] } else { was }
+  }
+
   for _, edit branch in @branches { branch = with_prefix_replaced(branch, from, to) }
   @merged = Set.of(@merged.map(branch => with_prefix_replaced(branch, from, to)))
 }
@@ -251,6 +360,8 @@ fn with_prefix_replaced(branch: Branch, from: Branch, to: Branch) -> Branch {
 
 // A group ends when its last member leaves.
 fn Tree.tidy(edit self) {
+  claim every category: Text { @branch_of(category) == (old self).branch_of(category) }
+
   @branches.retain((_, branch) => not branch.is_empty())
   @merged.retain_all(@groups())
 }
