@@ -29,6 +29,19 @@ test "the table is followed by its definitions, which leave out categories that 
     """
 }
 
+test "the columns' groups come from their own tree, even for a name that's in both" {
+  var pairs = Map<(Text, Text), Size>(), plan = Plan {}
+  pairs[("Other", "Other")] = 9
+  plan.trees.rows.branches["Other"] = ["West"]
+  plan.trees.columns.branches["Other"] = ["Street", "Minor", "Rest"]
+  plan.trees.columns.toggle_merged(["Street", "Minor"])
+  expect to_csv(Tally.of(pairs), titles, plan).lines()[4..] == [
+    "Field,Category,Counted under,Group level 1,Group level 2,Group level 3",
+    "area,Other,Other,West,,",
+    "type,Other,Minor,Street,Minor,Rest",
+  ]
+}
+
 test "a category can't run as a formula in a spreadsheet" {
   var pairs = Map<(Text, Text), Size>()
   pairs[("=1+1", "@a,b")] = 9
@@ -70,6 +83,11 @@ test "the file keeps every rule, however the groups are edited" (seed: u64) {
   (top, bottom) = to_csv(records, titles, plan).cut_text("\r\n\r\n")
   grid = csv.rows(top, ',')
   definitions = csv.rows(bottom else panic("there are no definitions"), ',')
+  expect definitions.size == 1 + records.rows.size + records.columns.size
+  for row in definitions[1..] {
+    expect_definition(row, if row[0] == "area" { plan.trees.rows } else { plan.trees.columns })
+  }
+
   (total_row, total_column) = (grid.size - 1, grid[0].size - 1)
   var truth = List.filled(grid.size, List.filled(grid[0].size, 0))
   for (area, kind) in originals {
@@ -89,6 +107,19 @@ test "the file keeps every rule, however the groups are edited" (seed: u64) {
       expect truth[row][column] == 0 or truth[row][column] >= plan.threshold
     }
   }
+}
+
+// A category is listed with its groups, under the outermost one that's merged or else its own name.
+fn expect_definition(row: [Text], tree: Tree) {
+  groups = tree.branches.get(row[1]) else []
+  expect row[3..] == groups + List.filled(row.size - 3 - groups.size, "")
+
+  var name = copy row[1]
+  for at, group in reverse groups {
+    if tree.merged.has(groups[..at + 1]) { name = group }
+  }
+
+  expect row[2].cut(' ').0 == name.cut(' ').0  // What follows a space keeps headings apart.
 }
 
 fn only_position(labels: [Text], definitions: [List<Text>], field: Str, category: Str) -> Int {
