@@ -11,27 +11,48 @@ pub data Entry { row: Size, column: Size, count: Size }
 pub data Tally { rows: List<Text>, columns: List<Text>, entries: List<Entry> }
   where entries.all(entry => entry.row < rows.size and entry.column < columns.size)
 
+// How many records the tally has for this row's and this column's category.
+spec fn Tally.count_of(self, pair: (Text, Text)) -> Int {
+  @entries.sum(entry => {
+    if @rows.get(entry.row) == pair.0 and @columns.get(entry.column) == pair.1 {
+      entry.count
+    } else {
+      0
+    }
+  })
+}
+
 // The categories are put in order of name, since the order of the records could give something
 // away.
 pub fn Tally.of(counts: Map<(Text, Text), Size>) -> Tally {
-  rows = positions(counts.map((pair, _) => pair.0))
-  columns = positions(counts.map((pair, _) => pair.1))
-  entries = counts.map((pair, count) => Entry {
-    row: rows.get(pair.0) else panic("every row has a position"),
-    column: columns.get(pair.1) else panic("every column has a position"),
-    count,
-  })
+  claim every pair: (Text, Text) { result.count_of(pair) == (counts.get(pair) else 0) }
+
+  rows = in_order(counts.map((pair, _) => pair.0))
+  columns = in_order(counts.map((pair, _) => pair.1))
+  var entries = List<Entry>()
+  for pair, count in counts {
+    invariant every wanted: (Text, Text) {
+      entries.sum(entry => {
+        if rows.keys().get(entry.row) == wanted.0 and columns.keys().get(entry.column) == wanted.1 {
+          entry.count
+        } else {
+          0
+        }
+      }) == if _rest.has(wanted) { 0 } else { counts.get(wanted) else 0 }
+    }
+
+    entries.push(Entry {
+      row: rows.position(pair.0) else panic("every row has a position"),
+      column: columns.position(pair.1) else panic("every column has a position"),
+      count,
+    })
+  }
 
   Tally { rows: rows.keys(), columns: columns.keys(), entries }
 }
 
-fn positions(categories: [Text]) -> Map<Text, Size> {
-  var found = Map<Text, Size>()
-  for at, name in Set.of(categories).keys().sorted_by(name => names.sort_key(name)) {
-    found[name] = at
-  }
-
-  found
+fn in_order(categories: [Text]) -> Set<Text> {
+  Set.of(Set.of(categories).keys().sorted_by(name => names.sort_key(name)))
 }
 
 pub type Problem =
@@ -67,36 +88,129 @@ fn find_column(header: [Text], name: Str) -> Size {
 // Where the two categories are in each row of the file.
 data Header { row_at: Size, column_at: Size, width: Size }
 
+// A proof's texts can be of any length, though no real one is longer than this.
+spec fn cell_at(cells: [Text], at: Int) -> Text? {
+  if cells.get(at) is some(cell) and cell.size <= Size.max_items() { cell } else { none }
+}
+
+spec fn is_column_called(cells: [Text], at: Int, name: Str) -> Bool {
+  cell_at(cells, at) is some(cell)
+    and name.size <= Size.max_items()
+    and column_key(cell) == column_key(name)
+}
+
+spec fn Header.finds(self, cells: [Text], row_field: Str, column_field: Str) -> Bool {
+  is_column_called(cells, @row_at, row_field) and is_column_called(cells, @column_at, column_field)
+}
+
 fn Header.read(cells: [Text], row_field: Str, column_field: Str) -> Header {
+  claim if succeeds { result.finds(cells, row_field, column_field) }
+
   (row_at, column_at) = (find_column(cells, row_field), find_column(cells, column_field))
   if row_at == column_at { fail Problem.same_column }
   Header { row_at, column_at, width: cells.size }
 }
 
+spec fn is_record_of(pair: (Text, Text), cells: [Text], header: Header) -> Bool {
+  cell_at(cells, header.row_at) is some(row)
+    and cell_at(cells, header.column_at) is some(column)
+    and names.category(row) == pair.0
+    and names.category(column) == pair.1
+}
+
+// Counts a file a row at a time. Only proofs keep the rows themselves.
+type Counter {
+  row_field: Text,
+  column_field: Text,
+  header: Header? = none,
+  counts: Map<(Text, Text), Size> = Map(),
+  row_number: Int = 0,
+  rows: ProofOnly<List<List<Text>>> = proof_only([]),
+}
+  claim if @header is none { @rows.size == 0 and @counts.size == 0 }
+  claim if @header is some(header) {
+    @rows.size > 0 and header.finds(@rows[0], @row_field, @column_field)
+  }
+  claim if @header is some(header) {
+    @rows.size > 0 and every pair: (Text, Text) {
+      (@counts.get(pair) else 0) == @rows[1..].count(cells => is_record_of(pair, cells, header))
+    }
+  }
+
+fn Counter.add(edit self, cells: List<Text>) {
+  claim @row_field == old @row_field and @column_field == old @column_field
+  claim if succeeds { @rows == old @rows + [cells] }
+
+  @row_number += 1
+  if @header is some(header) {
+    if cells.size != header.width { fail Problem.wrong_cell_count(@row_number) }
+    pair: (Text, Text) =
+      (names.category(cells[header.row_at]), names.category(cells[header.column_at]))
+    @counts.get_or_insert(pair, 0) += 1
+    prove (@rows + [cells])[1..] == @rows[1..] + [cells]
+    prove every other: (Text, Text) { is_record_of(other, cells, header) == (other == pair) }
+  } else {
+    @header = Header.read(cells, @row_field, @column_field)
+  }
+
+  @rows = proof_only(@rows + [cells])
+}
+
+fn parse_rows(edit reader: csv.ChunkReader, chunk: List<u8>?) -> List<List<Text>> {
+  if chunk is some(bytes) { reader.add(bytes) } else { reader.end() }
+}
+
+spec fn rows_parsed() -> [List<Text>] { parse_rows.calls.flat_map(call => call.result else []) }
+
+spec fn Tally.counts_file(
+  self,
+  file: [List<Text>],
+  header: Header,
+  row_field: Str,
+  column_field: Str,
+) -> Bool {
+  file.size > 0 and header.finds(file[0], row_field, column_field) and every pair: (Text, Text) {
+    @count_of(pair) == file[1..].count(cells => is_record_of(pair, cells, header))
+  }
+}
+
 // `next_chunk` gives the file a piece at a time, and none at its end. A damaged row fails the whole
 // file, since skipping it would leave a record out of the table.
 pub fn read<E>(row_field: Str, column_field: Str, next_chunk: fn() -> List<u8>? fails E) -> Tally {
-  var reader = csv.chunk_reader(',', system.no_limit)
-  var counts = Map<(Text, Text), Size>(), header: Header? = none, row_number = 0
-  loop {
-    chunk = next_chunk()
-    rows = if chunk is some(bytes) { reader.add(bytes) } else { reader.end() }
-    for cells in rows {
-      row_number += 1
-      known = header else {
-        header = Header.read(cells, row_field, column_field)
-        continue
-      }
+  // The file is read to its end, and each row after the first is counted once, under its own two
+  // categories.
+  claim if succeeds {
+    last parse_rows(_, final_chunk) returned _ and final_chunk is none
+  }
 
-      if cells.size != known.width { fail Problem.wrong_cell_count(row_number) }
-      pair: (Text, Text) =
-        (names.category(cells[known.row_at]), names.category(cells[known.column_at]))
-      counts.get_or_insert(pair, 0) += 1
+  claim if succeeds {
+    any header: Header {
+      result.counts_file(rows_parsed(), header, row_field, column_field)
+    }
+  }
+
+  var reader = csv.chunk_reader(',', system.no_limit)
+  var counter = Counter { row_field, column_field }
+  loop {
+    invariant counter.rows == rows_parsed()
+    invariant counter.row_field == row_field and counter.column_field == column_field
+
+    chunk = next_chunk()
+    spec earlier = rows_parsed()
+    rows = parse_rows(edit reader, chunk)
+    for done, cells in rows {
+      invariant counter.rows == earlier + rows[..done]
+      invariant counter.row_field == row_field and counter.column_field == column_field
+
+      counter.add(cells)
     }
 
     if chunk is none { break }
   }
 
-  if counts.is_empty() { fail Problem.no_records }
-  Tally.of(counts)
+  if counter.counts.is_empty() { fail Problem.no_records }
+  tally = Tally.of(counter.counts)
+  prove counter.header is some(header)
+    and tally.counts_file(rows_parsed(), header, row_field, column_field)
+  tally
 }

@@ -33,3 +33,23 @@ test "a file that can't be counted in full is refused" {
     ..,
   }
 }
+
+type Spelling = Int where 0 <= it < 6
+type ChunkSize = Int where 1 <= it <= 40
+
+test "every row of a file is counted once, whatever is in its cells" (
+  records: List<(Spelling, Spelling)>,
+  chunk_size: ChunkSize,
+) {
+  if records.is_empty() { return }
+
+  written: List<Text> = ["a", " a ", "A", "", "\"b,\r\n\"\"c\"", "area"]
+  meant: List<Text> = ["a", "a", "A", "(blank)", "b,\r\n\"c", "area"]
+  text = "type,area\n" + records.map(((area, kind)) => "{written[kind]},{written[area]}").join("\n")
+  tally = read_in_chunks(text, chunk_size)
+  counted = tally.entries.flat_map(entry => {
+    List.filled(entry.count, "{tally.rows[entry.row]}|{tally.columns[entry.column]}")
+  })
+
+  expect counted.sorted() == records.map(((area, kind)) => "{meant[area]}|{meant[kind]}").sorted()
+}
