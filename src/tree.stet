@@ -319,9 +319,7 @@ pub fn Tree.dissolve(edit self, group: Branch) {
 
 pub fn Tree.rename(edit self, group: Branch, name: Str) -> Branch {
   claim if fails { identical(self, old self) }
-  claim if succeeds {
-    result.size == group.size and result[..group.size - 1] == group[..group.size - 1]
-  }
+  claim if succeeds { result == group[..group.size - 1] + [unicode.trim(name)] }
 
   claim if succeeds {
     every category: Text {
