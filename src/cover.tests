@@ -1,39 +1,9 @@
-import random
-import ./helpers { sketch, with_totals }
+import ./helpers { drawn_table, given_away, sketch, with_totals }
 import ./published { Published }
 
 fn publish(rows: [List<Int>], threshold: Threshold = 5) -> List<List<Int?>> {
   counts = with_totals(rows)
   Published.new(counts, threshold, propose(counts, threshold)).cells
-}
-
-// Plays a reader who knows that zeros are never hidden, by trying every table that's within 1 of
-// the true one. Returns the hidden cells that have the same value in all the tables that fit.
-fn given_away(rows: [List<Int>], public: [List<Int?>]) -> List<(Int, Int)> {
-  truth = with_totals(rows)
-  var hidden = List<(Int, Int)>(), shown = List<(Int, Int)>()
-  for row, cells in public {
-    for column, cell in cells {
-      if cell is none { hidden.push((row, column)) } else { shown.push((row, column)) }
-    }
-  }
-
-  unknowns = hidden.filter(((row, column)) => row < rows.size and column < rows[0].size)
-  var certain = copy hidden, guess = copy rows
-  for attempt in 0..3.pow(unknowns.size) {
-    if certain.is_empty() { break }
-    for place, (row, column) in unknowns {
-      guess[row][column] = rows[row][column] + [0, 1, -1][attempt / 3.pow(place) % 3]
-    }
-
-    if unknowns.any(((row, column)) => guess[row][column] < 1) { continue }
-    other = with_totals(guess).cells
-    if shown.all(((row, column)) => public[row][column] == other[row][column]) {
-      certain.retain(((row, column)) => other[row][column] == truth.cells[row][column])
-    }
-  }
-
-  certain
 }
 
 test "the cheapest rectangle is hidden, and zeros and totals are spared" {
@@ -68,14 +38,6 @@ test "a cell that adding two rows and subtracting two columns would give away is
 type Side = Int where 1 <= it <= 3
 type LongSide = Int where 1 <= it <= 12
 type Limit = Int where 2 <= it <= 12
-
-fn drawn_table(height: Size, width: Size, seed: u64) -> List<List<Int>> {
-  var rng = random.new(seed)
-  List.filled_by(
-    height,
-    _ => List.filled_by(width, _ => [0, 0, 1, 1, 2, 4, 5, 9, 30, 70][rng.below(10)]),
-  )
-}
 
 test "no hidden count can be worked out" (height: Side, width: Side, seed: u64, threshold: Limit) {
   rows = drawn_table(height, width, seed)

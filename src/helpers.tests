@@ -1,3 +1,4 @@
+import random
 import ./counts { Counts }
 import ./tally { Tally }
 
@@ -33,4 +34,41 @@ pub fn records_of(rows: [List<Int>]) -> Tally {
 // Ash and Bay each have few Rats, but enough between them.
 pub fn town() -> Tally {
   records_of([[10, 30, 2], [20, 40, 3], [50, 60, 70], [80, 0, 90]])
+}
+
+// Plays a reader who knows that zeros are never hidden, by trying every table that's within 1 of
+// the true one. Returns the hidden cells that have the same value in all the tables that fit.
+pub fn given_away(rows: [List<Int>], public: [List<Int?>]) -> List<(Int, Int)> {
+  truth = with_totals(rows)
+  var hidden = List<(Int, Int)>(), shown = List<(Int, Int)>()
+  for row, cells in public {
+    for column, cell in cells {
+      if cell is none { hidden.push((row, column)) } else { shown.push((row, column)) }
+    }
+  }
+
+  unknowns = hidden.filter(((row, column)) => row < rows.size and column < rows[0].size)
+  var certain = copy hidden, guess = copy rows
+  for attempt in 0..3.pow(unknowns.size) {
+    if certain.is_empty() { break }
+    for place, (row, column) in unknowns {
+      guess[row][column] = rows[row][column] + [0, 1, -1][attempt / 3.pow(place) % 3]
+    }
+
+    if unknowns.any(((row, column)) => guess[row][column] < 1) { continue }
+    other = with_totals(guess).cells
+    if shown.all(((row, column)) => public[row][column] == other[row][column]) {
+      certain.retain(((row, column)) => other[row][column] == truth.cells[row][column])
+    }
+  }
+
+  certain
+}
+
+pub fn drawn_table(height: Size, width: Size, seed: u64) -> List<List<Int>> {
+  var rng = random.new(seed)
+  List.filled_by(
+    height,
+    _ => List.filled_by(width, _ => [0, 0, 1, 1, 2, 4, 5, 9, 30, 70][rng.below(10)]),
+  )
 }

@@ -1,0 +1,41 @@
+import random
+import ./helpers { drawn_table, given_away, with_totals }
+
+// Hides only what SPEC.md's rules ask for.
+fn unaided(counts: Counts) -> Published {
+  Published.new(counts, 5, counts.cells.map(row => row.map(_ => false)))
+}
+
+fn passes_unaided(rows: [List<Int>]) -> Bool {
+  passes(with_totals(rows), unaided(with_totals(rows)))
+}
+
+test "it refuses a count that can be worked out, though no hidden cell is alone" {
+  expect passes_unaided([[1, 2, 9], [2, 1, 9], [9, 9, 9]])
+  expect not passes_unaided([[1, 1, 9], [1, 1, 9], [9, 9, 9]])
+  expect not passes_unaided([[2, 2, 3, 9], [2, 2, 9, 9], [9, 9, 2, 2], [9, 9, 2, 2]])
+}
+
+test "it finds a loop that goes through every row" {
+  size = 300
+  expect passes_unaided(List.filled_by(size, row => List.filled_by(size, column => {
+    if column == row { 1 } else if column == (row + 1) % size { 4 } else { 0 }
+  })))
+}
+
+type Side = Int where 1 <= it <= 3
+
+test "it agrees with a reader who tries every table" (height: Side, width: Side, seed: u64) {
+  rows = drawn_table(height, width, seed)
+  counts = with_totals(rows)
+  var rng = random.new(seed +% 1)
+  proposed = counts.cells.map(row => row.map(count => count > 0 and rng.below(3) == 0))
+  public = Published.new(counts, 5, proposed)
+  hides_a_zero = any row in 0..=height {
+    any column in 0..=width {
+      counts.cells[row][column] == 0 and public.cells[row][column] is none
+    }
+  }
+
+  expect passes(counts, public) == (not hides_a_zero and given_away(rows, public.cells) == [])
+}

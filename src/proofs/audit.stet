@@ -1,0 +1,157 @@
+// Why changes that pass the audit's check give a second table that fits all that's published.
+part of audit
+
+spec fn net_in(changes: [Change], top: Int, bottom: Int, left: Int, right: Int) -> Int {
+  changes.sum(change => {
+    if top <= change.row < bottom and left <= change.column < right { change.amount } else { 0 }
+  })
+}
+
+spec fn net_at(changes: [Change], row: Int, column: Int) -> Int {
+  net_in(changes, row, row + 1, column, column + 1)
+}
+
+spec fn keeps_row(changes: [Change], row: Int, total_column: Int) -> Bool {
+  net_in(changes, row, row + 1, 0, total_column) == net_at(changes, row, total_column)
+}
+
+spec fn keeps_column(changes: [Change], column: Int, total_row: Int) -> Bool {
+  net_in(changes, 0, total_row, column, column + 1) == net_at(changes, total_row, column)
+}
+
+spec fn is_unnoticed(
+  changes: [Change],
+  row: Int,
+  column: Int,
+  counts: Counts,
+  public: Published,
+) -> Bool {
+  0 <= row < counts.height
+    and 0 <= column < counts.width
+    and counts.height == public.cells.size
+    and counts.width == public.width
+    and public.cells[row][column] is none
+    and net_at(changes, row, column) != 0
+    and counts.cells[row][column] + net_at(changes, row, column) >= 1
+    and keeps_row(changes, row, counts.width - 1)
+    and keeps_column(changes, column, counts.height - 1)
+}
+
+spec fn are_uncertain(is_cleared: [List<Bool>], public: Published) -> Bool {
+  is_cleared.size == public.cells.size and every row, flags in is_cleared {
+    flags.size == public.width and every column, flag in flags {
+      if flag { is_uncertain(public, row, column) }
+    }
+  }
+}
+
+spec fn changed(counts: Counts, changes: [Change]) -> List<List<Int>> {
+  opaque
+
+  claim result.size == counts.height and every row in result { row.size == counts.width }
+  claim every row in 0..counts.height {
+    every column in 0..counts.width {
+      result[row][column] == counts.cells[row][column] + net_at(changes, row, column)
+    }
+  }
+
+  range_list(0, counts.height).map(row => {
+    range_list(0, counts.width)
+      .map(column => counts.cells[row][column] + net_at(changes, row, column))
+  })
+}
+
+proof fn row_sum_changes(was: [Int], now: [Int], changes: [Change], row: Int, end: Int) {
+  require 0 <= end <= was.size, now.size == was.size
+  require every column in 0..end { now[column] == was[column] + net_at(changes, row, column) }
+  claim now[..end].sum() == was[..end].sum() + net_in(changes, row, row + 1, 0, end)
+
+  if end > 0 {
+    row_sum_changes(was, now, changes, row, end - 1)
+    prove net_in(changes, row, row + 1, 0, end)
+      == net_in(changes, row, row + 1, 0, end - 1) + net_at(changes, row, end - 1)
+  }
+}
+
+proof fn column_sum_changes(was: [Int], now: [Int], changes: [Change], column: Int, end: Int) {
+  require 0 <= end <= was.size, now.size == was.size
+  require every row in 0..end { now[row] == was[row] + net_at(changes, row, column) }
+  claim now[..end].sum() == was[..end].sum() + net_in(changes, 0, end, column, column + 1)
+
+  if end > 0 {
+    column_sum_changes(was, now, changes, column, end - 1)
+    prove net_in(changes, 0, end, column, column + 1)
+      == net_in(changes, 0, end - 1, column, column + 1) + net_at(changes, end - 1, column)
+  }
+}
+
+proof fn untouched_is_unchanged(changes: [Change], top: Int, bottom: Int, left: Int, right: Int) {
+  claim net_in(changes, top, bottom, left, right) == 0
+    or any change in changes { top <= change.row < bottom and left <= change.column < right }
+}
+
+proof fn changed_table_fits(changes: [Change], counts: Counts, public: Published) {
+  require fits(counts.cells, public), counts.width == public.width
+  require every change in changes {
+    is_unnoticed(changes, change.row, change.column, counts, public)
+  }
+
+  claim fits(changed(counts, changes), public)
+
+  now = changed(counts, changes)
+  (total_row, total_column) = (counts.height - 1, counts.width - 1)
+  prove every row in 0..counts.height { adds_up(now[row]) } by {
+    untouched_is_unchanged(changes, row, row + 1, 0, total_column)
+    untouched_is_unchanged(changes, row, row + 1, total_column, total_column + 1)
+    prove keeps_row(changes, row, total_column)
+    row_sum_changes(counts.cells[row], now[row], changes, row, total_column)
+  }
+
+  prove every column in 0..counts.width { adds_up(now.map(row => row[column])) } by {
+    untouched_is_unchanged(changes, 0, total_row, column, column + 1)
+    untouched_is_unchanged(changes, total_row, total_row + 1, column, column + 1)
+    prove keeps_column(changes, column, total_row)
+    column_sum_changes(
+      counts.cells.map(row => row[column]),
+      now.map(row => row[column]),
+      changes,
+      column,
+      total_row,
+    )
+  }
+
+  prove every row in 0..counts.height {
+    every column in 0..counts.width {
+      net_at(changes, row, column) == 0 or is_unnoticed(changes, row, column, counts, public)
+    }
+  } by {
+    untouched_is_unchanged(changes, row, row + 1, column, column + 1)
+  }
+}
+
+proof fn two_guesses(one: Guess, other: Guess, public: Published, row: Int, column: Int) {
+  require fits(one.cells, public), fits(other.cells, public)
+  require 0 <= row < public.cells.size, 0 <= column < public.width
+  require one.cells[row][column] != other.cells[row][column]
+  claim is_uncertain(public, row, column) by { unfold is_uncertain(public, row, column) }
+}
+
+proof fn changed_cells_are_uncertain(changes: [Change], counts: Counts, public: Published) {
+  require fits(counts.cells, public), counts.width == public.width
+  require every change in changes {
+    is_unnoticed(changes, change.row, change.column, counts, public)
+  }
+
+  claim every change in changes { is_uncertain(public, change.row, change.column) }
+
+  changed_table_fits(changes, counts, public)
+  prove every change in changes { is_uncertain(public, change.row, change.column) } by {
+    two_guesses(
+      Guess { cells: counts.cells },
+      Guess { cells: changed(counts, changes) },
+      public,
+      change.row,
+      change.column,
+    )
+  }
+}
