@@ -28,4 +28,5 @@
 - Groups are saved by column name, so they apply to any file with that column. A grouped category with no records stays in the tree, but isn't in the table or the export.
 - A groups file is refused if two groups of one tree have the same name, or a merged group has no members.
 - A groups file that can't be read, or that something else has changed, is never saved over. Groups that can't be saved are printed at exit, with exit code 1.
+- An export is refused if its audit can't find a second value for every hidden count. Only a bug could cause that.
 - Undo lasts until the program ends. An export asks before it replaces a file, and creates the groups file first if there's none.

@@ -1,3 +1,5 @@
+import random
+import ./audit
 import ./helpers { drawn_table, given_away, sketch, with_totals }
 import ./published { Published }
 
@@ -57,4 +59,21 @@ test "a proposal is complete, and hides no zero" (
   for row, cells in counts.cells {
     for column, count in cells { expect count > 0 or not proposed[row][column] }
   }
+}
+
+type AuditedSide = Int where 1 <= it <= 24
+
+// Long loops need a table that's mostly zeros, and one-way links need many counts of 1, so each
+// table has its own mix.
+test "larger tables pass the audit" (
+  height: AuditedSide,
+  width: AuditedSide,
+  seed: u64,
+  threshold: Limit,
+) {
+  var rng = random.new(seed)
+  mix = [0, 0, 1, 2, 4, 9, 70].flat_map(count => List.filled(rng.below(6), count)) + [0, 1]
+  counts =
+    with_totals(List.filled_by(height, _ => List.filled_by(width, _ => mix[rng.below(mix.size)])))
+  expect audit.passes(counts, Published.new(counts, threshold, propose(counts, threshold)))
 }

@@ -1,20 +1,36 @@
 // The file that's published: the table, a blank line, and the definitions of its groups. They share
 // one file so that a table can't be found beside the definitions of another.
 import csv
+import ./audit
 import ./draft { Axis, Draft, PerAxis, Plan, categories, headings }
 import ./published { Published }
 import ./tally { Tally }
 import ./tree { Layout }
 
+// Only a bug in choosing the hidden cells could cause this.
+pub data FailedAudit {}
+
+pub FailedAudit is Shown {
+  fn text(self) -> LogLine {
+    "a hidden count might be worked out, which is a bug in this program"
+  }
+}
+
 // `fields` names the columns of the records that the table's rows and columns come from.
 pub fn to_csv(records: Tally, fields: PerAxis<Text>, plan: Plan) -> Text {
+  claim before table_csv(public, _, _) { public.threshold == plan.threshold }
+
   result = Draft.of(records, plan)
+  if not audit.passes(result.counts, result.public) { fail FailedAudit {} }
+
   cells = table_csv(result.public, result.layouts, fields)
   "{cells}\r\n{definitions_csv(records, plan, result.layouts, fields)}"
 }
 
 // Every hidden cell is written the same way, so as not to say which are the small ones.
 fn table_csv(public: Published, layouts: PerAxis<Layout>, fields: PerAxis<Text>) -> Text {
+  proved require audit.gives_nothing_away(public)
+
   var out = csv.Writer.for_people(',')
   out.write_row(["{fields.rows} by {fields.columns}"] + headings(layouts.columns.lines))
   for row, heading in headings(layouts.rows.lines) {

@@ -96,6 +96,10 @@ pub fn Workspace.write_export(self, records: Tally, plan: Plan) {
       and io.is_same_file(path, @paths.groups) returned false
   }
 
+  claim before io.save(_, contents, _) {
+    last export.to_csv returned text and contents == text.bytes
+  }
+
   @create_missing_groups()
   if io.is_same_file(@paths.export, @paths.records)
       or io.is_same_file(@paths.export, @paths.groups) {
