@@ -1,6 +1,6 @@
 import random
-import ./helpers { town }
-import ./tree { Node, Tree }
+import ./helpers { edit_at_random, town }
+import ./tree { Tree }
 
 const titles = PerAxis<Text> { rows: "area", columns: "type" }
 
@@ -47,21 +47,6 @@ test "a category can't run as a formula in a spreadsheet" {
   pairs[("=1+1", "@a,b")] = 9
   cells = csv.rows(to_csv(Tally.of(pairs), titles, Plan {}), ',').flat_map(row => row)
   expect cells.count(cell => cell == "'=1+1") == 3 and cells.count(cell => cell == "'@a,b") == 3
-}
-
-// The names are few, and some are those of categories, so that they clash.
-fn edit_at_random(edit tree: Tree, names: [Text], edit rng: random.Rng) {
-  nodes = tree.outline(names)
-  picked = List.filled_by(1 + rng.below(3), _ => nodes[rng.below(nodes.size)])
-  name = ["0", "1", "Total", "A", "B", "C", "D", "0 (group)"][rng.below(8)]
-  other = nodes[rng.below(nodes.size)]
-  match (rng.below(6), other) {
-    (0, :group(group)) => tree.dissolve(group)
-    (1, :group(group)) => _ = tree.rename(group, name) catch :name_taken { return }
-    (2 | 3, :group(group)) => tree.toggle_merged(group)
-    (4, _) => tree.move(picked, tree.parent(other)) catch :into_itself { return }
-    else => _ = tree.add_group(picked, name) catch :name_taken { return }
-  }
 }
 
 // This goes by the file alone, as a reader would, and counts the original records again.

@@ -1,6 +1,7 @@
 import random
 import ./counts { Counts }
 import ./tally { Tally }
+import ./tree { Tree }
 
 // Adds the totals to a table.
 pub fn with_totals(rows: [List<Int>]) -> Counts {
@@ -71,4 +72,19 @@ pub fn drawn_table(height: Size, width: Size, seed: u64) -> List<List<Int>> {
     height,
     _ => List.filled_by(width, _ => [0, 0, 1, 1, 2, 4, 5, 9, 30, 70][rng.below(10)]),
   )
+}
+
+// The names are few, and some are those of categories, so that they clash.
+pub fn edit_at_random(edit tree: Tree, names: [Text], edit rng: random.Rng) {
+  nodes = tree.outline(names)
+  picked = List.filled_by(1 + rng.below(3), _ => nodes[rng.below(nodes.size)])
+  name = ["0", "1", "Total", "A", "B", "C", "D", "0 (group)"][rng.below(8)]
+  other = nodes[rng.below(nodes.size)]
+  match (rng.below(6), other) {
+    (0, :group(group)) => tree.dissolve(group)
+    (1, :group(group)) => _ = tree.rename(group, name) catch :name_taken { return }
+    (2 | 3, :group(group)) => tree.toggle_merged(group)
+    (4, _) => tree.move(picked, tree.parent(other)) catch :into_itself { return }
+    else => _ = tree.add_group(picked, name) catch :name_taken { return }
+  }
 }

@@ -1,7 +1,7 @@
 // Finds merges that would put more records in cells that are shown. A quick estimate picks the
 // likely ones, and each of those is then tried in full.
 import unicode
-import ./draft { Axis, Draft, Plan, categories }
+import ./draft { Axis, Detail, Draft, Plan, categories }
 import ./published { Threshold, is_small }
 import ./tally { Tally }
 import ./tree { Branch, Node, Tree }
@@ -18,6 +18,12 @@ const max_joined_name_chars = 40
 // `plan` is the plan after the merge, and `group` is the merged group in it.
 pub data Suggestion { axis: Axis, group: Branch, plan: Plan, more_records: Int, more_cells: Int }
 
+spec fn Suggestion.is_gain(self, before: Detail, after: Detail) -> Bool {
+  @more_records > 0
+    and after.shown_records == before.shown_records + @more_records
+    and after.shown_cells == before.shown_cells + @more_cells
+}
+
 // Two lines are paired only if they're directly in the same group, so that the analyst's nesting
 // says which merges make sense.
 type Merge = pair(Node, Node) | open_group(Branch)
@@ -32,6 +38,12 @@ fn Estimate.rank(self) -> (Int, Int) { (-@rescued, @size) }
 
 // Returns the best first. With `about`, it considers only merges that take in that line.
 pub fn merges(records: Tally, plan: Plan, about: (Axis, Node)? = none) -> List<Suggestion> {
+  // Each reveals what it promises, and not by lowering the threshold.
+  claim every each in result {
+    each.plan.threshold == plan.threshold
+      and each.is_gain(Draft.of(records, plan).detail, Draft.of(records, each.plan).detail)
+  }
+
   current = Draft.of(records, plan)
   work = current.counts.height * current.counts.width
     + records.entries.size

@@ -1,5 +1,5 @@
 import random
-import ./helpers { records_of, town }
+import ./helpers { drawn_table, edit_at_random, records_of, town }
 
 fn summary(found: [Suggestion]) -> List<Text> {
   found.map(each => "{each.group.join("/")}: {each.more_records} {each.more_cells}")
@@ -55,5 +55,44 @@ test "each suggestion keeps its promise, and no pair in a small table does bette
         expect Draft.of(records, plan).detail.shown_records <= best
       }
     }
+  }
+}
+
+// The counts above zero that a reader would see, leaving out the totals.
+fn shown_counts(records: Tally, plan: Plan) -> List<Int> {
+  cells = Draft.of(records, plan).public.cells
+  cells[..cells.size - 1]
+    .flat_map(row => row[..row.size - 1].filter_map(cell => cell))
+    .filter(count => count > 0)
+}
+
+test "among nested groups, a suggestion makes one merge, and the table shows its promise" (
+  seed: u64,
+) {
+  records = records_of(drawn_table(5, 5, seed) + [[1, 1, 1, 1, 1]])
+  var rng = random.new(seed +% 1)
+  var plan = Plan { threshold: 2 + rng.below(9) }
+  for axis in Axis.all {
+    for _ in 0..rng.below(6) {
+      edit_at_random(edit plan.trees.on(axis), categories(records, axis), edit rng)
+    }
+  }
+
+  before = shown_counts(records, plan)
+  for suggestion in merges(records, plan) {
+    after = shown_counts(records, suggestion.plan)
+    expect after.sum() == before.sum() + suggestion.more_records
+    expect after.size == before.size + suggestion.more_cells
+
+    // Taking the merge back gives the plan that she had.
+    var undone = copy suggestion.plan
+    edit groups = undone.trees.on(suggestion.axis)
+    if plan.trees.on(suggestion.axis).groups().has(suggestion.group) {
+      groups.toggle_merged(suggestion.group)
+    } else {
+      groups.dissolve(suggestion.group)
+    }
+
+    expect undone == plan
   }
 }

@@ -144,6 +144,17 @@ test "a suggestion is previewed, and changes nothing until it's accepted" {
   expect desk.press("u").contains("92% of 455")
 }
 
+test "the suggestion that's selected is the one that's previewed and accepted" {
+  var desk = sparse_desk()
+  before = desk.app.sheet.draft.detail.shown_records
+  choice = each(0..3)
+  screen = desk.press("s{down.repeat(choice)}")
+  promised = (desk.app.offer else panic("nothing was offered")).suggestions.value[choice]
+  summary_text = "{(before + promised.more_records) * 100 / 407}% of 407"
+  expect screen.contains(summary_text) and desk.press("\r").contains(summary_text)
+  expect desk.app.sheet.plan == promised.plan
+}
+
 test "S suggests only merges of the selected line" {
   var desk = Desk.new()
   screen = desk.press("S")
