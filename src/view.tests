@@ -172,6 +172,17 @@ test "an export hides its counts even while they're on the screen, and asks befo
     and exported().contains(`"Ash + Bay","30","70","5","105"`)
 }
 
+test "each change to either tree is saved within a second, without quitting" {
+  var desk = Desk.new()
+  for keys in ["  gWest\r", "\r", "\t  gStreet\r", "+", "rs\r", "d", "u", "uuuuu", "U"] {
+    before = desk.app.sheet.plan
+    _ = desk.press(keys)
+    desk.session.advance(1s)
+    expect not desk.press("").contains("not saved")
+    expect desk.app.sheet.plan != before and Desk.new().app.sheet.plan == desk.app.sheet.plan
+  }
+}
+
 test "a full disk is reported, and the groups are saved once there's room" {
   var desk = Desk.new()
   Fs.free_bytes = 0

@@ -33,6 +33,22 @@ test "a file that isn't a groups file is refused" {
   expect start() fails json.Error { .. }
 }
 
+test "a groups file that may not be read isn't taken to be missing" {
+  save_new(start(), "West")
+  Fs.denied = ["groups.json"]
+  expect start() fails io.Error { reason: :denied, .. }
+}
+
+test "a power cut leaves the old groups or the new, and the new if the save had ended" {
+  save_new(start(), "West")
+  var session = start(), is_saved = true
+  Disk.power_loss_after = each(0..12)
+  session.save_changes(plan_with("Shore")) catch _ { is_saved = false }
+  Disk.restart(each(0..10))
+  found = start().saved_plan()
+  expect found == plan_with("Shore") or (found == plan_with("West") and not is_saved)
+}
+
 fn write_tree(tree: Str) {
   Fs.files["groups.json"] = concat([`{"threshold":5,"trees":{"area":`, tree, "}}"])
 }
