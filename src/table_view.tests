@@ -33,6 +33,13 @@ test "a table that doesn't fit shows the selection's page, and the totals" {
   expect drawn((29, 8))[1].ends_with(" columns 1-2 of 3")
 }
 
+test "a number is drawn whole or not at all, however narrow the screen is" {
+  line = drawn((each(1..32), 8), column: each(0..3)).get(6) else ""
+  for word in line.words() {
+    expect not word.bytes.any(byte => byte.is_digit()) or word is "160" | "130" | "165" | "455"
+  }
+}
+
 test "a heading is broken where it's narrowest" {
   expect split_heading("Rats and mice", 11) == ["Rats", "and mice"]
   expect split_heading("Streetlights", 6) == ["", "Stree…"]

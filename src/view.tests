@@ -155,6 +155,12 @@ test "the suggestion that's selected is the one that's previewed and accepted" {
   expect desk.app.sheet.plan == promised.plan
 }
 
+test "a suggestion that leaves fewer counts says so" {
+  var desk = Desk.new()
+  desk.app = App.new(records_of([[2, 9, 9, 9, 9], [9, 20, 20, 20, 20]]), Plan {})
+  expect desk.press("s").contains("-1 count")
+}
+
 test "S suggests only merges of the selected line" {
   var desk = Desk.new()
   screen = desk.press("S")
