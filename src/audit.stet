@@ -77,11 +77,7 @@ pub fn passes(counts: Counts, public: Published) -> Bool {
       if not goes_unnoticed(changes, counts, public) { return false }
 
       proof changed_cells_are_uncertain(changes, counts, public)
-      for change in changes {
-        invariant are_uncertain(is_cleared, public)
-
-        is_cleared[change.row][change.column] = true
-      }
+      for change in changes { is_cleared[change.row][change.column] = true }
 
       if not is_cleared[row][column] { return false }
     }

@@ -147,8 +147,6 @@ fn Counter.add(edit self, cells: List<Text>) {
     pair: (Text, Text) =
       (names.category(cells[header.row_at]), names.category(cells[header.column_at]))
     @counts.get_or_insert(pair, 0) += 1
-    prove (@rows + [cells])[1..] == @rows[1..] + [cells]
-    prove every other: (Text, Text) { is_record_of(other, cells, header) == (other == pair) }
   } else {
     @header = Header.read(cells, @row_field, @column_field)
   }

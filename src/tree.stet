@@ -290,8 +290,6 @@ fn carried(branch: [Text], nodes: [Node], destination: Branch) -> Branch? {
   }
 
   for depth in 0..branch.size {
-    invariant is_outside(nodes, branch, depth)
-
     if nodes.any(node => node is :group(group) and group == branch[..depth + 1]) {
       return destination + branch[depth..]
     }

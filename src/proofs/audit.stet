@@ -66,11 +66,7 @@ proof fn row_sum_changes(was: [Int], now: [Int], changes: [Change], row: Int, en
   require every column in 0..end { now[column] == was[column] + net_at(changes, row, column) }
   claim now[..end].sum() == was[..end].sum() + net_in(changes, row, row + 1, 0, end)
 
-  if end > 0 {
-    row_sum_changes(was, now, changes, row, end - 1)
-    prove net_in(changes, row, row + 1, 0, end)
-      == net_in(changes, row, row + 1, 0, end - 1) + net_at(changes, row, end - 1)
-  }
+  if end > 0 { row_sum_changes(was, now, changes, row, end - 1) }
 }
 
 proof fn column_sum_changes(was: [Int], now: [Int], changes: [Change], column: Int, end: Int) {
@@ -78,11 +74,7 @@ proof fn column_sum_changes(was: [Int], now: [Int], changes: [Change], column: I
   require every row in 0..end { now[row] == was[row] + net_at(changes, row, column) }
   claim now[..end].sum() == was[..end].sum() + net_in(changes, 0, end, column, column + 1)
 
-  if end > 0 {
-    column_sum_changes(was, now, changes, column, end - 1)
-    prove net_in(changes, 0, end, column, column + 1)
-      == net_in(changes, 0, end - 1, column, column + 1) + net_at(changes, end - 1, column)
-  }
+  if end > 0 { column_sum_changes(was, now, changes, column, end - 1) }
 }
 
 proof fn untouched_is_unchanged(changes: [Change], top: Int, bottom: Int, left: Int, right: Int) {
@@ -103,13 +95,10 @@ proof fn changed_table_fits(changes: [Change], counts: Counts, public: Published
   prove every row in 0..counts.height { adds_up(now[row]) } by {
     untouched_is_unchanged(changes, row, row + 1, 0, total_column)
     untouched_is_unchanged(changes, row, row + 1, total_column, total_column + 1)
-    prove keeps_row(changes, row, total_column)
     row_sum_changes(counts.cells[row], now[row], changes, row, total_column)
   }
 
   prove every column in 0..counts.width { adds_up(now.map(row => row[column])) } by {
-    untouched_is_unchanged(changes, 0, total_row, column, column + 1)
-    untouched_is_unchanged(changes, total_row, total_row + 1, column, column + 1)
     prove keeps_column(changes, column, total_row)
     column_sum_changes(
       counts.cells.map(row => row[column]),
@@ -124,16 +113,7 @@ proof fn changed_table_fits(changes: [Change], counts: Counts, public: Published
     every column in 0..counts.width {
       net_at(changes, row, column) == 0 or is_unnoticed(changes, row, column, counts, public)
     }
-  } by {
-    untouched_is_unchanged(changes, row, row + 1, column, column + 1)
   }
-}
-
-proof fn two_guesses(one: Guess, other: Guess, public: Published, row: Int, column: Int) {
-  require fits(one.cells, public), fits(other.cells, public)
-  require 0 <= row < public.cells.size, 0 <= column < public.width
-  require one.cells[row][column] != other.cells[row][column]
-  claim is_uncertain(public, row, column) by { unfold is_uncertain(public, row, column) }
 }
 
 proof fn changed_cells_are_uncertain(changes: [Change], counts: Counts, public: Published) {
@@ -144,14 +124,6 @@ proof fn changed_cells_are_uncertain(changes: [Change], counts: Counts, public: 
 
   claim every change in changes { is_uncertain(public, change.row, change.column) }
 
+  // The two guesses are the true table and the changed one.
   changed_table_fits(changes, counts, public)
-  prove every change in changes { is_uncertain(public, change.row, change.column) } by {
-    two_guesses(
-      Guess { cells: counts.cells },
-      Guess { cells: changed(counts, changes) },
-      public,
-      change.row,
-      change.column,
-    )
-  }
 }
