@@ -43,21 +43,38 @@ In a table of 1,000 by 1,000, suggestions hold the screen for about 5 s.
 
 ## What's proved
 For any records, groups and threshold:
-- No published count or total is above zero and below the threshold.
+- No published count or total is above zero and below the threshold. That's the one from
+  `--threshold` when the program starts, if you gave one.
 - No row or column has exactly one hidden cell, counting its total as one of its cells.
+- Each row that's read after the header is counted once, under its own two categories. Splitting the
+  CSV into rows, and trimming names and matching them to the columns you named, are only tested.
 - Each category belongs to exactly one row or column, however the groups are nested, and each
   published cell and total is the number of records that belong to it.
+- Moving items, and dissolving or renaming a group, leave every category in just the groups that it
+  should be in. Which groups stay merged, and where a new group goes, are only tested.
+- A suggestion keeps the threshold, and raises the number of records shown by what it promises.
+  Working that number out from the table's cells is only tested.
 
-These are proved of the table in memory. Reading the records from CSV, and writing the table to the
-screen and the export, are only tested.
+These are proved of the values in memory. Handing them from one part of the program to the next, and
+writing the table to the screen and the export, are only tested.
+
+## What's checked on every export
+An export is refused if either check fails, and it's proved that neither can be skipped.
+- Every hidden count has a second value that fits all that's published, even for a reader who
+  combines many rows and columns and knows that zeros are never hidden. It's proved that a table
+  which passes this audit has those values. That every table passes is only tested, on drawn tables
+  of up to 24 by 24 and on one of 260 by 200.
+- The export isn't the file of records or of groups, under any name. Catching that before the groups
+  have first been saved is only tested.
 
 ## What's only tested
-- Every hidden count has a second value that fits all that's published, even for a reader who
-  combines many rows and columns and knows that zeros are never hidden.
 - The program never hides a zero, and hides few other records. It doesn't always find the fewest.
-- Suggestions reveal what they promise. Editing, undo and saving work as described.
-
-That an export doesn't replace the records or the groups is checked on every export.
+- The export's group definitions match both trees.
+- The screen shows hidden counts only after `v`. It's proved that the table and the preview are both
+  drawn with that setting, but not what's drawn.
+- Edits keep the groups' names unique. A groups file is checked for that when it's opened.
+- Each change is saved, or you're told, and a power cut leaves the old groups or the new.
+- Undo, the choice of suggestions, and the options for columns and files work as described.
 
 ## What it doesn't protect against
 - A reader can often narrow a hidden count to a short range, and one who reasons about why each
@@ -65,3 +82,5 @@ That an export doesn't replace the records or the groups is checked on every exp
 - Each export is protected by itself. Two different tables of the same records can give counts away
   when they're compared, so publish just one.
 - The export names every category in the records, even one that has a single record.
+- The screen is for you alone. Even without `v`, it says which counts are small, and its summary and
+  suggestions are worked out from the hidden ones.
