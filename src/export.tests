@@ -1,5 +1,5 @@
 import random
-import ./helpers { edit_at_random, town }
+import ./helpers { edit_at_random, records_of, town }
 import ./tree { Tree }
 
 const titles = PerAxis<Text> { rows: "area", columns: "type" }
@@ -111,4 +111,12 @@ fn only_position(labels: [Text], definitions: [List<Text>], field: Str, category
   matches = definitions.filter(row => row[0] == field and row[1] == category)
   expect matches.size == 1 and labels.count(label => label == matches[0][2]) == 1
   labels.find(matches[0][2]) else panic("it was just counted")
+}
+
+// West and Cove add up to 3, and the definitions would say that West has at least 2.
+test "the categories that are listed for a group don't give its count away" {
+  var plan = Plan {}
+  _ = plan.trees.rows.add_group([:category("Ash"), :category("Bay")], "West")
+  expect to_csv(records_of([[1], [1], [1], [50]]), titles, plan).lines()[1..5]
+    == ["West,hidden,hidden", "Cove,hidden,hidden", "Dell,hidden,hidden", "Total,53,53"]
 }
