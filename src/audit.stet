@@ -3,6 +3,7 @@
 part proofs/audit
 
 import ./counts { Counts }
+import ./floors { Floors }
 import ./loops { Change }
 import ./published { Published }
 
@@ -13,9 +14,9 @@ spec fn adds_up(line: [Int]) -> Bool {
   line.size > 0 and line[..line.size - 1].sum() == line[line.size - 1]
 }
 
-// The guess has every published count, and its totals are right. It has no zero in a hidden cell,
-// since a reader may know that zeros are never hidden.
-spec fn fits(guess: [List<Int>], public: Published) -> Bool {
+// The guess has every published count, and its totals are right. No hidden count is less than
+// a reader knows it to be.
+spec fn fits(guess: [List<Int>], public: Published, floors: Floors) -> Bool {
   guess.size == public.cells.size
     and (every row in guess { row.size == public.width and adds_up(row) })
     and (every column in 0..public.width { adds_up(guess.map(row => row[column])) })
@@ -24,59 +25,59 @@ spec fn fits(guess: [List<Int>], public: Published) -> Bool {
         if public.cells[row][column] is some(count) {
           guess[row][column] == count
         } else {
-          guess[row][column] >= 1
+          guess[row][column] >= floors.at(row, column)
         }
       }
     }
 }
 
-spec fn is_uncertain(public: Published, row: Int, column: Int) -> Bool {
+spec fn is_uncertain(public: Published, floors: Floors, row: Int, column: Int) -> Bool {
   opaque
 
   any one: Guess {
     any other: Guess {
-      fits(one.cells, public)
-        and fits(other.cells, public)
+      fits(one.cells, public, floors)
+        and fits(other.cells, public, floors)
         and one.cells.get(row)?.get(column) != other.cells.get(row)?.get(column)
     }
   }
 }
 
 // Every hidden count has two values that fit all that's published.
-pub spec fn gives_nothing_away(public: Published) -> Bool {
+pub spec fn gives_nothing_away(public: Published, floors: Floors) -> Bool {
   every row in 0..public.cells.size {
     every column in 0..public.width {
-      if public.cells[row][column] is none { is_uncertain(public, row, column) }
+      if public.cells[row][column] is none { is_uncertain(public, floors, row, column) }
     }
   }
 }
 
-pub fn passes(counts: Counts, public: Published) -> Bool {
-  claim if result { gives_nothing_away(public) }
+pub fn passes(counts: Counts, public: Published, floors: Floors) -> Bool {
+  claim if result { gives_nothing_away(public, floors) }
 
-  if not truth_fits(counts, public) { return false }
+  if not truth_fits(counts, public, floors) { return false }
 
   var finder = loops.Finder.new(counts, public)
   var is_cleared = List.filled(counts.height, List.filled(counts.width, false))
   for row in 0..counts.height {
-    invariant are_uncertain(is_cleared, public)
+    invariant are_uncertain(is_cleared, public, floors)
     invariant every r in 0..row {
       every c in 0..counts.width {
-        if public.cells[r][c] is none { is_uncertain(public, r, c) }
+        if public.cells[r][c] is none { is_uncertain(public, floors, r, c) }
       }
     }
 
     for column in 0..counts.width {
-      invariant are_uncertain(is_cleared, public)
+      invariant are_uncertain(is_cleared, public, floors)
       invariant every c in 0..column {
-        if public.cells[row][c] is none { is_uncertain(public, row, c) }
+        if public.cells[row][c] is none { is_uncertain(public, floors, row, c) }
       }
 
       if public.cells[row][column] is not none or is_cleared[row][column] { continue }
       changes = finder.loop_through(row, column)
-      if not goes_unnoticed(changes, counts, public) { return false }
+      if not goes_unnoticed(changes, counts, public, floors) { return false }
 
-      proof changed_cells_are_uncertain(changes, counts, public)
+      proof changed_cells_are_uncertain(changes, counts, public, floors)
       for change in changes { is_cleared[change.row][change.column] = true }
 
       if not is_cleared[row][column] { return false }
@@ -86,8 +87,10 @@ pub fn passes(counts: Counts, public: Published) -> Bool {
   true
 }
 
-fn truth_fits(counts: Counts, public: Published) -> Bool {
-  claim if result { fits(counts.cells, public) and counts.width == public.width }
+fn truth_fits(counts: Counts, public: Published, floors: Floors) -> Bool {
+  claim if result {
+    fits(counts.cells, public, floors) and counts.width == public.width
+  }
 
   counts.height == public.cells.size
     and counts.width == public.width
@@ -111,12 +114,12 @@ fn ends_with_its_sum(line: [Int]) -> Bool {
 
 // Whether the table still fits all that's published once these changes are made, and each of their
 // cells then has another value.
-fn goes_unnoticed(changes: [Change], counts: Counts, public: Published) -> Bool {
+fn goes_unnoticed(changes: [Change], counts: Counts, public: Published, floors: Floors) -> Bool {
   require counts.height == public.cells.size and counts.width == public.width
 
   claim if result {
     every change in changes {
-      is_unnoticed(changes, change.row, change.column, counts, public)
+      is_unnoticed(changes, change.row, change.column, counts, public, floors)
     }
   }
 

@@ -1,5 +1,5 @@
 import random
-import ./helpers { drawn_table, given_away, with_totals }
+import ./helpers { drawn_table, given_away, ungrouped, with_totals }
 
 // Hides only what SPEC.md's rules ask for.
 fn unaided(counts: Counts) -> Published {
@@ -7,7 +7,8 @@ fn unaided(counts: Counts) -> Published {
 }
 
 fn passes_unaided(rows: [List<Int>]) -> Bool {
-  passes(with_totals(rows), unaided(with_totals(rows)))
+  counts = with_totals(rows)
+  passes(counts, unaided(counts), ungrouped(counts))
 }
 
 test "it refuses a count that can be worked out, though no hidden cell is alone" {
@@ -37,5 +38,6 @@ test "it agrees with a reader who tries every table" (height: Side, width: Side,
     }
   }
 
-  expect passes(counts, public) == (not hides_a_zero and given_away(rows, public.cells) == [])
+  expect passes(counts, public, ungrouped(counts))
+    == (not hides_a_zero and given_away(rows, public.cells) == [])
 }

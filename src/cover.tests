@@ -1,6 +1,6 @@
 import random
 import ./audit
-import ./helpers { drawn_table, given_away, sketch, with_totals }
+import ./helpers { drawn_table, given_away, sketch, ungrouped, with_totals }
 import ./published { Published }
 
 fn publish(rows: [List<Int>], threshold: Threshold = 5) -> List<List<Int?>> {
@@ -75,5 +75,6 @@ test "larger tables pass the audit" (
   mix = [0, 0, 1, 2, 4, 9, 70].flat_map(count => List.filled(rng.below(6), count)) + [0, 1]
   counts =
     with_totals(List.filled_by(height, _ => List.filled_by(width, _ => mix[rng.below(mix.size)])))
-  expect audit.passes(counts, Published.new(counts, threshold, propose(counts, threshold)))
+  public = Published.new(counts, threshold, propose(counts, threshold))
+  expect audit.passes(counts, public, ungrouped(counts))
 }

@@ -3,6 +3,7 @@
 import csv
 import ./audit
 import ./draft { Axis, Draft, PerAxis, Plan, categories, headings }
+import ./floors { Floors }
 import ./published { Published }
 import ./tally { Tally }
 import ./tree { Layout }
@@ -21,7 +22,8 @@ pub fn to_csv(records: Tally, fields: PerAxis<Text>, plan: Plan) -> Text {
   claim before table_csv(public, _, _) { public.threshold == plan.threshold }
 
   result = Draft.of(records, plan)
-  if not audit.passes(result.counts, result.public) { fail FailedAudit {} }
+  floors = Floors.of(result.layouts.rows, result.layouts.columns)
+  if not audit.passes(result.counts, result.public, floors) { fail FailedAudit {} }
 
   cells = table_csv(result.public, result.layouts, fields)
   "{cells}\r\n{definitions_csv(records, plan, result.layouts, fields)}"
@@ -29,7 +31,7 @@ pub fn to_csv(records: Tally, fields: PerAxis<Text>, plan: Plan) -> Text {
 
 // Every hidden cell is written the same way, so as not to say which are the small ones.
 fn table_csv(public: Published, layouts: PerAxis<Layout>, fields: PerAxis<Text>) -> Text {
-  proved require audit.gives_nothing_away(public)
+  proved require audit.gives_nothing_away(public, Floors.of(layouts.rows, layouts.columns))
 
   var out = csv.Writer.for_people(',')
   out.write_row(["{fields.rows} by {fields.columns}"] + headings(layouts.columns.lines))

@@ -120,3 +120,74 @@ test "the categories that are listed for a group don't give its count away" {
   expect to_csv(records_of([[1], [1], [1], [50]]), titles, plan).lines()[1..5]
     == ["West,hidden,hidden", "Cove,hidden,hidden", "Dell,hidden,hidden", "Total,53,53"]
 }
+
+// Every way to share out at most `most` records among this many places.
+fn ways_to_share(places: Size, most: Int) -> List<List<Int>> {
+  if places == 0 { return [[]] }
+
+  var ways = List<List<Int>>()
+  for count in 0..=most {
+    for rest in ways_to_share(places - 1, most - count) { ways.push(rest + [count]) }
+  }
+
+  ways
+}
+
+// Plays a reader who has only the file, and who knows that zeros are never hidden and that each
+// listed category has records. Returns the tables of all the sets of records that would fit.
+fn tables_that_fit(grid: [List<Text>], definitions: [List<Text>], most: Int) -> List<List<Int>> {
+  (height, width) = (grid.size - 1, grid[0].size - 1)
+  rows = definitions
+    .filter(line => line[0] == "area")
+    .map(line => only_position(grid.map(cells => cells[0]), definitions, "area", line[1]) - 1)
+  columns = definitions
+    .filter(line => line[0] == "type")
+    .map(line => only_position(grid[0], definitions, "type", line[1]) - 1)
+  shown = grid[1..].flat_map(cells => cells[1..].map(cell => cell.to_int()))
+
+  var tables = List<List<Int>>()
+  for way in ways_to_share(rows.size * columns.size, most) {
+    var cells = List.filled(height * width, 0), used = List.filled(rows.size + columns.size, false)
+    for at, count in way {
+      if count == 0 { continue }
+      (area, kind) = (at / columns.size, at % columns.size)
+      (used[area], used[rows.size + kind]) = (true, true)
+      for row in [rows[area], height - 1] {
+        for column in [columns[kind], width - 1] { cells[row * width + column] += count }
+      }
+    }
+
+    agrees = every at, cell in shown {
+      if cell is some(count) { cells[at] == count } else { cells[at] > 0 }
+    }
+
+    if agrees and not used.has(false) { tables.push(cells) }
+  }
+
+  tables
+}
+
+test "no hidden count can be worked out from the whole file" (seed: u64) {
+  var rng = random.new(seed), pairs = Map<(Text, Text), Size>()
+  (areas, kinds) = [(5, 1), (1, 5), (3, 2), (2, 3)][rng.below(4)]
+  total = 1 + rng.below(8)
+  for _ in 0..total {
+    pairs.get_or_insert(("{rng.below(areas)}", "{rng.below(kinds)}"), 0) += 1
+  }
+
+  records = Tally.of(pairs)
+  var plan = Plan { threshold: 2 + rng.below(4) }
+  for axis in Axis.all {
+    for _ in 0..rng.below(3) {
+      edit_at_random(edit plan.trees.on(axis), categories(records, axis), edit rng)
+    }
+  }
+
+  (top, bottom) = to_csv(records, titles, plan).cut_text("\r\n\r\n")
+  grid = csv.rows(top, ',')
+  definitions = csv.rows(bottom else panic("there are no definitions"), ',')
+  tables = tables_that_fit(grid, definitions, total + 1)
+  for at, cell in grid[1..].flat_map(cells => copy cells[1..]) {
+    expect cell != "hidden" or tables.any(cells => cells[at] != tables[0][at])
+  }
+}

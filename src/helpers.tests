@@ -1,5 +1,6 @@
 import random
 import ./counts { Counts }
+import ./floors { Floor, Floors }
 import ./tally { Tally }
 import ./tree { Tree }
 
@@ -8,6 +9,14 @@ pub fn with_totals(rows: [List<Int>]) -> Counts {
   var cells = rows.map(row => row + [row.sum()])
   cells.push(List.filled_by(cells[0].size, column => cells.sum(row => row[column])))
   Counts { height: cells.size, width: cells[0].size, cells }
+}
+
+// The floors of a table in which each line is one category.
+pub fn ungrouped(counts: Counts) -> Floors {
+  Floors {
+    rows: List.filled(counts.height - 1, Floor(1)),
+    columns: List.filled(counts.width - 1, Floor(1)),
+  }
 }
 
 // Writes a table on one line, with an x for each hidden cell.

@@ -25,6 +25,7 @@ spec fn is_unnoticed(
   column: Int,
   counts: Counts,
   public: Published,
+  floors: Floors,
 ) -> Bool {
   0 <= row < counts.height
     and 0 <= column < counts.width
@@ -32,15 +33,15 @@ spec fn is_unnoticed(
     and counts.width == public.width
     and public.cells[row][column] is none
     and net_at(changes, row, column) != 0
-    and counts.cells[row][column] + net_at(changes, row, column) >= 1
+    and counts.cells[row][column] + net_at(changes, row, column) >= floors.at(row, column)
     and keeps_row(changes, row, counts.width - 1)
     and keeps_column(changes, column, counts.height - 1)
 }
 
-spec fn are_uncertain(is_cleared: [List<Bool>], public: Published) -> Bool {
+spec fn are_uncertain(is_cleared: [List<Bool>], public: Published, floors: Floors) -> Bool {
   is_cleared.size == public.cells.size and every row, flags in is_cleared {
     flags.size == public.width and every column, flag in flags {
-      if flag { is_uncertain(public, row, column) }
+      if flag { is_uncertain(public, floors, row, column) }
     }
   }
 }
@@ -82,13 +83,13 @@ proof fn untouched_is_unchanged(changes: [Change], top: Int, bottom: Int, left: 
     or any change in changes { top <= change.row < bottom and left <= change.column < right }
 }
 
-proof fn changed_table_fits(changes: [Change], counts: Counts, public: Published) {
-  require fits(counts.cells, public), counts.width == public.width
+proof fn changed_table_fits(changes: [Change], counts: Counts, public: Published, floors: Floors) {
+  require fits(counts.cells, public, floors), counts.width == public.width
   require every change in changes {
-    is_unnoticed(changes, change.row, change.column, counts, public)
+    is_unnoticed(changes, change.row, change.column, counts, public, floors)
   }
 
-  claim fits(changed(counts, changes), public)
+  claim fits(changed(counts, changes), public, floors)
 
   now = changed(counts, changes)
   (total_row, total_column) = (counts.height - 1, counts.width - 1)
@@ -111,19 +112,25 @@ proof fn changed_table_fits(changes: [Change], counts: Counts, public: Published
 
   prove every row in 0..counts.height {
     every column in 0..counts.width {
-      net_at(changes, row, column) == 0 or is_unnoticed(changes, row, column, counts, public)
+      net_at(changes, row, column) == 0
+        or is_unnoticed(changes, row, column, counts, public, floors)
     }
   }
 }
 
-proof fn changed_cells_are_uncertain(changes: [Change], counts: Counts, public: Published) {
-  require fits(counts.cells, public), counts.width == public.width
+proof fn changed_cells_are_uncertain(
+  changes: [Change],
+  counts: Counts,
+  public: Published,
+  floors: Floors,
+) {
+  require fits(counts.cells, public, floors), counts.width == public.width
   require every change in changes {
-    is_unnoticed(changes, change.row, change.column, counts, public)
+    is_unnoticed(changes, change.row, change.column, counts, public, floors)
   }
 
-  claim every change in changes { is_uncertain(public, change.row, change.column) }
+  claim every change in changes { is_uncertain(public, floors, change.row, change.column) }
 
   // The two guesses are the true table and the changed one.
-  changed_table_fits(changes, counts, public)
+  changed_table_fits(changes, counts, public, floors)
 }
