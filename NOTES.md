@@ -10,7 +10,7 @@
 2. No row or column with a published total has exactly one hidden cell.
 3. Every original record contributes to exactly one cell, however the groups are nested.
 4. Every published count is the true count.
-5. No hidden count can be worked out exactly by adding and subtracting the published ones.
+5. No hidden count can be worked out exactly by adding and subtracting the published ones, even with the help of the group definitions.
 6. A suggested merge reveals just what it promised.
 7. My records are never overwritten, and my groups are never lost without my being told.
 8. A hidden count is on the screen only after I press `v`, and is never in the export.

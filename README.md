@@ -61,9 +61,9 @@ writing the table to the screen and the export, are only tested.
 ## What's checked on every export
 An export is refused if either check fails, and it's proved that neither can be skipped.
 - Every hidden count has a second value that fits all that's published, even for a reader who
-  combines many rows and columns and knows that zeros are never hidden. It's proved that a table
-  which passes this audit has those values. That every table passes is only tested, on drawn tables
-  of up to 24 by 24 and on one of 260 by 200.
+  combines many rows and columns, and knows that zeros are never hidden and that each category in
+  the definitions has records. It's proved that a table which passes this audit has those values.
+  That every table passes is only tested, on drawn tables of up to 24 by 24 and on one of 260 by 200.
 - The export isn't the file of records or of groups, under any name. Catching that before the groups
   have first been saved is only tested.
 

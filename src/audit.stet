@@ -57,7 +57,7 @@ pub fn passes(counts: Counts, public: Published, floors: Floors) -> Bool {
 
   if not truth_fits(counts, public, floors) { return false }
 
-  var finder = loops.Finder.new(counts, public)
+  var finder = loops.Finder.new(counts, public, floors)
   var is_cleared = List.filled(counts.height, List.filled(counts.width, false))
   for row in 0..counts.height {
     invariant are_uncertain(is_cleared, public, floors)
@@ -101,7 +101,11 @@ fn truth_fits(counts: Counts, public: Published, floors: Floors) -> Bool {
     and every row in 0..counts.height {
       every column in 0..counts.width {
         count = counts.cells[row][column]
-        if public.cells[row][column] is some(shown) { shown == count } else { count >= 1 }
+        if public.cells[row][column] is some(shown) {
+          shown == count
+        } else {
+          count >= floors.at(row, column)
+        }
       }
     }
 }
@@ -129,7 +133,7 @@ fn goes_unnoticed(changes: [Change], counts: Counts, public: Published, floors: 
     if row > total_row or column > total_column { return false }
 
     net = net_change(changes, row, row + 1, column, column + 1)
-    is_another_value = net != 0 and counts.cells[row][column] + net >= 1
+    is_another_value = net != 0 and counts.cells[row][column] + net >= floors.at(row, column)
     row_adds_up = net_change(changes, row, row + 1, 0, total_column)
       == net_change(changes, row, row + 1, total_column, total_column + 1)
     column_adds_up = net_change(changes, 0, total_row, column, column + 1)

@@ -17,6 +17,12 @@ test "it refuses a count that can be worked out, though no hidden cell is alone"
   expect not passes_unaided([[2, 2, 3, 9], [2, 2, 9, 9], [9, 9, 2, 2], [9, 9, 2, 2]])
 }
 
+test "it refuses a total that could only be lower, if that's below its number of categories" {
+  counts = with_totals([[2], [1], [50]])
+  expect passes(counts, unaided(counts), Floors { rows: [1, 1, 9], columns: [9] })
+  expect not passes(counts, unaided(counts), Floors { rows: [2, 1, 1], columns: [1] })
+}
+
 test "it finds a loop that goes through every row" {
   size = 300
   expect passes_unaided(List.filled_by(size, row => List.filled_by(size, column => {

@@ -2,12 +2,13 @@
 //
 // Think of each row and each column as a point, and of each cell as a link between its two. Going
 // round a loop of links, you can add 1 and take 1 by turns and every total still adds up. So a cell
-// on a loop of hidden cells has a second possible value. Zeros are never hidden, and a reader may
-// know that, so a loop mustn't take 1 from a count of 1.
+// on a loop of hidden cells has a second possible value. A reader knows that no count is below its
+// floor, so a loop mustn't take 1 from a count that's at its floor.
 //
 // Each small count in turn gets the cheapest loop, where cells that are already hidden are free.
 import graph { UnionFind }
 import ./counts { Counts }
+import ./floors { Floors }
 import ./published { Threshold, is_small }
 
 // Rows are numbered first, and then columns.
@@ -17,6 +18,7 @@ data Route { cost: Int, points: List<Point> }
 
 type Cover {
   counts: read Counts,
+  floors: read Floors,
   hidden: List<List<Bool>>,
   // Within one of these sets, the loops found so far lead from any point to any other.
   looped: UnionFind = UnionFind.new(),
@@ -24,10 +26,11 @@ type Cover {
 }
 
 // Returns whether to hide each cell.
-pub fn propose(counts: Counts, threshold: Threshold) -> List<List<Bool>> {
+pub fn propose(counts: Counts, floors: Floors, threshold: Threshold) -> List<List<Bool>> {
   hidden = counts.cells.map(row => row.map(count => is_small(count, threshold)))
   var cover = Cover {
     counts,
+    floors,
     hidden,
     is_on_a_loop: List.filled(counts.height + counts.width, false),
   }
@@ -78,7 +81,7 @@ fn Cover.link_cost(self, from: Point, to: Point, is_forward: Bool) -> Int? {
   // the reverse, and for the grand total it's reversed twice.
   is_row_to_column = (from < to) == is_forward
   adds_one = is_row_to_column == (is_last_row == is_last_column)
-  if count == 0 or (count == 1 and not adds_one) { return none }
+  if count == 0 or (not adds_one and count == @floors.at(row, column)) { return none }
   if @hidden[row][column] { return 0 }
 
   // A total costs more than any route through ordinary cells.

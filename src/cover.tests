@@ -1,11 +1,12 @@
 import random
 import ./audit
+import ./floors { Floor }
 import ./helpers { drawn_table, given_away, sketch, ungrouped, with_totals }
 import ./published { Published }
 
 fn publish(rows: [List<Int>], threshold: Threshold = 5) -> List<List<Int?>> {
   counts = with_totals(rows)
-  Published.new(counts, threshold, propose(counts, threshold)).cells
+  Published.new(counts, threshold, propose(counts, ungrouped(counts), threshold)).cells
 }
 
 test "the cheapest rectangle is hidden, and zeros and totals are spared" {
@@ -54,7 +55,7 @@ test "a proposal is complete, and hides no zero" (
 ) {
   rows = drawn_table(height, width, seed)
   counts = with_totals(rows)
-  proposed = propose(counts, threshold)
+  proposed = propose(counts, ungrouped(counts), threshold)
   expect publish(rows, threshold).map(row => row.map(cell => cell is none)) == proposed
   for row, cells in counts.cells {
     for column, count in cells { expect count > 0 or not proposed[row][column] }
@@ -64,7 +65,8 @@ test "a proposal is complete, and hides no zero" (
 type AuditedSide = Int where 1 <= it <= 24
 
 // Long loops need a table that's mostly zeros, and one-way links need many counts of 1, so each
-// table has its own mix.
+// table has its own mix. It's tried ungrouped, and with groups that put many totals at their
+// floors.
 test "larger tables pass the audit" (
   height: AuditedSide,
   width: AuditedSide,
@@ -75,6 +77,15 @@ test "larger tables pass the audit" (
   mix = [0, 0, 1, 2, 4, 9, 70].flat_map(count => List.filled(rng.below(6), count)) + [0, 1]
   counts =
     with_totals(List.filled_by(height, _ => List.filled_by(width, _ => mix[rng.below(mix.size)])))
-  public = Published.new(counts, threshold, propose(counts, threshold))
-  expect audit.passes(counts, public, ungrouped(counts))
+  grouped = Floors {
+    rows: counts.cells[..height].map(row => drawn_floor(row[width], edit rng)),
+    columns: counts.cells[height][..width].map(total => drawn_floor(total, edit rng)),
+  }
+
+  for floors in [ungrouped(counts), grouped] {
+    public = Published.new(counts, threshold, propose(counts, floors, threshold))
+    expect audit.passes(counts, public, floors)
+  }
 }
+
+fn drawn_floor(total: Int, edit rng: random.Rng) -> Floor { max(total - rng.below(2), 1) }

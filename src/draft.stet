@@ -1,6 +1,7 @@
 // What the analyst has chosen, and the table that comes of it.
 import ./counts { Counts, is_in_line }
 import ./cover
+import ./floors { Floors }
 import ./published { Published, Threshold, is_small }
 import ./tally { Tally }
 import ./tree { Layout, Node, Tree }
@@ -68,7 +69,8 @@ pub fn Draft.of(records: Tally, plan: Plan) -> Draft {
   columns = plan.trees.columns.layout(records.columns)
   counts = Counts.of(records.entries, rows, columns)
 
-  public = Published.new(counts, plan.threshold, cover.propose(counts, plan.threshold))
+  proposed = cover.propose(counts, Floors.of(rows, columns), plan.threshold)
+  public = Published.new(counts, plan.threshold, proposed)
   detail = Detail.of(counts, public)
   Draft { layouts: PerAxis { rows, columns }, counts, public, detail }
 }

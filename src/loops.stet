@@ -1,6 +1,7 @@
 // Finds loops of hidden cells, round which 1 can be added and taken by turns. cover.stet says why
 // that keeps every total right. The audit checks each loop, so a slip here can only refuse a table.
 import ./counts { Counts }
+import ./floors { Floors }
 import ./published { Published }
 
 pub type Amount = Int where -1 <= it <= 1
@@ -10,7 +11,7 @@ pub data Change { row: Size, column: Size, amount: Amount }
 // Rows are numbered first, and then columns.
 type Point = Size
 
-type Table { counts: read Counts, public: read Published }
+type Table { counts: read Counts, public: read Published, floors: read Floors }
 
 // What a step from a row to a column, or from a column to a row, does to the cell between them. The
 // first adds 1 and the second takes 1, and that's reversed for each of the two that's the totals.
@@ -23,13 +24,14 @@ fn Table.change(self, from: Point, to: Point) -> Change {
 fn Table.can_step(self, from: Point, to: Point) -> Bool {
   if (from < @counts.height) == (to < @counts.height) { return false }
   Change { row, column, amount } = @change(from, to)
-  @public.cells[row][column] is none and @counts.cells[row][column] + amount >= 1
+  @public.cells[row][column] is none
+    and @counts.cells[row][column] + amount >= @floors.at(row, column)
 }
 
 pub type Finder { table: Table, steps_from: List<List<Point>> }
 
-pub fn Finder.new(counts: Counts, public: Published) -> Finder {
-  grid = Table { counts, public }
+pub fn Finder.new(counts: Counts, public: Published, floors: Floors) -> Finder {
+  grid = Table { counts, public, floors }
   var steps_from = List.filled(counts.height + counts.width, List<Point>())
   for row in 0..counts.height {
     for column in counts.height..steps_from.size {
