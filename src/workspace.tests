@@ -106,3 +106,16 @@ test "groups that can't be saved don't hold up an export" {
   Workspace.open(paths, start().fields).write_export(town(), Plan {})
   expect Fs.files.keys() == ["out.csv"]
 }
+
+test "a save that failed after it had replaced the file doesn't cost me my groups" {
+  save_new(start(), "West")
+  var session = start()
+  Disk.syncs_before_failure = 1  // The new file is synced, but its folder isn't.
+  expect session.save_changes(Plan {}) fails io.Error { .. }
+  expect start().saved_plan() == Plan {}
+
+  Disk.syncs_before_failure = none
+  wanted = each(plan_with("West"), plan_with("Shore"))  // She undoes the change, or makes another.
+  session.save_changes(wanted)
+  expect start().saved_plan() == wanted
+}
