@@ -1,4 +1,5 @@
 // A Session runs the view with no terminal.
+import random
 import system { FakeDisk }
 import ./draft { Plan }
 import ./helpers { records_of, town }
@@ -200,6 +201,22 @@ test "a full disk is reported, and the groups are saved once there's room" {
   Fs.free_bytes = 1 << 20
   desk.session.advance(1s)
   expect not desk.press("").contains("not saved") and Desk.new().app.sheet.plan.threshold == 6
+}
+
+test "whichever call fails, the groups are saved or I'm told, and they're saved in the end" (
+  seed: u64,
+) {
+  var rng = random.new(seed), desk = Desk.new()
+  for _ in 0..8 {
+    is_failing = rng.below(3) > 0
+    Disk.failing_calls = if is_failing { [rng.below(40)] } else { [] }
+    _ = desk.press(["+", "-", "gWest\r\x1b", "d", "u", "U"][rng.below(6)])
+    desk.session.advance(save_interval)
+    is_told = desk.press("").contains("not saved")
+
+    Disk.failing_calls = []
+    expect if is_told { is_failing } else { Desk.new().app.sheet.plan == desk.app.sheet.plan }
+  }
 }
 
 test "/ finds the next name that matches, and ? lists the keys" {
