@@ -35,7 +35,7 @@ pub fn show(edit app: App, edit files: Workspace) {
 
 // A save that fails is tried again, and the warning stays until one works.
 fn autosave(edit app: App, edit files: Workspace) {
-  if app.sheet.plan == files.saved_plan() { return app.save_warning.clear() }
+  if files.is_saved(app.sheet.plan) { return app.save_warning.clear() }
 
   if ui.every("save", save_interval) {
     files.save_changes(app.sheet.plan) catch e { app.save_warning = "Groups not saved: {e}" }

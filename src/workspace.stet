@@ -21,6 +21,8 @@ pub type Workspace {
   pub readonly fields: PerAxis<Text>,
   // What the groups file held when it was last read or written.
   saved: SavedGroups,
+  // What it may hold instead, since a save can fail after it has replaced the file.
+  unconfirmed: SavedGroups? = none,
 }
 
 pub table Conflict | message: LogLine {
@@ -70,21 +72,28 @@ fn Workspace.with_plan(self, plan: Plan) -> SavedGroups {
 // What the groups file holds once this plan is saved.
 pub fn Workspace.groups_json(self, plan: Plan) -> Text { @with_plan(plan).file_text() }
 
+pub fn Workspace.is_saved(self, plan: Plan) -> Bool {
+  @unconfirmed is none and plan == @saved_plan()
+}
+
 pub fn Workspace.save_changes(edit self, plan: Plan) {
   claim never uses files except [io.update]
 
-  if plan == @saved_plan() { return }
+  if @is_saved(plan) { return }
 
-  text = @groups_json(plan)
+  wanted = @with_plan(plan)
   io.update(@paths.groups, wait: 2s, had => {
-    if had is some(bytes) and json.try_decode<SavedGroups>(bytes.utf8_lossy()) != @saved {
-      fail Conflict.groups_changed
+    if had is some(bytes) {
+      found = json.try_decode<SavedGroups>(bytes.utf8_lossy()) else fail Conflict.groups_changed
+      if found != @saved and found != @unconfirmed { fail Conflict.groups_changed }
+      @saved = found
     }
 
-    copy text.bytes
+    @unconfirmed = wanted
+    wanted.file_text().into_bytes()
   })
 
-  @saved = @with_plan(plan)
+  (@saved, @unconfirmed) = (wanted, none)
 }
 
 pub fn Workspace.has_export(self) -> Bool { io.exists(@paths.export) }
