@@ -119,3 +119,19 @@ test "a save that failed after it had replaced the file doesn't cost me my group
   session.save_changes(wanted)
   expect start().saved_plan() == wanted
 }
+
+test "a change by hand isn't saved over, even if it has a mistake" {
+  write_tree(`{"branches":{"Ash":["N"]}}`)
+  session = start()
+  write_tree(
+    each(
+      `{"branches":{"Ash":["N"]},"merge":[["N"]]}`,
+      `{"brances":{"Bay":["S"]},"branches":{"Ash":["N"]}}`,
+      `{"branches":{"Ash":["S"],"Ash":["N"]}}`,
+      `{"branches":`,
+    )
+  )
+  before = Fs.files
+  expect save_new(session, "West") fails :groups_changed
+  expect Fs.files == before
+}
