@@ -84,7 +84,7 @@ pub fn Workspace.save_changes(edit self, plan: Plan) {
   wanted = @with_plan(plan)
   io.update(@paths.groups, wait: 2s, had => {
     if had is some(bytes) {
-      found = json.try_decode<SavedGroups>(bytes.utf8_lossy()) else fail Conflict.groups_changed
+      found = json.decode_strict<SavedGroups>(bytes) catch _ { fail Conflict.groups_changed }
       if found != @saved and found != @unconfirmed { fail Conflict.groups_changed }
       @saved = found
     }
