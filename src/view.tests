@@ -190,6 +190,13 @@ test "each change to either tree is saved within a second, without quitting" {
   }
 }
 
+// The search takes no signals, so the program ends in it if the terminal is closed.
+test "a new group is saved even if a search for merges starts at once" {
+  var desk = sparse_desk()
+  expect desk.press("  gWest\rs").contains("Preview")
+  expect Desk.new().app.tree().has_group_named("West")
+}
+
 test "a full disk is reported, and the groups are saved once there's room" {
   var desk = Desk.new()
   Fs.free_bytes = 0
