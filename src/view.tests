@@ -197,6 +197,16 @@ test "a new group is saved even if a search for merges starts at once" {
   expect Desk.new().app.tree().has_group_named("West")
 }
 
+test "wherever the program is stopped, the groups on the screen have been saved" (seed: u64) {
+  keys: List<Text> =
+    [down, "\r", "\t", "\x1b", "gA\r", "gB\r"] + " smrduU+-".char_list().map(key => "{key}")
+  var rng = random.new(seed), desk = sparse_desk()
+  for _ in 0..20 {
+    _ = desk.press(keys[rng.below(keys.size)])
+    expect Desk.new().app.sheet.plan == desk.app.sheet.plan
+  }
+}
+
 test "a full disk is reported, and the groups are saved once there's room" {
   var desk = Desk.new()
   Fs.free_bytes = 0
