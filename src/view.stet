@@ -10,10 +10,11 @@ import ./table_view { covering_style, muted, small_style }
 import ./tree { Node }
 import ./workspace { Workspace }
 
-const save_interval = 500ms
+const retry_interval = 500ms
 const side_width: ui.Length = :percent(30)
 
 pub fn show(edit app: App, edit files: Workspace) {
+  autosave(edit app, edit files)
   ui.intercept_keys(_ => {
     app.notice.clear()
     false
@@ -28,20 +29,19 @@ pub fn show(edit app: App, edit files: Workspace) {
   if ui.is_pressed(:char('v')) { app.is_peeking = not app.is_peeking }
   if ui.is_pressed(:char('?'), help: "keys") { app.dialog = :help }
   if ui.is_pressed(:char('q'), help: "quit") { ui.quit() }
-  autosave(edit app, edit files)
+  if not app.save_warning.is_empty() { ui.text(" {app.save_warning}", style: ui.theme().error) }
   ui.key_help()
   dialogs.show(edit app, files)
 }
 
-// A save that fails is tried again, and the warning stays until one works.
+// This comes before the next key is handled, since that may start a search which holds the program
+// up until it's killed. A save that fails is tried again, and the warning stays until one works.
 fn autosave(edit app: App, edit files: Workspace) {
-  if files.is_saved(app.sheet.plan) { return app.save_warning.clear() }
-
-  if ui.every("save", save_interval) {
+  if app.save_warning.is_empty() or ui.every("save", retry_interval) {
     files.save_changes(app.sheet.plan) catch e { app.save_warning = "Groups not saved: {e}" }
   }
 
-  if not app.save_warning.is_empty() { ui.text(" {app.save_warning}", style: ui.theme().error) }
+  if files.is_saved(app.sheet.plan) { app.save_warning.clear() }
 }
 
 fn tree_screen(edit app: App, files: Workspace) {

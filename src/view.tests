@@ -225,14 +225,16 @@ test "whichever call fails, the groups are saved or I'm told, and they're saved 
 ) {
   var rng = random.new(seed), desk = Desk.new()
   for _ in 0..8 {
-    is_failing = rng.below(3) > 0
-    Disk.failing_calls = if is_failing { [rng.below(40)] } else { [] }
-    _ = desk.press(["+", "-", "gWest\r\x1b", "d", "u", "U"][rng.below(6)])
-    desk.session.advance(save_interval)
-    is_told = desk.press("").contains("not saved")
-
+    Disk.failing_calls = [rng.below(40)]
+    screen = desk.press(["+", "-", "gWest\r\x1b", "d", "u", "U"][rng.below(6)])
     Disk.failing_calls = []
-    expect if is_told { is_failing } else { Desk.new().app.sheet.plan == desk.app.sheet.plan }
+    expect screen.contains("not saved") or Desk.new().app.sheet.plan == desk.app.sheet.plan
+
+    if rng.below(2) == 0 {
+      desk.session.advance(retry_interval)
+      expect not desk.press("").contains("not saved")
+      expect Desk.new().app.sheet.plan == desk.app.sheet.plan
+    }
   }
 }
 
