@@ -120,6 +120,19 @@ test "a save that failed after it had replaced the file doesn't cost me my group
   expect start().saved_plan() == wanted
 }
 
+test "two failed saves in a row aren't taken for somebody else's change" {
+  save_new(start(), "West")
+  var session = start()
+  for group in ["Shore", "Hills"] {
+    Disk.failing_changes = [each(0..12)]
+    session.save_changes(plan_with(group)) catch io.Error(_) {}
+  }
+
+  Disk.failing_changes = []
+  session.save_changes(plan_with("Pier"))
+  expect start().saved_plan() == plan_with("Pier")
+}
+
 test "a change by hand isn't saved over, even if it has a mistake" {
   write_tree(`{"branches":{"Ash":["N"]}}`)
   session = start()
