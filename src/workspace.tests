@@ -148,3 +148,13 @@ test "a change by hand isn't saved over, even if it has a mistake" {
   expect save_new(session, "West") fails :groups_changed
   expect Fs.files == before
 }
+
+test "groups that were written by hand apply under the column's name as the records spell it" {
+  Fs.files["groups.json"] = copy `{"threshold":5,"trees":{"Area":{"branches":{"Ash":["N"]}}}}`.bytes
+  expect start("Area").saved_plan().trees.rows.branch_of("Ash") == ["N"]
+}
+
+test "a group with no name is refused" {
+  write_tree(`{"branches":{"Ash":[""]},"merged":[[""]]}`)
+  expect start() fails
+}
