@@ -1,6 +1,8 @@
 import file_details
+import random
 import system { FakeDisk }
 import tasks
+import unicode
 import ./helpers { town }
 import ./tree { Flaw }
 
@@ -157,4 +159,30 @@ test "groups that were written by hand apply under the column's name as the reco
 test "a group with no name is refused" {
   write_tree(`{"branches":{"Ash":[""]},"merged":[[""]]}`)
   expect start() fails
+}
+
+test "a groups file is used whole, with a name for each group, or else refused" (seed: u64) {
+  var rng = random.new(seed), trees = Map<Text, Tree>(), places = List<(Axis, Text, Text)>()
+  for at in 0..rng.below(4) {
+    (axis, column) = [(Axis.rows, "Área"), (Axis.columns, "Type")][rng.below(2)]
+    spelling = [column, unicode.lower(column), unicode.upper(column), " {column} "][rng.below(4)]
+    group: Text = ["N{at}", "S {at}", "W{at}", "", "\u{a0}"][rng.below(5)]
+    trees.get_or_insert(spelling, Tree {}).branches["{at}"] = [group]
+    places.push((axis, "{at}", group))
+  }
+
+  Fs.files["groups.json"] = SavedGroups { threshold: 5, trees }.file_text().into_bytes()
+  is_unclear = places.any(((_, _, group)) => unicode.trim(group).is_empty())
+    or trees.size > Set.of(places.map(((axis, _, _)) => axis)).size
+  session = start("Área", "Type") catch _ {
+    expect is_unclear
+    return
+  }
+
+  expect not is_unclear
+  for (axis, category, group) in places {
+    expect session.saved_plan().trees.on(axis).branch_of(category) == [group]
+  }
+
+  save_new(session, "West")
 }
