@@ -26,7 +26,7 @@
 - A suggestion merges an open group, or two lines that are directly in the same group. The 20 that reveal the most records are offered. In a large table only the likeliest merges are tried.
 - The screen's "counts" are the cells that aren't zero, leaving out totals.
 - Groups are saved by column name, so they apply to any file with that column. A grouped category with no records stays in the tree, but isn't in the table or the export.
-- A groups file is refused if two groups of one tree have the same name, or a merged group has no members.
+- A groups file is refused if it has a column twice, a group has no name, two groups of one tree have the same name, or a merged group has no members.
 - A groups file that can't be read, or that something else has changed, is never saved over. Groups that can't be saved are printed at exit, with exit code 1.
 - An export is refused if its audit can't find a second value for every hidden count. Only a bug could cause that.
 - Undo lasts until the program ends. An export asks before it replaces a file, and creates the groups file first if there's none.

@@ -14,6 +14,24 @@ data SavedGroups { threshold: Threshold, trees: Map<Text, Tree> }
 
 SavedGroups is Json { is_saved = true }
 
+pub data RepeatedColumn { name: Text }
+
+pub RepeatedColumn is Shown {
+  fn text(self) -> LogLine { "the column {@name} is there more than once" }
+}
+
+fn SavedGroups.parse(bytes: [u8]) -> SavedGroups {
+  written = json.decode_strict<SavedGroups>(bytes)
+  var trees = Map<Text, Tree>()
+  for name, tree in written.trees {
+    tree.check()
+    if trees.has(column_key(name)) { fail RepeatedColumn { name } }
+    trees[column_key(name)] = tree
+  }
+
+  SavedGroups { ..written, trees }
+}
+
 fn SavedGroups.file_text(self) -> Text { "{json.pretty(json.encode(self))}\n" }
 
 pub type Workspace {
@@ -41,13 +59,10 @@ pub fn read_records(path: Path, fields: PerAxis<Text>) -> Tally {
 
 // Fails if the groups file is there but isn't one, so that it's never saved over.
 pub fn Workspace.open(paths: Paths, fields: PerAxis<Text>) -> Workspace {
-  saved = json.decode_strict<SavedGroups>(
-    io.read(paths.groups)
-  ) catch io.Error { reason: :missing, .. } {
+  saved = SavedGroups.parse(io.read(paths.groups)) catch io.Error { reason: :missing, .. } {
     SavedGroups { threshold: default_threshold, trees: Map() }
   }
 
-  for _, tree in saved.trees { tree.check() }
   Workspace { paths, fields, saved }
 }
 
@@ -84,7 +99,7 @@ pub fn Workspace.save_changes(edit self, plan: Plan) {
   wanted = @with_plan(plan)
   io.update(@paths.groups, wait: 2s, had => {
     if had is some(bytes) {
-      found = json.decode_strict<SavedGroups>(bytes) catch _ { fail Conflict.groups_changed }
+      found = SavedGroups.parse(bytes) catch _ { fail Conflict.groups_changed }
       if found != @saved and found != @unconfirmed { fail Conflict.groups_changed }
       @saved = found
     }

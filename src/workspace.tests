@@ -158,7 +158,7 @@ test "groups that were written by hand apply under the column's name as the reco
 
 test "a group with no name is refused" {
   write_tree(`{"branches":{"Ash":[""]},"merged":[[""]]}`)
-  expect start() fails
+  expect start() fails Flaw.nameless
 }
 
 test "a groups file is used whole, with a name for each group, or else refused" (seed: u64) {
