@@ -39,7 +39,8 @@ saved in groups.json as you work. To choose other columns or files:
       --groups tmp/groups.json --out tmp/table.csv
 
 A million records in a table of 260 by 200 open in about 0.2 s, and suggestions take about as long.
-In a table of 1,000 by 1,000, suggestions hold the screen for about 5 s.
+In a table of 1,000 by 1,000, suggestions hold the screen for about 5 s. Time grows with the square
+of the number of rows: with 40,000, an export takes about 15 s and suggestions far longer.
 
 ## What's proved
 For any records, groups and threshold:
@@ -63,7 +64,7 @@ An export is refused if either check fails, and it's proved that neither can be 
 - Every hidden count has a second value that fits all that's published, even for a reader who
   combines many rows and columns, and knows that zeros are never hidden and that each category in
   the definitions has records. It's proved that a table which passes this audit has those values.
-  That every table passes is only tested, on drawn tables of up to 24 by 24 and on one of 260 by 200.
+  That every table passes is only tested, on drawn tables of up to 24 by 24 and one of 260 by 200.
 - The export isn't the file of records or of groups, under any name. Catching that before the groups
   have first been saved is only tested.
 
@@ -73,7 +74,8 @@ An export is refused if either check fails, and it's proved that neither can be 
 - The screen shows hidden counts only after `v`. It's proved that the table and the preview are both
   drawn with that setting, but not what's drawn.
 - Edits keep the groups' names unique. A groups file is checked for that when it's opened.
-- Each change is saved, or you're told, and a power cut leaves the old groups or the new.
+- Each change is saved at once, or you're told, whichever call to the disk fails. A power cut leaves
+  the old groups or the new.
 - Undo, the choice of suggestions, and the options for columns and files work as described.
 
 ## What it doesn't protect against
@@ -81,6 +83,7 @@ An export is refused if either check fails, and it's proved that neither can be 
   cell was hidden may narrow it further, even to one value.
 - Each export is protected by itself. Two different tables of the same records can give counts away
   when they're compared, so publish just one.
-- The export names every category in the records, even one that has a single record.
+- The export names every category in the records, even one that has a single record. So a group of
+  five categories with a published total of 5 shows that each has just one.
 - The screen is for you alone. Even without `v`, it says which counts are small, and its summary and
-  suggestions are worked out from the hidden ones.
+  suggestions are worked out from the hidden ones. At a threshold of 2, every small count is 1.
