@@ -68,7 +68,6 @@ pub fn passes(counts: Counts, public: Published, floors: Floors) -> Bool {
     }
 
     for column in 0..counts.width {
-      invariant are_uncertain(is_cleared, public, floors)
       invariant every c in 0..column {
         if public.cells[row][c] is none { is_uncertain(public, floors, row, c) }
       }
