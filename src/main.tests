@@ -72,6 +72,15 @@ test "groups and a threshold that were set just before SIGTERM are there the nex
   expect main() == 0 and Fs.files["published.csv"].contains("West,hidden,hidden")
 }
 
+test "a save that has just failed is made at the end, even after SIGTERM" {
+  run_as_written()
+  Disk.failing_changes = [0]
+  Stdin.after(1s, "gWest\r")
+  Signals.after(1100ms, :term)
+  _ = main()
+  expect Stdout.out.contains("not saved") and text_of("groups.json").contains("West")
+}
+
 test "groups that can't be saved are printed at the end" {
   run_as_written()
   Fs.free_bytes = 0
