@@ -54,6 +54,12 @@ pub fn merges(records: Tally, plan: Plan, about: (Axis, Node)? = none) -> List<S
   for axis in Axis.all {
     if about is some((wanted, _)) and wanted != axis { continue }
     for candidate in shortlist(current, plan, axis, about.map(((_, line)) => line), trials / 2) {
+      // Stating this keeps the proof quick.
+      invariant every each in found {
+        each.plan.threshold == plan.threshold
+          and each.is_gain(current.detail, Draft.of(records, each.plan).detail)
+      }
+
       var changed = copy plan
       group = apply(edit changed.trees.on(axis), candidate.merge, categories(records, axis))
       detail = Draft.of(records, changed).detail
