@@ -1,14 +1,7 @@
 # Notes
 
 ## Open questions
-- **Is guarding against one subtraction enough?** SPEC.md asks for no more, but two hidden cells that add up to 2 are both 1, and several rows taken together can give a cell away. The program takes the safer side, and hides enough that every hidden count has a second possible value. That can hide more than SPEC.md's rule alone would. The second value may differ by just 1, so a reader can still learn "1 or 2". A wider range would hide more.
 - **Should a group be published when it has just one record for each of its categories?** Five neighborhoods with one request each, merged, are published as 5, and the definitions list five names. A reader can tell that each had exactly one, and of what type if the row has only one. It's published, since SPEC.md's rules are met. The alternatives are to hide such a row, or to define groups from a fixed list of categories that includes those with no records.
-- **Must a count be safe from a reader who has this program?** Taken as no. The cheapest cover is always chosen, so a reader who knows the threshold can run it on each table that fits, and sometimes only the true one hides the same cells. Of drawn 3 by 3 tables with four hidden cells, that gave away about 1 in 100 at a threshold of 5, and 1 in 6 at 2. The alternative is to choose covers partly at random, which hides more and makes the table vary.
-- **Will more than one table of the same records be published?** Taken as no, and earlier exports aren't remembered. Two tables with different groups can give a count away when they're compared.
-- **May the screen say which counts are small?** Taken as yes, since only the analyst sees it. At a threshold of 2, `<2` is the count itself, which is an exception to rule 8.
-- **Will the export be opened in Excel?** It's UTF-8 with no byte-order mark, which suits programs, but Excel then garbles names with accents. The alternative is to add the mark.
-- **Do totals count as published counts?** Taken as yes. A small total is hidden, and the totals' own row and column are protected like any other.
-- **What does it mean to "reveal more"?** Taken as: more records are in cells whose count is shown.
 
 ## Rules that must always hold
 1. No published count is above zero and below the threshold.
@@ -18,20 +11,25 @@
 5. No hidden count can be worked out exactly by adding and subtracting the published ones, even with the help of the group definitions.
 6. A suggested merge reveals just what it promised.
 7. My records are never overwritten, and my groups are never lost without my being told.
-8. A hidden count is on the screen only after I press `v`, and is never in the export.
+8. A hidden count is on the screen only after I press `v`, and is never in the export. The screen may say which counts are small, even at a threshold of 2, where each of them is 1.
 
 ## Other rules
 - Categories are trimmed, and otherwise compared exactly, so "Noise" and "noise" are two. An empty one is counted as "(blank)".
 - Column names ignore case. A file with a damaged row, or no records, is refused whole. Blank lines are skipped, and don't count toward the row number in an error.
 - The threshold is 5 at first, and at least 2. One given by `--threshold` is saved like any other. The export doesn't state it.
+- Totals are published counts. A small one is hidden, and the totals' own row and column are protected like any other.
+- Enough is hidden that every hidden count has a second possible value, however many subtractions a reader makes. That value may differ by only 1.
+- Covers aren't chosen at random, and earlier exports aren't remembered.
 - Totals are hidden to cover a small count only when no ordinary cells will do. An open group has no subtotal.
 - At each level, groups come before categories, and each are in order of name.
 - A new group is merged. Its name can't be that of another group in its tree, and it ends when its last member leaves.
 - A heading that would repeat another, or "Total", gets "(group)" or "(category)" after it.
+- To "reveal more" is to have more records in cells whose count is shown.
 - A suggestion merges an open group, or two lines that are directly in the same group. The 20 that reveal the most records are offered. In a large table only the likeliest merges are tried.
 - The screen's "counts" are the cells that aren't zero, leaving out totals.
 - Groups are saved by column name, so they apply to any file with that column. A grouped category with no records stays in the tree, but isn't in the table or the export.
 - A groups file is refused if it has a column twice, a group has no name, two groups of one tree have the same name, or a merged group has no members.
 - A groups file that can't be read, or that something else has changed, is never saved over. One that's deleted during a session is written again at the next change. Groups that can't be saved are printed at exit, with exit code 1.
+- An export that has any character outside ASCII begins with a UTF-8 byte-order mark, for Excel. Any other has none.
 - An export is refused if its audit can't find a second value for every hidden count. Only a bug could cause that.
 - Undo lasts until the program ends. An export asks before it replaces a file, and creates the groups file first if there's none.
