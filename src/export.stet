@@ -8,6 +8,9 @@ import ./published { Published }
 import ./tally { Tally }
 import ./tree { Layout }
 
+// Excel reads a file as UTF-8 only if it begins with this.
+const byte_order_mark = "\u{feff}"
+
 // Only a bug in choosing the hidden cells could cause this.
 pub data FailedAudit {}
 
@@ -26,7 +29,8 @@ pub fn to_csv(records: Tally, fields: PerAxis<Text>, plan: Plan) -> Text {
   if not audit.passes(result.counts, result.public, floors) { fail FailedAudit {} }
 
   cells = table_csv(result.public, result.layouts, fields)
-  "{cells}\r\n{definitions_csv(records, plan, result.layouts, fields)}"
+  text = "{cells}\r\n{definitions_csv(records, plan, result.layouts, fields)}"
+  if text.is_ascii() { text } else { "{byte_order_mark}{text}" }
 }
 
 // Every hidden cell is written the same way, so as not to say which are the small ones.

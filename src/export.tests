@@ -1,5 +1,5 @@
 import random
-import ./helpers { edit_at_random, records_of, town }
+import ./helpers { base_and, edit_at_random, records_of, town }
 import ./tree { Tree }
 
 const titles = PerAxis<Text> { rows: "area", columns: "type" }
@@ -47,6 +47,24 @@ test "a category can't run as a formula in a spreadsheet" {
   pairs[("=1+1", "@a,b")] = 9
   cells = csv.rows(to_csv(Tally.of(pairs), titles, Plan {}), ',').flat_map(row => row)
   expect cells.count(cell => cell == "'=1+1") == 3 and cells.count(cell => cell == "'@a,b") == 3
+}
+
+fn export_with_place(name: Text) -> Text {
+  fields = PerAxis<Text> { rows: "neighborhood", columns: "type" }
+  to_csv(base_and([(name, "Noise", 8), (name, "Pothole", 9)]), fields, Plan {})
+}
+
+test "the file begins with a byte-order mark only if it has a character outside ASCII" {
+  accented = export_with_place("Café")
+  expect accented.bytes.starts_with(concat([[0xEF, 0xBB, 0xBF], "neighborhood"]))
+  expect accented.lines().has("Café,8,9,17")
+  expect export_with_place("Cafe").starts_with("neighborhood")
+}
+
+test "a character that's only in the definitions needs the mark too" {
+  var plan = Plan {}
+  plan.trees.rows.branches["Ash"] = ["Côte"]
+  expect to_csv(town(), titles, plan).starts_with("\u{feff}area")
 }
 
 // This goes by the file alone, as a reader would, and counts the original records again.

@@ -46,6 +46,22 @@ pub fn town() -> Tally {
   records_of([[10, 30, 2], [20, 40, 3], [50, 60, 70], [80, 0, 90]])
 }
 
+// Records with these counts, each of a place and a type.
+pub fn records_named(counts: [(Text, Text, Size)]) -> Tally {
+  Tally.of(Map.of(counts, ((place, kind, count)) => ((place, kind), count)))
+}
+
+// These records, and two places that have nothing to hide.
+pub fn base_and(more: [(Text, Text, Size)]) -> Tally {
+  base: List<(Text, Text, Size)> = [
+    ("Fern", "Noise", 20),
+    ("Fern", "Pothole", 30),
+    ("Glen", "Noise", 10),
+    ("Glen", "Pothole", 12),
+  ]
+  records_named(base + more)
+}
+
 // Plays a reader who knows that zeros are never hidden, by trying every table that's within 1 of
 // the true one. Returns the hidden cells that have the same value in all the tables that fit.
 pub fn given_away(rows: [List<Int>], public: [List<Int?>]) -> List<(Int, Int)> {
