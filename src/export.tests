@@ -1,6 +1,8 @@
 import random
-import ./helpers { base_and, edit_at_random, records_of, town }
-import ./tree { Tree }
+import ./helpers {
+  base_and, edit_at_random, merging, one_noise_each, outer, records_named, records_of, town,
+}
+import ./tree { Node, Tree }
 
 const titles = PerAxis<Text> { rows: "area", columns: "type" }
 
@@ -137,6 +139,36 @@ test "the categories that are listed for a group don't give its count away" {
   _ = plan.trees.rows.add_group([:category("Ash"), :category("Bay")], "West")
   expect to_csv(records_of([[1], [1], [1], [50]]), titles, plan).lines()[1..5]
     == ["West,hidden,hidden", "Cove,hidden,hidden", "Dell,hidden,hidden", "Total,53,53"]
+}
+
+fn table_of(records: Tally, plan: Plan) -> List<Text> {
+  to_csv(records, titles, plan).cut_text("\r\n\r\n").0.lines()[1..].map(line => "{line}")
+}
+
+// Outer could have 6 requests about noise, and Glen 9.
+test "a row with one record for each of its categories has its total hidden, and covered" {
+  expect table_of(base_and(one_noise_each(outer)), merging(outer))
+    == ["Outer,hidden,0,hidden", "Fern,20,30,50", "Glen,hidden,12,hidden", "Total,35,42,77"]
+}
+
+test "with one more record, nothing is hidden" {
+  expect table_of(base_and([("Ash", "Noise", 2)] + one_noise_each(outer[1..])), merging(outer))
+    == ["Outer,6,0,6", "Fern,20,30,50", "Glen,10,12,22", "Total,36,42,78"]
+}
+
+test "a column's categories count at any depth, but only if they have records" {
+  kinds: List<Text> = ["Bees", "Rats", "Eviction", "Hoarding", "Smoke"]
+  var plan = Plan {}
+  pests = plan.trees.columns.add_group([:category("Bees"), :category("Rats")], "Pests")
+  others = kinds[2..].map(kind => Node.category(kind)) + [:group(pests), :category("Geese")]
+  _ = plan.trees.columns.add_group(others, "Other")
+  expect table_of(base_and(kinds.map(kind => ("Fern", kind, 1))), plan)
+    == ["Fern,hidden,hidden,30,55", "Glen,0,10,12,22", "Total,hidden,hidden,42,77"]
+}
+
+test "the grand total is hidden if it would give such a total away" {
+  expect table_of(records_named(one_noise_each(outer)), merging(outer))
+    == ["Outer,hidden,hidden", "Total,hidden,hidden"]
 }
 
 // Every way to share out at most `most` records among this many places.

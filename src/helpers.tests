@@ -1,8 +1,10 @@
 import random
 import ./counts { Counts }
+import ./draft { Plan }
 import ./floors { Floor, Floors }
+import ./published { Threshold }
 import ./tally { Tally }
-import ./tree { Tree }
+import ./tree { Node, Tree }
 
 // Adds the totals to a table.
 pub fn with_totals(rows: [List<Int>]) -> Counts {
@@ -60,6 +62,19 @@ pub fn base_and(more: [(Text, Text, Size)]) -> Tally {
     ("Glen", "Pothole", 12),
   ]
   records_named(base + more)
+}
+
+pub const outer: List<Text> = ["Ash", "Bay", "Cove", "Dell", "Elm"]
+
+pub fn one_noise_each(places: [Text]) -> List<(Text, Text, Size)> {
+  places.map(place => (place, "Noise", 1))
+}
+
+// A plan in which these places are merged as Outer.
+pub fn merging(places: [Text], threshold: Threshold = 5) -> Plan {
+  var plan = Plan { threshold }
+  _ = plan.trees.rows.add_group(places.map(place => Node.category(place)), "Outer")
+  plan
 }
 
 // Plays a reader who knows that zeros are never hidden, by trying every table that's within 1 of

@@ -1,5 +1,7 @@
 import random
-import ./helpers { drawn_table, edit_at_random, records_of, town }
+import ./helpers {
+  base_and, drawn_table, edit_at_random, merging, one_noise_each, records_of, sketch, town,
+}
 
 fn summary(found: [Suggestion]) -> List<Text> {
   found.map(each => "{each.group.join("/")}: {each.more_records} {each.more_cells}")
@@ -20,6 +22,13 @@ test "an open group is suggested whole, and no pair crosses its edge" {
   west = plan.trees.rows.add_group([:category("Ash"), :category("Bay"), :category("Cove")], "West")
   plan.trees.rows.toggle_merged(west)
   expect summary(merges(records, plan, (:rows, :category("Ash")))) == ["West: 33 2"]
+}
+
+test "merging two categories of one record each doesn't reveal them" {
+  pair: List<Text> = ["Ash", "Bay"]
+  records = base_and(one_noise_each(pair))
+  expect sketch(Draft.of(records, merging(pair, 2)).public.cells[..1]) == "x 0 x"
+  expect merges(records, Plan { threshold: 2 }).all(each => each.group != ["Ash + Bay"])
 }
 
 test "a new group's name is free, and doesn't grow without end" {

@@ -2,7 +2,7 @@
 import random
 import system { FakeDisk }
 import ./draft { Plan }
-import ./helpers { records_of, town }
+import ./helpers { base_and, merging, one_noise_each, outer, records_of, town }
 import ./workspace { Paths }
 
 with Fs, Disk, FileInfo, FileControl = FakeDisk.new()
@@ -43,6 +43,16 @@ test "v shows the hidden counts, and hides them again" {
   var desk = Desk.new()
   expect desk.press("v").contains("Ash [10] 30 (2) 42")
   expect desk.press("v").contains("Ash × 30 <5 42")
+}
+
+test "a total with one record for each of its categories is hidden, though it isn't small" {
+  var desk = Desk.new()
+  desk.app = App.new(base_and(one_noise_each(outer)), merging(outer))
+  screen = desk.press("")
+  expect screen.contains("Outer × 0 ×") and screen.contains("hidden totals: 2")
+  expect screen.contains("80% of 77 records shown, in 3 of 5 counts")
+  expect desk.press("v").contains("Outer [5] 0 [5]")
+  expect desk.press("v+").contains("Outer <6 0 <6")
 }
 
 // No single merge brings back all of the small counts.
