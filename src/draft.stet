@@ -65,6 +65,17 @@ pub fn Draft.of(records: Tally, plan: Plan) -> Draft {
     }
   }
 
+  // No published total says that each of the categories under it has exactly one record.
+  claim every row, line in result.layouts.rows.lines {
+    result.public.cells[row][result.public.width - 1]
+      != records.rows.count(name => plan.trees.rows.holds(line, name))
+  }
+
+  claim every column, line in result.layouts.columns.lines {
+    result.public.cells[result.public.cells.size - 1][column]
+      != records.columns.count(name => plan.trees.columns.holds(line, name))
+  }
+
   rows = plan.trees.rows.layout(records.rows)
   columns = plan.trees.columns.layout(records.columns)
   counts = Counts.of(records.entries, rows, columns)

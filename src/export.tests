@@ -183,9 +183,13 @@ fn ways_to_share(places: Size, most: Int) -> List<List<Int>> {
   ways
 }
 
+// A set of records. `cells` is its table, and `own_counts` has the number of records for each
+// category and for each pair of an area and a type.
+data World { cells: List<Int>, own_counts: List<Int> }
+
 // Plays a reader who has only the file, and who knows that zeros are never hidden and that each
-// listed category has records. Returns the tables of all the sets of records that would fit.
-fn tables_that_fit(grid: [List<Text>], definitions: [List<Text>], most: Int) -> List<List<Int>> {
+// listed category has records. Returns all the sets of records that would fit.
+fn worlds_that_fit(grid: [List<Text>], definitions: [List<Text>], most: Int) -> List<World> {
   (height, width) = (grid.size - 1, grid[0].size - 1)
   rows = definitions
     .filter(line => line[0] == "area")
@@ -195,13 +199,14 @@ fn tables_that_fit(grid: [List<Text>], definitions: [List<Text>], most: Int) -> 
     .map(line => only_position(grid[0], definitions, "type", line[1]) - 1)
   shown = grid[1..].flat_map(cells => cells[1..].map(cell => cell.to_int()))
 
-  var tables = List<List<Int>>()
+  var worlds = List<World>()
   for way in ways_to_share(rows.size * columns.size, most) {
-    var cells = List.filled(height * width, 0), used = List.filled(rows.size + columns.size, false)
+    var cells = List.filled(height * width, 0), totals = List.filled(rows.size + columns.size, 0)
     for at, count in way {
       if count == 0 { continue }
       (area, kind) = (at / columns.size, at % columns.size)
-      (used[area], used[rows.size + kind]) = (true, true)
+      totals[area] += count
+      totals[rows.size + kind] += count
       for row in [rows[area], height - 1] {
         for column in [columns[kind], width - 1] { cells[row * width + column] += count }
       }
@@ -211,10 +216,10 @@ fn tables_that_fit(grid: [List<Text>], definitions: [List<Text>], most: Int) -> 
       if cell is some(count) { cells[at] == count } else { cells[at] > 0 }
     }
 
-    if agrees and not used.has(false) { tables.push(cells) }
+    if agrees and not totals.has(0) { worlds.push(World { cells, own_counts: totals + way }) }
   }
 
-  tables
+  worlds
 }
 
 test "no hidden count can be worked out from the whole file" (seed: u64) {
@@ -233,11 +238,43 @@ test "no hidden count can be worked out from the whole file" (seed: u64) {
     }
   }
 
+  expect_nothing_given_away(records, plan, total)
+}
+
+// Most of these categories have one record, and most are in a merged group.
+test "nor can the count of a rare category, however it's merged" (seed: u64) {
+  var rng = random.new(seed), pairs = Map<(Text, Text), Size>()
+  (areas, kinds) = [(5, 1), (1, 5), (3, 2), (2, 3)][rng.below(4)]
+  total = max(areas, kinds) + rng.below(3)
+  for at in 0..total {
+    pairs.get_or_insert(("{at % areas}", "{at % kinds}"), 0) += 1
+  }
+
+  records = Tally.of(pairs)
+  var plan = Plan { threshold: 2 + rng.below(4) }
+  for axis in Axis.all {
+    for name in ["A", "B"] {
+      members =
+        plan.trees.on(axis).outline(categories(records, axis)).filter(_ => rng.below(2) == 0)
+      if not members.is_empty() { _ = plan.trees.on(axis).add_group(members, name) }
+    }
+  }
+
+  expect_nothing_given_away(records, plan, total)
+}
+
+// The reader can't be sure of any hidden count, or that a category has some small number of
+// records.
+fn expect_nothing_given_away(records: Tally, plan: Plan, total: Int) {
   (top, bottom) = to_csv(records, titles, plan).cut_text("\r\n\r\n")
   grid = csv.rows(top, ',')
   definitions = csv.rows(bottom else panic("there are no definitions"), ',')
-  tables = tables_that_fit(grid, definitions, total + 1)
+  worlds = worlds_that_fit(grid, definitions, total + 1)
   for at, cell in grid[1..].flat_map(cells => copy cells[1..]) {
-    expect cell != "hidden" or tables.any(cells => cells[at] != tables[0][at])
+    expect cell != "hidden" or worlds.any(world => world.cells[at] != worlds[0].cells[at])
+  }
+
+  for at, count in worlds[0].own_counts {
+    expect not (0 < count < plan.threshold) or worlds.any(world => world.own_counts[at] != count)
   }
 }
