@@ -1,7 +1,7 @@
 # Notes
 
 ## Open questions
-- **Should a group be published when it has just one record for each of its categories?** Five neighborhoods with one request each, merged, are published as 5, and the definitions list five names. A reader can tell that each had exactly one, and of what type if the row has only one. It's published, since SPEC.md's rules are met. The alternatives are to hide such a row, or to define groups from a fixed list of categories that includes those with no records.
+None.
 
 ## Rules that must always hold
 1. No published count is above zero and below the threshold.
@@ -12,15 +12,17 @@
 6. A suggested merge reveals just what it promised.
 7. My records are never overwritten, and my groups are never lost without my being told.
 8. A hidden count is on the screen only after I press `v`, and is never in the export. The screen may say which counts are small, even at a threshold of 2, where each of them is 1.
+9. No reader can work out from an export, by adding and subtracting with the help of its definitions, that a category has exactly some number of records below the threshold.
 
 ## Other rules
 - Categories are trimmed, and otherwise compared exactly, so "Noise" and "noise" are two. An empty one is counted as "(blank)".
 - Column names ignore case. A file with a damaged row, or no records, is refused whole. Blank lines are skipped, and don't count toward the row number in an error.
 - The threshold is 5 at first, and at least 2. One given by `--threshold` is saved like any other. The export doesn't state it.
 - Totals are published counts. A small one is hidden, and the totals' own row and column are protected like any other.
+- A row's or column's total that equals the number of categories listed under it is hidden and covered, as a small count is. Only categories that have records count, at any depth of the group. On the screen it's `×` unless it's also small, and it's one of the hidden totals.
 - Enough is hidden that every hidden count has a second possible value, however many subtractions a reader makes. That value may differ by only 1.
 - Covers aren't chosen at random, and earlier exports aren't remembered.
-- Totals are hidden to cover a small count only when no ordinary cells will do. An open group has no subtotal.
+- Totals, even the grand total, are hidden as cover only when no ordinary cells will do. An open group has no subtotal.
 - At each level, groups come before categories, and each are in order of name.
 - A new group is merged. Its name can't be that of another group in its tree, and it ends when its last member leaves.
 - A heading that would repeat another, or "Total", gets "(group)" or "(category)" after it.

@@ -20,7 +20,8 @@ categories into groups. It suggests merges, and exports the table with its group
 │ Quarry               ││North Hills       <5     <5     ×       ×    18       │
 ```
 
-`<5` is a small count, and `×` is hidden to cover one. The export writes both as `hidden`.
+`<5` is a small count, and `×` is hidden to cover one. A total is also `×` if it equals the number of
+categories under it, which would show that each has one record. The export writes all as `hidden`.
 
 | Key | What it does |
 |-|-|
@@ -46,6 +47,7 @@ of the number of rows: with 40,000, an export takes about 15 s and suggestions f
 For any records, groups and threshold:
 - No published count or total is above zero and below the threshold. That's the one from
   `--threshold` when the program starts, if you gave one.
+- No published total of a row or column equals the number of categories under it, at any depth.
 - No row or column has exactly one hidden cell, counting its total as one of its cells.
 - Each row that's read after the header is counted once, under its own two categories. Splitting the
   CSV into rows, and trimming names and matching them to the columns you named, are only tested.
@@ -70,7 +72,9 @@ An export is refused if either check fails, and it's proved that neither can be 
 
 ## What's only tested
 - The program never hides a zero, and hides few other records. It doesn't always find the fewest.
-- The export's group definitions match both trees.
+- The export's group definitions match both trees, and it has a byte-order mark unless it's all ASCII.
+- These rules together leave a reader unsure of every single category's small count. That's tried
+  against every set of records that fits, on drawn files of up to 8 records.
 - The screen shows hidden counts only after `v`. It's proved that the table and the preview are both
   drawn with that setting, but not what's drawn.
 - Edits keep the groups' names unique. A groups file is checked for that when it's opened.
@@ -84,6 +88,6 @@ An export is refused if either check fails, and it's proved that neither can be 
 - Each export is protected by itself. Two different tables of the same records can give counts away
   when they're compared, so publish just one.
 - The export names every category in the records, even one that has a single record. So a group of
-  five categories with a published total of 5 shows that each has just one.
+  five categories with a published total of 6 shows that each has 1 or 2.
 - The screen is for you alone. Even without `v`, it says which counts are small, and its summary and
   suggestions are worked out from the hidden ones. At a threshold of 2, every small count is 1.

@@ -3,7 +3,7 @@ import ./helpers { drawn_table, given_away, ungrouped, with_totals }
 
 // Hides only what SPEC.md's rules ask for.
 fn unaided(counts: Counts) -> Published {
-  Published.new(counts, 5, counts.cells.map(row => row.map(_ => false)))
+  Published.new(counts, ungrouped(counts), 5, counts.cells.map(row => row.map(_ => false)))
 }
 
 fn passes_unaided(rows: [List<Int>]) -> Bool {
@@ -37,7 +37,7 @@ test "it agrees with a reader who tries every table" (height: Side, width: Side,
   counts = with_totals(rows)
   var rng = random.new(seed +% 1)
   proposed = counts.cells.map(row => row.map(count => count > 0 and rng.below(3) == 0))
-  public = Published.new(counts, 5, proposed)
+  public = Published.new(counts, ungrouped(counts), 5, proposed)
   hides_a_zero = any row in 0..=height {
     any column in 0..=width {
       counts.cells[row][column] == 0 and public.cells[row][column] is none

@@ -1,15 +1,16 @@
-// Chooses which cells to hide along with the small ones, so that none can be worked out.
+// Chooses which cells to hide along with the sensitive ones, so that none can be worked out.
 //
 // Think of each row and each column as a point, and of each cell as a link between its two. Going
 // round a loop of links, you can add 1 and take 1 by turns and every total still adds up. So a cell
 // on a loop of hidden cells has a second possible value. A reader knows that no count is below its
 // floor, so a loop mustn't take 1 from a count that's at its floor.
 //
-// Each small count in turn gets the cheapest loop, where cells that are already hidden are free.
+// Each sensitive count in turn gets the cheapest loop, where cells that are already hidden are
+// free.
 import graph { UnionFind }
 import ./counts { Counts }
 import ./floors { Floors }
-import ./published { Threshold, is_small }
+import ./published { Threshold, is_sensitive }
 
 // Rows are numbered first, and then columns.
 type Point = Size
@@ -27,17 +28,20 @@ type Cover {
 
 // Returns whether to hide each cell.
 pub fn propose(counts: Counts, floors: Floors, threshold: Threshold) -> List<List<Bool>> {
-  hidden = counts.cells.map(row => row.map(count => is_small(count, threshold)))
+  sensitive = List.filled_by(counts.height, row => List.filled_by(counts.width, column => {
+    is_sensitive(counts.cells[row][column], floors.at(row, column), threshold)
+  }))
+
   var cover = Cover {
     counts,
     floors,
-    hidden,
+    hidden: sensitive,
     is_on_a_loop: List.filled(counts.height + counts.width, false),
   }
 
-  for row, cells in counts.cells {
-    for column, count in cells {
-      if is_small(count, threshold) { cover.put_on_loop(row, counts.height + column) }
+  for row, cells in sensitive {
+    for column, needs_cover in cells {
+      if needs_cover { cover.put_on_loop(row, counts.height + column) }
     }
   }
 

@@ -6,7 +6,12 @@ import ./published { Published }
 
 fn publish(rows: [List<Int>], threshold: Threshold = 5) -> List<List<Int?>> {
   counts = with_totals(rows)
-  Published.new(counts, threshold, propose(counts, ungrouped(counts), threshold)).cells
+  Published.new(
+    counts,
+    ungrouped(counts),
+    threshold,
+    propose(counts, ungrouped(counts), threshold),
+  ).cells
 }
 
 test "the cheapest rectangle is hidden, and zeros and totals are spared" {
@@ -25,7 +30,8 @@ test "a large total is hidden if nothing else will do" {
 test "two hidden cells that add up to 2 aren't left that way" {
   rows: List<List<Int>> = [[1, 1, 9], [1, 1, 9], [9, 9, 9]]
   counts = with_totals(rows)
-  unaided = Published.new(counts, 5, counts.cells.map(row => row.map(_ => false)))
+  unaided =
+    Published.new(counts, ungrouped(counts), 5, counts.cells.map(row => row.map(_ => false)))
   expect given_away(rows, unaided.cells).size == 4
   expect given_away(rows, publish(rows)) == []
 }
@@ -33,7 +39,8 @@ test "two hidden cells that add up to 2 aren't left that way" {
 test "a cell that adding two rows and subtracting two columns would give away is covered" {
   rows: List<List<Int>> = [[2, 2, 3, 9], [2, 2, 9, 9], [9, 9, 2, 2], [9, 9, 2, 2]]
   counts = with_totals(rows)
-  unaided = Published.new(counts, 5, counts.cells.map(row => row.map(_ => false)))
+  unaided =
+    Published.new(counts, ungrouped(counts), 5, counts.cells.map(row => row.map(_ => false)))
   expect given_away(rows, unaided.cells) == [(0, 2)]
   expect given_away(rows, publish(rows)) == []
 }
@@ -83,7 +90,7 @@ test "larger tables pass the audit" (
   }
 
   for floors in [ungrouped(counts), grouped] {
-    public = Published.new(counts, threshold, propose(counts, floors, threshold))
+    public = Published.new(counts, floors, threshold, propose(counts, floors, threshold))
     expect audit.passes(counts, public, floors)
   }
 }

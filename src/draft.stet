@@ -80,8 +80,9 @@ pub fn Draft.of(records: Tally, plan: Plan) -> Draft {
   columns = plan.trees.columns.layout(records.columns)
   counts = Counts.of(records.entries, rows, columns)
 
-  proposed = cover.propose(counts, Floors.of(rows, columns), plan.threshold)
-  public = Published.new(counts, plan.threshold, proposed)
+  floors = Floors.of(rows, columns)
+  proposed = cover.propose(counts, floors, plan.threshold)
+  public = Published.new(counts, floors, plan.threshold, proposed)
   detail = Detail.of(counts, public)
   Draft { layouts: PerAxis { rows, columns }, counts, public, detail }
 }

@@ -1,11 +1,18 @@
 // A table as the public gets it. It doesn't hold the hidden counts, so nothing made from it can
 // print one.
 import ./counts { Counts }
+import ./floors { Floor, Floors }
 
 // Counts below this are hidden. A threshold of 1 would hide nothing.
 pub type Threshold = Int where it >= 2
 
 pub fn is_small(count: Int, threshold: Threshold) -> Bool { 0 < count < threshold }
+
+// Whether a count has to be hidden for its own sake. A total at its floor would say that each of
+// the categories under it has exactly one record.
+pub fn is_sensitive(count: Int, floor: Floor, threshold: Threshold) -> Bool {
+  is_small(count, threshold) or count == floor
+}
 
 // A hidden cell is none. As in Counts, the last row and the last column are the totals.
 pub type Published {
@@ -24,9 +31,15 @@ pub type Published {
   claim every row in @cells { row.count(cell => cell is none) != 1 }
   claim every column in 0..@width { @cells.count(row => row[column] is none) != 1 }
 
-// Hides the small counts and the proposed cells, and then goes on until no hidden cell is alone in
-// its row or column. So the rules hold whatever is proposed, and a good proposal only saves detail.
-pub fn Published.new(counts: Counts, threshold: Threshold, proposed: [List<Bool>]) -> Published {
+// Hides the sensitive counts and the proposed cells, and then goes on until no hidden cell is alone
+// in its row or column. So the rules hold whatever is proposed, and a good proposal only saves
+// detail.
+pub fn Published.new(
+  counts: Counts,
+  floors: Floors,
+  threshold: Threshold,
+  proposed: [List<Bool>],
+) -> Published {
   // Every published count is the true one.
   claim result.threshold == threshold
   claim result.cells.size == counts.height and result.width == counts.width
@@ -36,11 +49,17 @@ pub fn Published.new(counts: Counts, threshold: Threshold, proposed: [List<Bool>
     }
   }
 
+  // No published count is at its floor.
+  claim every row in 0..counts.height {
+    every column in 0..counts.width { result.cells[row][column] != floors.at(row, column) }
+  }
+
   var cells: List<List<Int?>> = List.filled_by(
     counts.height,
     row => List.filled_by(counts.width, column => {
       count = counts.cells[row][column]
-      if proposed[row][column] or is_small(count, threshold) { none } else { some(count) }
+      is_hidden = proposed[row][column] or is_sensitive(count, floors.at(row, column), threshold)
+      if is_hidden { none } else { some(count) }
     }),
   )
 

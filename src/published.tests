@@ -1,9 +1,9 @@
-import ./helpers { sketch, with_totals }
+import ./helpers { sketch, ungrouped, with_totals }
 
 fn unaided(rows: [List<Int>]) -> Text {
   counts = with_totals(rows)
   nothing = List.filled(counts.height, List.filled(counts.width, false))
-  sketch(Published.new(counts, 5, nothing).cells)
+  sketch(Published.new(counts, ungrouped(counts), 5, nothing).cells)
 }
 
 test "zero and the threshold itself are shown" {
