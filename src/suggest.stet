@@ -2,6 +2,7 @@
 // likely ones, and each of those is then tried in full.
 import unicode
 import ./draft { Axis, Detail, Draft, Plan, categories }
+import ./floors { Floors }
 import ./published { Threshold, is_small }
 import ./tally { Tally }
 import ./tree { Branch, Node, Tree }
@@ -30,7 +31,7 @@ type Merge = pair(Node, Node) | open_group(Branch)
 
 data Candidate { merge: Merge, estimate: Estimate }
 
-// `rescued` is the records that would no longer be in small cells, and `size` is all that are
+// `rescued` is the records that would no longer be at risk, and `size` is all that are
 // merged.
 data Estimate { rescued: Int, size: Int }
 
@@ -76,16 +77,23 @@ pub fn merges(records: Tally, plan: Plan, about: (Axis, Node)? = none) -> List<S
   found
 }
 
-// A row or a column. Its total is the last of its counts.
-data Line { node: Node, parent: Branch, counts: List<Int> }
+// A row or a column. Its total is the last of its counts, and is at its floor if each of the line's
+// categories has just one record.
+data Line { node: Node, parent: Branch, counts: List<Int>, is_at_floor: Bool }
 
 fn lines_of(current: Draft, tree: Tree, axis: Axis) -> List<Line> {
   cells = current.counts.cells
   nodes = current.layouts.on(axis).lines
-  List.filled_by(nodes.size, at => Line {
-    node: nodes[at],
-    parent: tree.parent(nodes[at]),
-    counts: if axis is :rows { cells[at] } else { cells.map(row => row[at]) },
+  floors = Floors.of(current.layouts.rows, current.layouts.columns)
+  List.filled_by(nodes.size, at => {
+    counts = if axis is :rows { cells[at] } else { cells.map(row => row[at]) }
+    floor = if axis is :rows { floors.rows[at] } else { floors.columns[at] }
+    Line {
+      node: nodes[at],
+      parent: tree.parent(nodes[at]),
+      is_at_floor: counts.last() == floor,
+      counts,
+    }
   })
 }
 
@@ -126,7 +134,7 @@ fn partners(lines: [Line], at: Int, threshold: Threshold) -> List<(Int, Estimate
   var found = List<(Int, Estimate)>()
   for other, line in lines {
     if other != at and line.parent == lines[at].parent {
-      found.push((other, estimate_pair(lines[at].counts, line.counts, threshold)))
+      found.push((other, estimate_pair(lines[at], line, threshold)))
     }
   }
 
@@ -134,30 +142,33 @@ fn partners(lines: [Line], at: Int, threshold: Threshold) -> List<(Int, Estimate
   found
 }
 
-fn estimate_pair(first: [Int], second: [Int], threshold: Threshold) -> Estimate {
-  last = first.size - 1
+fn estimate_pair(first: Line, second: Line, threshold: Threshold) -> Estimate {
+  last = first.counts.size - 1
+  stays_at_floor = first.is_at_floor and second.is_at_floor
   var rescued = 0
   for at in 0..last {
-    rescued += if_small(first[at], threshold)
-      + if_small(second[at], threshold)
-      - if_small(first[at] + second[at], threshold)
+    rescued += at_risk(first.counts[at], first.is_at_floor, threshold)
+      + at_risk(second.counts[at], second.is_at_floor, threshold)
+      - at_risk(first.counts[at] + second.counts[at], stays_at_floor, threshold)
   }
 
-  Estimate { rescued, size: first[last] + second[last] }
+  Estimate { rescued, size: first.counts[last] + second.counts[last] }
 }
 
 fn estimate_group(members: [Line], threshold: Threshold) -> Estimate {
-  var sums = List.filled(members[0].counts.size, 0), rescued = 0
-  for member in members {
-    rescued += estimate_pair(sums, member.counts, threshold).rescued
-    for at, count in member.counts { sums[at] += count }
+  var merged = copy members[0], rescued = 0
+  for member in members[1..] {
+    rescued += estimate_pair(merged, member, threshold).rescued
+    for at, count in member.counts { merged.counts[at] += count }
+    merged.is_at_floor = merged.is_at_floor and member.is_at_floor
   }
 
-  Estimate { rescued, size: sums[sums.size - 1] }
+  Estimate { rescued, size: merged.counts[merged.counts.size - 1] }
 }
 
-fn if_small(count: Int, threshold: Threshold) -> Int {
-  if is_small(count, threshold) { count } else { 0 }
+// A small cell is hidden, and any cell of a line at its floor may be, to cover the line's total.
+fn at_risk(count: Int, is_at_floor: Bool, threshold: Threshold) -> Int {
+  if is_at_floor or is_small(count, threshold) { count } else { 0 }
 }
 
 // Returns the merged group.

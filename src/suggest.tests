@@ -31,6 +31,19 @@ test "merging two categories of one record each doesn't reveal them" {
   expect merges(records, Plan { threshold: 2 }).all(each => each.group != ["Ash + Bay"])
 }
 
+// Only the likeliest merges are tried in a table this large.
+test "pairs that would still be hidden don't crowd out a merge that helps" {
+  records = base_and(one_noise_each(List.filled_by(600, at => "Block {at}")))
+  found = merges(records, Plan { threshold: 2 }, (:rows, :category("Block 0")))
+  expect summary(found) == ["Block 0 + Fern: 1 0"]  // Glen's noise is hidden to cover the blocks.
+}
+
+test "a merge that would reveal a group of single records is among the likeliest" {
+  blocks: List<Text> = List.filled_by(600, at => "Block {at}")
+  records = base_and(one_noise_each(blocks[..50]) + blocks[50..].map(block => (block, "Noise", 2)))
+  expect summary(merges(records, merging(blocks[..50], 3)))[0] == "Outer + Block 50: 52 1"
+}
+
 test "a new group's name is free, and doesn't grow without end" {
   long = "a".repeat(40)
   var tree = Tree {}
