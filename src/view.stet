@@ -14,6 +14,9 @@ const retry_interval = 500ms
 const side_width: ui.Length = :percent(30)
 
 pub fn show(edit app: App, edit files: Workspace) {
+  // No key is read while the view runs, so it never does a search itself.
+  claim suggest.merges never called
+
   autosave(edit app, edit files)
   ui.intercept_keys(_ => {
     app.notice.clear()

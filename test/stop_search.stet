@@ -73,16 +73,27 @@ fn save_records(count: Int, blocks: Int, kinds: Int) {
 
 const groups = `{"threshold":5,"trees":{"type":{"branches":{"Type 0":["Street"]}}}}`
 
-fn main() {
+// Whatever is typed during the search, Escape brings back the table as it was, and `quit_key` ends
+// the program.
+fn stop_searches(search_key: Str, quit_key: Str, exit_code: Int) {
   io.save("groups.json", groups)
-  save_records(400_000, 10_000, 20)
   var grouper = Grouper.start()
   before = grouper.text()
-  grouper.search("s")
-  grouper.press("\x1b", 1s, text => text == before)
+  grouper.search(search_key)
+  grouper.press("+ gWest\r\tdu\x1b", 1s, text => text == before)
   if grouper.watch(2s, text => text != before) { panic("it went on to show {grouper.text()}") }
 
-  grouper.search("s")
-  grouper.end("q", 0)
+  grouper.search(search_key)
+  grouper.end(quit_key, exit_code)
   if io.read_text("groups.json") != groups { panic("the groups were changed") }
+}
+
+fn main() {
+  // Here the time goes on ranking pairs of lines.
+  save_records(400_000, 10_000, 20)
+  stop_searches("s", "q", 0)
+
+  // Here it goes on trying merges.
+  save_records(1_000_000, 2000, 2000)
+  stop_searches("S", "\x03", 130)
 }
