@@ -9,7 +9,7 @@ None.
 3. Every original record contributes to exactly one cell, however the groups are nested.
 4. Every published count is the true count.
 5. No hidden count can be worked out exactly by adding and subtracting the published ones, even with the help of the group definitions.
-6. A suggested merge reveals just what it promised.
+6. A suggested merge reveals just what it promised, and stopping a search changes nothing.
 7. My records are never overwritten, and my groups are never lost without my being told.
 8. A hidden count is on the screen only after I press `v`, and is never in the export. The screen may say which counts are small, even at a threshold of 2, where each of them is 1.
 9. No reader can work out from an export, by adding and subtracting with the help of its definitions, that a category has exactly some number of records below the threshold.
@@ -28,6 +28,7 @@ None.
 - A heading that would repeat another, or "Total", gets "(group)" or "(category)" after it.
 - To "reveal more" is to have more records in cells whose count is shown.
 - A suggestion merges an open group, or two lines that are directly in the same group. The 20 that reveal the most records are offered. In a large table only the likeliest merges are tried.
+- A search that takes more than 0.3 s says "Searching". Within a second, Escape then goes back to the table as it was, and `q` or Ctrl-C ends the program. Other keys are ignored until it's over, and a stopped search's suggestions never appear. Keys typed during a quicker search act on its result.
 - The screen's "counts" are the cells that aren't zero, leaving out totals.
 - Groups are saved by column name, so they apply to any file with that column. A grouped category with no records stays in the tree, but isn't in the table or the export.
 - A groups file is refused if it has a column twice, a group has no name, two groups of one tree have the same name, or a merged group has no members.

@@ -28,7 +28,7 @@ categories under it, which would show that each has one record. The export write
 | Space, then `g` | Marks items, and puts them in a new group. Groups can hold groups |
 | Enter | Merges a group into one line (■), or opens it to publish its members (□) |
 | Tab | Switches between the rows' tree and the columns' tree |
-| `s` | Suggests merges, with a preview of each. `S` does so for the selected item |
+| `s` | Suggests merges, with a preview of each. `S` does so for the selected item. Escape stops a long search |
 | `+`, `-` | Changes the threshold |
 | `e` | Exports to published.csv: the table, a blank line, and the group definitions |
 | `?` | Lists the rest: move, rename, dissolve, find, undo, and view the hidden counts |
@@ -40,8 +40,9 @@ saved in groups.json as you work. To choose other columns or files:
       --groups tmp/groups.json --out tmp/table.csv
 
 A million records in a table of 260 by 200 open in about 0.2 s, and suggestions take about as long.
-In a table of 1,000 by 1,000, suggestions hold the screen for about 5 s. Time grows with the square
-of the number of rows: with 40,000, an export takes about 15 s and suggestions far longer.
+In a table of 1,000 by 1,000, suggestions take about 4 s. Time grows with the square of the number of
+rows: with 10,000, suggestions take about 10 s and an export 3 s. A search can be stopped, but no
+key works during an export.
 
 ## What's proved
 For any records, groups and threshold:
@@ -80,6 +81,8 @@ An export is refused if either check fails, and it's proved that neither can be 
 - Edits keep the groups' names unique. A groups file is checked for that when it's opened.
 - Each change is saved at once, or you're told, whichever call to the disk fails. A power cut leaves
   the old groups or the new.
+- Escape, `q` and Ctrl-C work within a second during a search, and stopping one changes nothing. It's
+  proved that the code which takes the keys never runs a search itself.
 - Undo, the choice of suggestions, and the options for columns and files work as described.
 
 ## What it doesn't protect against

@@ -13,6 +13,7 @@ pub type Dialog =
   | move(choice: Size)
   | find(typed: Text)
   | replace_export
+  | searching
   | help
 
 // Merges that the analyst is looking through. `preview` is what the selected one would give.
@@ -27,6 +28,17 @@ fn Offer.new(records: Frozen<Tally>, suggestions: Frozen<List<Suggestion>>, choi
 }
 
 pub fn Offer.selected(self) -> read Suggestion { @suggestions.value[@choice] }
+
+// A search for merges. With `about`, it's only for those that take in that line.
+pub data Query { records: Frozen<Tally>, plan: Plan, about: (Axis, Node)? }
+
+pub type Outcome = found(Offer) | nothing | failed(Text)
+
+// This can take minutes. It includes the first preview, which is slow too in a large table.
+pub fn Query.answer(self) -> Outcome {
+  found = suggest.merges(@records.value, @plan, @about)
+  if found.is_empty() { :nothing } else { :found(Offer.new(@records, Frozen.of(found), 0)) }
+}
 
 pub type App {
   pub readonly sheet: Frozen<Sheet>,
@@ -210,20 +222,25 @@ pub fn App.dissolve(edit self) {
   })
 }
 
-pub fn App.suggest_merges(edit self) { @open_offer(none) }
-
-pub fn App.suggest_for_selection(edit self) {
-  [at] = @selected_lines(@axis) else return @tell("Select just one row or column of the table.")
-  @open_offer((@axis, @sheet.draft.layouts.on(@axis).lines[at]))
+pub fn App.table_query(self) -> Query {
+  Query { records: @sheet.records, plan: @sheet.plan, about: none }
 }
 
-fn App.open_offer(edit self, about: (Axis, Node)?) {
-  found = suggest.merges(@sheet.records.value, @sheet.plan, about)
-  if found.is_empty() {
-    return @tell("No single merge was found that would reveal more.")
+pub fn App.selection_query(edit self) -> Query? {
+  if @selected_lines(@axis) is [at] {
+    return Query { ..@table_query(), about: (@axis, @sheet.draft.layouts.on(@axis).lines[at]) }
   }
 
-  @offer = Offer.new(@sheet.records, Frozen.of(found), 0)
+  @tell("Select just one row or column of the table.")
+  none
+}
+
+pub fn App.show_outcome(edit self, outcome: Outcome) {
+  match outcome {
+    :found(offer) => @offer = offer
+    :nothing => @tell("No single merge was found that would reveal more.")
+    :failed(reason) => @tell("The search failed: {reason}")
+  }
 }
 
 pub fn App.preview(edit self, choice: Size) {

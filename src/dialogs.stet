@@ -1,8 +1,13 @@
 // The boxes that open over the main screen.
 import extra/term_ui as ui
-import ./app { App }
+import ./app { App, Query }
+import ./search { Search }
 import ./tree { Branch, Node, Refusal }
 import ./workspace { Workspace }
+
+// A search that's over this soon opens no dialog, and keys typed ahead act on its suggestions.
+const moment = 300ms
+const search_poll_interval = 100ms
 
 const help_text = """
   Up, Down     move in the tree. The table follows
@@ -34,6 +39,7 @@ pub fn show(edit app: App, files: Workspace) {
     :move(choice) => ask_destination(edit choice, edit app)
     :find(typed) => ask("Find", edit typed, edit app, (edit state, text) => state.find(text))
     :replace_export => confirm_export(edit app, files)
+    :searching => searching(edit app)
     :help => help()
   }
 
@@ -79,6 +85,35 @@ fn attempt(edit app: App, act: fn(edit App) fails Refusal) -> Bool {
   }
 
   true
+}
+
+pub fn start_search(edit app: App, query: Query) {
+  Search.start(query)
+  if search.outcome_within(moment) is some(outcome) {
+    app.show_outcome(outcome)
+  } else {
+    app.dialog = :searching
+  }
+}
+
+// A dialog takes every key, so the plan can't change under the search.
+fn searching(edit app: App) -> Bool {
+  var is_done = false
+  ui.dialog("search", "Suggest merges", () => {
+    ui.text("Searching. Escape stops it.")
+    if ui.is_pressed(:escape, help: "stop") {
+      Search.stop()
+      is_done = true
+    }
+
+    if ui.is_pressed(:char('q'), help: "quit") { ui.quit() }
+    if ui.every("poll", search_poll_interval) and Search.take_outcome() is some(outcome) {
+      app.show_outcome(outcome)
+      is_done = true
+    }
+  })
+
+  is_done
 }
 
 pub fn start_export(edit app: App, files: Workspace) {

@@ -5,11 +5,13 @@
 import cli
 import io
 import screen_io { ScreenIo }
+import tasks
 import terminal
 import extra/term_ui as ui
 import ./app { App }
 import ./draft { PerAxis }
 import ./published { Threshold }
+import ./search { Search }
 import ./view
 import ./workspace { Paths, Workspace }
 
@@ -66,16 +68,22 @@ fn load(options: Options) -> State {
   State { app: App.new(records, plan), files }
 }
 
+fn take_keys(edit state: State) -> ui.Ending {
+  ui.run(
+    edit state,
+    ui.Options { uses_alt: false },
+    (edit next, edit provider) => with ui.View = edit provider {
+      view.show(edit next.app, edit next.files)
+    },
+  )
+}
+
 fn run(options: Options) -> ui.Ending {
   var state = load(options)
-  (ending, received) = terminal.full_screen(time_to_stop, screen => with ScreenIo = screen.io() {
-    ui.run(
-      edit state,
-      ui.Options { uses_alt: false },
-      (edit next, edit provider) => with ui.View = edit provider {
-        view.show(edit next.app, edit next.files)
-      },
-    )
+  (ending, received) = terminal.full_screen(time_to_stop, screen => {
+    with ScreenIo = screen.io(), Search = search.Latest.new() {
+      tasks.cancel_when(() => take_keys(edit state), () => search.serve())
+    }
   }) catch e {
     fail Failure { message: "can't use the terminal: {e}" }
   }

@@ -37,7 +37,7 @@ pub fn show(edit app: App, edit files: Workspace) {
   dialogs.show(edit app, files)
 }
 
-// This comes before the next key is handled, since that may start a search which holds the program
+// This comes before the next key is handled, since that may start an export which holds the program
 // up until it's killed. A save that fails is tried again, and the warning stays until one works.
 fn autosave(edit app: App, edit files: Workspace) {
   if app.save_warning.is_empty() or ui.every("save", retry_interval) {
@@ -108,8 +108,14 @@ fn tree_keys(edit app: App) {
   if ui.is_pressed(:char('d')) { app.dissolve() }
   if ui.is_pressed(:char('u')) { app.undo() }
   if ui.is_pressed(:char('U')) { app.redo() }
-  if ui.is_pressed(:char('s'), help: "suggest") { app.suggest_merges() }
-  if ui.is_pressed(:char('S')) { app.suggest_for_selection() }
+  if ui.is_pressed(:char('s'), help: "suggest") {
+    dialogs.start_search(edit app, app.table_query())
+  }
+
+  if ui.is_pressed(:char('S')) and app.selection_query() is some(query) {
+    dialogs.start_search(edit app, query)
+  }
+
   if ui.is_pressed(:char('/')) { app.dialog = :find("") }
   if ui.is_pressed(:left) { app.step_column(-1) }
   if ui.is_pressed(:right) { app.step_column(1) }

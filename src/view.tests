@@ -1,11 +1,13 @@
 // A Session runs the view with no terminal.
 import random
 import system { FakeDisk }
+import tasks
 import ./draft { Plan }
 import ./helpers { base_and, merging, one_noise_each, outer, records_of, town }
+import ./search { Search }
 import ./workspace { Paths }
 
-with Fs, Disk, FileInfo, FileControl = FakeDisk.new()
+with Fs, Disk, FileInfo, FileControl = FakeDisk.new(), Search = search.Latest.new()
 
 const down = "\x1b[B"
 const right = "\x1b[C"
@@ -20,6 +22,11 @@ fn Desk.new(size: (Int, Int) = (80, 24)) -> Desk {
 
 // Returns the screen, with each run of spaces and line breaks as one space.
 fn Desk.press(edit self, keys: Str) -> Text {
+  tasks.cancel_when(() => @press_while_busy(keys), () => search.serve())
+}
+
+// Nothing does the searches meanwhile, so each is as slow as the test likes.
+fn Desk.press_while_busy(edit self, keys: Str) -> Text {
   @session.send_keys(keys, uses_alt: false)
   frame = @session.render((edit provider) => with ui.View = edit provider {
     show(edit @app, edit @files)
@@ -178,6 +185,68 @@ test "S suggests only merges of the selected line" {
   expect screen.contains("Ash + Bay") and not screen.contains("Noise + Rats")
 }
 
+fn let_search_finish() {
+  tasks.cancel_when(() => { _ = tasks.sleep(1m) }, () => search.serve())
+}
+
+// Returns the screen once any search has finished, and the screen has had time to notice.
+fn Desk.wait(edit self) -> Text {
+  let_search_finish()
+  @session.advance(1s)
+  @press("")
+}
+
+test "a slow search says so, and then offers what a quick one would" {
+  key = each("s", "S")
+  var quick = sparse_desk(), slow = sparse_desk()
+  offered = quick.press(key)
+  expect slow.press_while_busy(key).contains("Searching. Escape stops it.")
+  slow.session.advance(1m)
+  expect slow.press_while_busy("").contains("Searching")
+  expect slow.wait() == offered
+}
+
+test "a slow search that finds nothing says that too" {
+  var desk = Desk.new()
+  expect desk.press_while_busy("---s").contains("Searching")
+  screen = desk.wait()
+  expect screen.contains("No single merge") and not screen.contains("Searching")
+}
+
+test "q quits during a search" {
+  var desk = Desk.new()
+  expect desk.press_while_busy("sq").contains("Searching") and desk.session.has_quit()
+}
+
+test "whatever is typed during a search, stopping it leaves everything as it was" (seed: u64) {
+  keys: List<Text> =
+    [down, right, "\r", "\t", "gA\r"] + "sS mrduU+-=/?evy".char_list().map(key => "{key}")
+  var rng = random.new(seed), desk = sparse_desk()
+  before = desk.press("+ ")
+  (plan, files) = (desk.app.sheet.plan, Fs.files)
+  _ = desk.press_while_busy(["s", "S"][rng.below(2)])
+  for _ in 0..rng.below(10) {
+    expect desk.press_while_busy(keys[rng.below(keys.size)]).contains("Searching")
+  }
+
+  // The search may have finished by now, with the screen yet to notice.
+  if rng.below(2) == 0 { let_search_finish() }
+  expect desk.press_while_busy("\x1b") == before and desk.wait() == before
+  expect desk.app.sheet.plan == plan and Fs.files == files
+}
+
+test "a search after a stopped one keeps its promise about the table as it is now" {
+  var desk = sparse_desk()
+  _ = desk.press_while_busy("s")
+  let_search_finish()
+  expect desk.press_while_busy("\x1b-s").contains("Searching")
+  before = desk.app.sheet.draft.detail.shown_records
+  _ = desk.wait()
+  promised = (desk.app.offer else panic("nothing was offered")).selected().more_records
+  expect desk.press("\r").contains("Threshold 4")
+  expect desk.app.sheet.draft.detail.shown_records == before + promised
+}
+
 fn exported() -> Text { Fs.files["out.csv"].utf8_lossy() }
 
 test "an export hides its counts even while they're on the screen, and asks before replacing" {
@@ -200,7 +269,6 @@ test "each change to either tree is saved within a second, without quitting" {
   }
 }
 
-// The search takes no signals, so the program ends in it if the terminal is closed.
 test "a new group is saved even if a search for merges starts at once" {
   var desk = sparse_desk()
   expect desk.press("  gWest\rs").contains("Preview")
