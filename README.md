@@ -74,8 +74,8 @@ An export is refused if either check fails, and it's proved that neither can be 
 ## What's only tested
 - The program never hides a zero, and hides few other records. It doesn't always find the fewest.
 - The export's group definitions match both trees, and it has a byte-order mark unless it's all ASCII.
-- These rules together leave a reader unsure of every single category's small count. That's tried
-  against every set of records that fits, on drawn files of up to 8 records.
+- A reader can't work out any one category's small count from the table and its definitions. That's
+  tried against every set of records that fits, on drawn files of up to 8 records.
 - The screen shows hidden counts only after `v`. It's proved that the table and the preview are both
   drawn with that setting, but not what's drawn.
 - Edits keep the groups' names unique. A groups file is checked for that when it's opened.
