@@ -5,10 +5,10 @@ None.
 
 ## Rules that must always hold
 1. No published count is above zero and below the threshold.
-2. No row or column with a published total has exactly one hidden cell.
-3. Every original record contributes to exactly one cell, however the groups are nested.
-4. Every published count is the true count.
-5. No hidden count can be worked out exactly by adding and subtracting the published ones, even with the help of the group definitions.
+2. No row or column with a published total has exactly one hidden cell. Nor has any sum that subtotals add, counting its result: in each column, a subtotal is the sum of the rows and subtotals directly under it, and the Total row of those at the top level.
+3. Every original record contributes to exactly one ordinary cell, however the groups are nested, and is counted once in the grand total.
+4. Every published count is the true count. A subtotal's is that of its group's records.
+5. No hidden count can be worked out exactly by adding and subtracting the published ones, subtotals included, even with the help of the group definitions.
 6. A suggested merge reveals just what it promised, and stopping a search changes nothing.
 7. My records are never overwritten, and my groups are never lost without my being told.
 8. A hidden count is on the screen only after I press `v`, and is never in the export. The screen may say which counts are small, even at a threshold of 2, where each of them is 1.
@@ -18,18 +18,24 @@ None.
 - Categories are trimmed, and otherwise compared exactly, so "Noise" and "noise" are two. An empty one is counted as "(blank)".
 - Column names ignore case. A file with a damaged row, or no records, is refused whole. Blank lines are skipped, and don't count toward the row number in an error.
 - The threshold is 5 at first, and at least 2. One given by `--threshold` is saved like any other. The export doesn't state it.
-- Totals are published counts. A small one is hidden, and the totals' own row and column are protected like any other.
-- A row's or column's total that equals the number of categories listed under it is hidden and covered, as a small count is. Only categories that have records count, at any depth of the group. On the screen it's `×` unless it's also small, and it's one of the hidden totals.
+- Totals and subtotals are published counts. A small one is hidden, and the totals' own row and column are protected like any other.
+- A row's, subtotal's or column's total that equals the number of categories listed under it is hidden and covered, as a small count is. Only categories that have records count, at any depth of the group. On the screen it's `×` unless it's also small, and it's one of the hidden totals.
 - Enough is hidden that every hidden count has a second possible value, however many subtractions a reader makes. That value may differ by only 1.
 - Covers aren't chosen at random, and earlier exports aren't remembered.
-- Totals, even the grand total, are hidden as cover only when no ordinary cells will do. An open group has no subtotal.
+- Totals, even the grand total, are hidden as cover only when no ordinary cells will do.
+- In a table with subtotals, a count's cover comes from ordinary cells if they will do, then from the totals of ordinary rows, then from subtotals, and from the Total row only if nothing else will. Counts are covered one at a time, and no cover is taken back.
+- `t`, in either tree, turns subtotals on or off for the rows, and can be undone. They're off at first, and in groups saved before there were any. The setting is saved with the groups of the rows' field, and is kept but does nothing while that field gives the columns.
+- With subtotals on, the table's title says "Subtotals", and each open group has one just after its last member, unless it has no records or is inside a merged group. If no group gets one, the table, suggestions and export are as with subtotals off.
+- North's subtotal is headed "North total", with " (subtotal)" after it if that would repeat another row's heading. The export's definitions don't mention subtotals.
+- Subtotals stand out on the screen. Selecting a group highlights its members, its subtotal and those inside it, and turns to the page that has its subtotal.
 - At each level, groups come before categories, and each are in order of name.
 - A new group is merged. Its name can't be that of another group in its tree, and it ends when its last member leaves.
 - A heading that would repeat another, or "Total", gets "(group)" or "(category)" after it.
 - To "reveal more" is to have more records in cells whose count is shown.
 - A suggestion merges an open group, or two lines that are directly in the same group. The 20 that reveal the most records are offered. In a large table only the likeliest merges are tried.
+- A suggestion keeps the subtotals setting, and never merges all the rows of a group that has a subtotal into one.
 - A search that takes more than 0.3 s says "Searching". Within a second, Escape then goes back to the table as it was, and `q` or Ctrl-C ends the program. Other keys are ignored until it's over, and a stopped search's suggestions never appear. Keys typed during a quicker search act on its result.
-- The screen's "counts" are the cells that aren't zero, leaving out totals.
+- The screen's "counts" are the cells that aren't zero, leaving out totals and subtotals, as its records shown do. Each hidden count of a subtotal is one of the hidden totals.
 - Groups are saved by column name, so they apply to any file with that column. A grouped category with no records stays in the tree, but isn't in the table or the export.
 - A groups file is refused if it has a column twice, a group has no name, two groups of one tree have the same name, or a merged group has no members.
 - A groups file that can't be read, or that something else has changed, is never saved over. One that's deleted during a session is written again at the next change. Groups that can't be saved are printed at exit, with exit code 1.
