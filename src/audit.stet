@@ -4,7 +4,8 @@ part proofs/audit
 
 import ./counts { Counts }
 import ./floors { Floors }
-import ./loops { Change }
+import ./links { Change }
+import ./loops
 import ./published { Published }
 
 // A table that a reader might think is the true one. As in Counts, the totals come last.

@@ -1,25 +1,20 @@
 // Chooses which cells to hide along with the sensitive ones, so that none can be worked out.
 //
-// Think of each row and each column as a point, and of each cell as a link between its two. Going
-// round a loop of links, you can add 1 and take 1 by turns and every total still adds up. So a cell
-// on a loop of hidden cells has a second possible value. A reader knows that no count is below its
-// floor, so a loop mustn't take 1 from a count that's at its floor.
-//
-// Each sensitive count in turn gets the cheapest loop, where cells that are already hidden are
-// free.
+// Each sensitive count in turn is put on the cheapest loop of links, where cells that are already
+// hidden are free. A reader knows that no count is below its floor, so a loop mustn't take 1 from a
+// count that's at its floor.
 import graph { UnionFind }
 import ./counts { Counts }
 import ./floors { Floors }
+import ./links { Change, Links, Point }
 import ./published { Threshold, is_sensitive }
-
-// Rows are numbered first, and then columns.
-type Point = Size
 
 data Route { cost: Int, points: List<Point> }
 
 type Cover {
   counts: read Counts,
   floors: read Floors,
+  links: read Links,
   hidden: List<List<Bool>>,
   // Within one of these sets, the loops found so far lead from any point to any other.
   looped: UnionFind = UnionFind.new(),
@@ -32,32 +27,32 @@ pub fn propose(counts: Counts, floors: Floors, threshold: Threshold) -> List<Lis
     is_sensitive(counts.cells[row][column], floors.at(row, column), threshold)
   }))
 
+  network = Links.new(counts)
   var cover = Cover {
     counts,
     floors,
+    links: network,
     hidden: sensitive,
-    is_on_a_loop: List.filled(counts.height + counts.width, false),
+    is_on_a_loop: List.filled(network.point_count(), false),
   }
 
   for row, cells in sensitive {
     for column, needs_cover in cells {
-      if needs_cover { cover.put_on_loop(row, counts.height + column) }
+      if needs_cover { cover.put_on_loop(row, column) }
     }
   }
 
   take cover.hidden
 }
 
-fn Cover.put_on_loop(edit self, row: Point, column: Point) {
-  if @looped.find(row) == @looped.find(column) { return }
+fn Cover.put_on_loop(edit self, row: Size, column: Size) {
+  (low, high) = @links.ends(row, column)
+  if @looped.find(low) == @looped.find(high) { return }
 
-  (start, goal) = if @starts_at_row(row, column) { (row, column) } else { (column, row) }
+  (start, goal) = if @is_better_start(low, high) { (low, high) } else { (high, low) }
   routes = [true, false].filter_map(is_forward => @cheapest_route(start, goal, is_forward))
   route = routes.min_by(each => each.cost) else panic("a cell makes a loop with its totals")
-  for step in 1..route.points.size {
-    (at_row, at_column) = @cell_between(route.points[step - 1], route.points[step])
-    @hidden[at_row][at_column] = true
-  }
+  for change in @links.changes_along(route.points) { @hidden[change.row][change.column] = true }
 
   for point in route.points {
     _ = @looped.union(point, goal)
@@ -66,38 +61,31 @@ fn Cover.put_on_loop(edit self, row: Point, column: Point) {
 }
 
 // A search is far quicker from the end that's on no loop yet, or else the one with fewer links.
-fn Cover.starts_at_row(self, row: Point, column: Point) -> Bool {
-  if @is_on_a_loop[row] != @is_on_a_loop[column] { return @is_on_a_loop[column] }
-  @counts.width <= @counts.height
+fn Cover.is_better_start(self, point: Point, other: Point) -> Bool {
+  if @is_on_a_loop[point] != @is_on_a_loop[other] { return @is_on_a_loop[other] }
+  @links.count_at(point) <= @links.count_at(other)
 }
 
-fn Cover.cell_between(self, from: Point, to: Point) -> (Int, Int) {
-  (min(from, to), max(from, to) - @counts.height)
-}
-
-// What it costs to have this link in a loop, or none if it can't be in one that runs this way.
-fn Cover.link_cost(self, from: Point, to: Point, is_forward: Bool) -> Int? {
-  (row, column) = @cell_between(from, to)
+// What it costs to have this step in a loop, or none if it can't be in one that runs this way.
+fn Cover.step_cost(self, change: Change, is_forward: Bool) -> Int? {
+  Change { row, column, amount } = change
   count = @counts.cells[row][column]
-  (is_last_row, is_last_column) = (row == @counts.height - 1, column == @counts.width - 1)
-
-  // A step from a row to a column adds 1. A total is on the other side of its sum, so there it's
-  // the reverse, and for the grand total it's reversed twice.
-  is_row_to_column = (from < to) == is_forward
-  adds_one = is_row_to_column == (is_last_row == is_last_column)
+  adds_one = (amount > 0) == is_forward
   if count == 0 or (not adds_one and count == @floors.at(row, column)) { return none }
   if @hidden[row][column] { return 0 }
 
   // A total costs more than any route through ordinary cells.
-  if is_last_row or is_last_column { count + @counts.grand_total() } else { count }
+  is_total = row == @counts.height - 1 or column == @counts.width - 1
+  if is_total { count + @counts.grand_total() } else { count }
 }
 
 // Dijkstra's search for the rest of a loop through the link from `goal` to `start`. It can stop at
 // any point that's already looped with the goal.
 fn Cover.cheapest_route(edit self, start: Point, goal: Point, is_forward: Bool) -> Route? {
-  _ = try @link_cost(goal, start, is_forward)
+  _ = try @step_cost(try @links.step(goal, start), is_forward)
 
-  (rows, points) = (@counts.height, @counts.height + @counts.width)
+  network = @links
+  points = network.point_count()
   goal_set = @looped.find(goal)
   var costs = List.filled(points, Int.max_value()), previous = List.filled(points, start)
   var queue = Heap<(Int, Bool, Point)>()
@@ -107,15 +95,14 @@ fn Cover.cheapest_route(edit self, start: Point, goal: Point, is_forward: Bool) 
     if not is_short_of_goal { return Route { cost, points: trace_back(previous, from) } }
     if cost > costs[from] { continue }
 
-    (first, end) = if from < rows { (rows, points) } else { (0, rows) }
-    for to in first..end {
-      if from == start and to == goal { continue }
-      total = cost + (@link_cost(from, to, is_forward) else continue)
-      if total >= costs[to] { continue }
+    network.each_step(from, (to, change) => {
+      if from == start and to == goal { return }
+      total = cost + (@step_cost(change, is_forward) else return)
+      if total >= costs[to] { return }
       costs[to] = total
       previous[to] = from
       queue.push((total, @looped.find(to) != goal_set, to), (a, b) => a < b)
-    }
+    })
   }
 
   none
