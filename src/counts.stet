@@ -1,10 +1,14 @@
 // The true counts of a grouped table, before anything is hidden.
+import ./sums { Sums }
 import ./tally { Entry }
 import ./tree { Layout }
 
 // The last row and the last column hold the totals, so that the rules for cells cover them too.
-pub data Counts { height: Size, width: Size, cells: List<List<Int>> }
-  where height > 0 and width > 0 and cells.size == height and cells.all(row => row.size == width)
+pub data Counts { height: Size, width: Size, cells: List<List<Int>>, sums: Sums }
+  where height == sums.height()
+    and width > 0
+    and cells.size == height
+    and cells.all(row => row.size == width)
 
 pub fn Counts.grand_total(self) -> Int { @cells[@height - 1][@width - 1] }
 
@@ -57,5 +61,5 @@ pub fn Counts.of(entries: [Entry], rows: Layout, columns: Layout) -> Counts {
     cells[total_row][total_column] += entry.count
   }
 
-  Counts { height: total_row + 1, width: total_column + 1, cells }
+  Counts { height: total_row + 1, width: total_column + 1, cells, sums: Sums.flat(total_row) }
 }

@@ -3,6 +3,7 @@ import ./counts { Counts }
 import ./draft { Plan }
 import ./floors { Floor, Floors }
 import ./published { Threshold }
+import ./sums { Sums }
 import ./tally { Tally }
 import ./tree { Node, Tree }
 
@@ -10,7 +11,22 @@ import ./tree { Node, Tree }
 pub fn with_totals(rows: [List<Int>]) -> Counts {
   var cells = rows.map(row => row + [row.sum()])
   cells.push(List.filled_by(cells[0].size, column => cells.sum(row => row[column])))
-  Counts { height: cells.size, width: cells[0].size, cells }
+  Counts { height: cells.size, width: cells[0].size, cells, sums: Sums.flat(rows.size) }
+}
+
+// Adds the totals to a table, and a subtotal after each of these groups of its rows.
+pub fn with_subtotals(groups: [List<List<Int>>]) -> Counts {
+  var cells = List<List<Int>>(), part_of = List<Size>()
+  total_row = groups.sum(rows => rows.size + 1)
+  for rows in groups {
+    cells.extend(with_totals(rows).cells)
+    part_of.grow_by(rows.size, cells.size - 1)
+    part_of.push(total_row)
+  }
+
+  cells.extend(with_totals(groups.flat_map(rows => rows)).cells.last_items(1))
+  sums = Sums { subtotal_flags: part_of.map(sum => sum == total_row), part_of }
+  Counts { height: cells.size, width: cells[0].size, cells, sums }
 }
 
 // The floors of a table in which each line is one category.

@@ -2,6 +2,7 @@
 // print one.
 import ./counts { Counts }
 import ./floors { Floor, Floors }
+import ./sums { Sums }
 
 // Counts below this are hidden. A threshold of 1 would hide nothing.
 pub type Threshold = Int where it >= 2
@@ -19,6 +20,7 @@ pub type Published {
   pub readonly threshold: Threshold,
   pub readonly width: Size,
   pub readonly cells: List<List<Int?>>,
+  pub readonly sums: Sums,
 }
   claim every row in @cells { row.size == @width }
   // No published count is above zero and below the threshold.
@@ -30,10 +32,22 @@ pub type Published {
   // No row or column has exactly one hidden cell, counting its total as one of its cells.
   claim every row in @cells { row.count(cell => cell is none) != 1 }
   claim every column in 0..@width { @cells.count(row => row[column] is none) != 1 }
+  // Nor has any sum within a column, counting its result.
+  claim every column in 0..@width { has_no_lone_count(@sums, hidden_in(@cells, column)) }
+
+// A 1 for each cell of this column that's hidden, and a 0 for each other.
+spec fn hidden_in(cells: [List<Int?>], column: Int) -> [Int] {
+  cells.map(row => if 0 <= column < row.size and row[column] is none { 1 } else { 0 })
+}
+
+spec fn has_no_lone_count(sums: Sums, hidden: [Int]) -> Bool {
+  every sum in 0..hidden.size {
+    if sums.is_result(sum) { sums.parts_total(sum, hidden) + hidden[sum] != 1 }
+  }
+}
 
 // Hides the sensitive counts and the proposed cells, and then goes on until no hidden cell is alone
-// in its row or column. So the rules hold whatever is proposed, and a good proposal only saves
-// detail.
+// in a sum. So the rules hold whatever is proposed, and a good proposal only saves detail.
 pub fn Published.new(
   counts: Counts,
   floors: Floors,
@@ -43,6 +57,7 @@ pub fn Published.new(
   // Every published count is the true one.
   claim result.threshold == threshold
   claim result.cells.size == counts.height and result.width == counts.width
+  claim result.sums == counts.sums
   claim every row in 0..counts.height {
     every column in 0..counts.width {
       if result.cells[row][column] is some(count) { count == counts.cells[row][column] }
@@ -63,17 +78,19 @@ pub fn Published.new(
     }),
   )
 
-  while next_to_hide(cells, counts.width) is some((row, column)) { cells[row][column] = none }
+  while next_to_hide(cells, counts.width, counts.sums) is some((row, column)) {
+    cells[row][column] = none
+  }
 
-  Published { threshold, width: counts.width, cells }
+  Published { threshold, width: counts.width, cells, sums: counts.sums }
 }
 
-fn next_to_hide(cells: [List<Int?>], width: Size) -> (Int, Int)? {
-  require cells.all(row => row.size == width)
+fn next_to_hide(cells: [List<Int?>], width: Size, sums: Sums) -> (Int, Int)? {
+  require cells.size == sums.height(), cells.all(row => row.size == width)
 
   claim if result is none {
     (every row in cells { row.count(cell => cell is none) != 1 })
-      and every column in 0..width { cells.count(row => row[column] is none) != 1 }
+      and every column in 0..width { has_no_lone_count(sums, hidden_in(cells, column)) }
   }
 
   for at, row in cells {
@@ -81,8 +98,12 @@ fn next_to_hide(cells: [List<Int?>], width: Size) -> (Int, Int)? {
   }
 
   for column in 0..width {
-    if cells.count(row => row[column] is none) == 1 {
-      return (best_companion(cells.map(row => row[column])), column)
+    hidden = cells.map(row => if row[column] is none { 1 } else { 0 })
+    for sum, hidden_parts in sums.add_up(hidden) {
+      if sums.is_result(sum) and hidden_parts + hidden[sum] == 1 {
+        rows = sums.rows_in(sum)
+        return (rows[best_companion(rows.map(row => cells[row][column]))], column)
+      }
     }
   }
 

@@ -1,7 +1,8 @@
-import ./helpers { sketch, ungrouped, with_totals }
+import ./helpers { sketch, ungrouped, with_subtotals, with_totals }
 
-fn unaided(rows: [List<Int>]) -> Text {
-  counts = with_totals(rows)
+fn unaided(rows: [List<Int>]) -> Text { with_no_proposal(with_totals(rows)) }
+
+fn with_no_proposal(counts: Counts) -> Text {
   nothing = List.filled(counts.height, List.filled(counts.width, false))
   sketch(Published.new(counts, ungrouped(counts), 5, nothing).cells)
 }
@@ -15,3 +16,13 @@ test "with no proposal, a small count still gets company in its row and its colu
 }
 
 test "small totals are hidden too" { expect unaided([[1, 2]]) == "x x x / x x x" }
+
+test "a small count gets company under its own subtotal" {
+  expect with_no_proposal(with_subtotals([[[3, 20], [30, 40]], [[6, 7]]]))
+    == "x x 23 / x x 70 / 33 60 93 / 6 7 13 / 6 7 13 / 39 67 106"
+}
+
+test "a small subtotal gets company among the subtotals, and that one among its rows" {
+  expect with_no_proposal(with_subtotals([[[3, 20]], [[6, 7], [50, 60]]]))
+    == "x x 23 / x x 23 / x x 13 / 50 60 110 / x x 123 / 59 87 146"
+}
