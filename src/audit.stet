@@ -7,6 +7,7 @@ import ./floors { Floors }
 import ./links { Change }
 import ./loops
 import ./published { Published }
+import ./sums { Sums }
 
 // A table that a reader might think is the true one. As in Counts, the totals come last.
 pub spec data Guess { cells: List<List<Int>> }
@@ -15,12 +16,21 @@ spec fn adds_up(line: [Int]) -> Bool {
   line.size > 0 and line[..line.size - 1].sum() == line[line.size - 1]
 }
 
-// The guess has every published count, and its totals are right. No hidden count is less than
-// a reader knows it to be.
+// Each subtotal, and the total, is the sum of what's directly under it.
+spec fn column_adds_up(column: [Int], sums: Sums) -> Bool {
+  every sum in 0..column.size {
+    if sums.is_result(sum) { sums.parts_total(sum, column) == column[sum] }
+  }
+}
+
+// The guess has every published count, and its totals and subtotals are right. No hidden count is
+// less than a reader knows it to be.
 spec fn fits(guess: [List<Int>], public: Published, floors: Floors) -> Bool {
   guess.size == public.cells.size
     and (every row in guess { row.size == public.width and adds_up(row) })
-    and (every column in 0..public.width { adds_up(guess.map(row => row[column])) })
+    and (every column in 0..public.width {
+      column_adds_up(guess.map(row => row[column]), public.sums)
+    })
     and every row in 0..guess.size {
       every column in 0..public.width {
         if public.cells[row][column] is some(count) {
@@ -94,9 +104,10 @@ fn truth_fits(counts: Counts, public: Published, floors: Floors) -> Bool {
 
   counts.height == public.cells.size
     and counts.width == public.width
+    and counts.sums == public.sums
     and counts.cells.all(row => ends_with_its_sum(row))
     and (every column in 0..counts.width {
-      ends_with_its_sum(counts.cells.map(row => row[column]))
+      has_right_sums(counts.cells.map(row => row[column]), public.sums)
     })
     and every row in 0..counts.height {
       every column in 0..counts.width {
@@ -114,6 +125,13 @@ fn ends_with_its_sum(line: [Int]) -> Bool {
   claim result == adds_up(line)
 
   line.last() is some(total) and line[..line.size - 1].sum() == total
+}
+
+fn has_right_sums(column: [Int], sums: Sums) -> Bool {
+  claim if result { column_adds_up(column, sums) }
+
+  totals = sums.add_up(column)
+  every sum in 0..column.size { not sums.is_result(sum) or totals[sum] == column[sum] }
 }
 
 // Whether the table still fits all that's published once these changes are made, and each of their
@@ -136,17 +154,29 @@ fn goes_unnoticed(changes: [Change], counts: Counts, public: Published, floors: 
     is_another_value = net != 0 and counts.cells[row][column] + net >= floors.at(row, column)
     row_adds_up = net_change(changes, row, row + 1, 0, total_column)
       == net_change(changes, row, row + 1, total_column, total_column + 1)
-    column_adds_up = net_change(changes, 0, total_row, column, column + 1)
-      == net_change(changes, total_row, total_row + 1, column, column + 1)
+    sums_add_up = keeps_sum(changes, public.sums, row, column)
+      and (row == total_row or keeps_sum(changes, public.sums, public.sums.part_of[row], column))
     if not (public.cells[row][column] is none
         and is_another_value
         and row_adds_up
-        and column_adds_up) {
+        and sums_add_up) {
       return false
     }
   }
 
   true
+}
+
+// Whether the parts of any sum that has its result in this cell change by as much as the cell does.
+fn keeps_sum(changes: [Change], sums: Sums, row: Int, column: Int) -> Bool {
+  claim result == is_sum_kept(changes, sums, row, column)
+
+  if not sums.is_result(row) { return true }
+  in_parts = changes.sum(change => {
+    if sums.part_of.get(change.row) == row and change.column == column { change.amount } else { 0 }
+  })
+
+  in_parts == net_change(changes, row, row + 1, column, column + 1)
 }
 
 // The sum of the changes in rows top..bottom and columns left..right.

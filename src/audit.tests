@@ -1,5 +1,5 @@
 import random
-import ./helpers { drawn_table, given_away, ungrouped, with_totals }
+import ./helpers { drawn_table, given_away, ungrouped, with_subtotals, with_totals }
 
 // Hides only what SPEC.md's rules ask for.
 fn unaided(counts: Counts) -> Published {
@@ -21,6 +21,33 @@ test "it refuses a total that could only be lower, if that's below its number of
   counts = with_totals([[2], [1], [50]])
   expect passes(counts, unaided(counts), Floors { rows: [1, 1, 9], columns: [9] })
   expect not passes(counts, unaided(counts), Floors { rows: [2, 1, 1], columns: [1] })
+}
+
+fn passes_in_groups(groups: [List<List<Int>>]) -> Bool {
+  counts = with_subtotals(groups)
+  passes(counts, unaided(counts), ungrouped(counts))
+}
+
+test "it refuses counts that only a subtotal gives away" {
+  expect passes_unaided([[1, 2], [1, 2], [9, 9], [2, 2], [2, 2], [9, 9]])
+  expect not passes_in_groups([[[1, 2], [1, 2], [9, 9]], [[2, 2], [2, 2], [9, 9]]])
+  expect passes_in_groups([[[1, 2], [2, 2], [9, 9]], [[1, 2], [2, 2], [9, 9]]])
+}
+
+test "it finds a loop through subtotals" {
+  expect passes_in_groups([[[3, 20]], [[6, 7], [50, 60]]])
+}
+
+test "a loop that keeps the totals right isn't enough if it upsets a subtotal" {
+  counts = with_subtotals([[[2, 2]], [[2, 2]]])
+  rows: List<(Size, Int)> = [(0, 1), (2, -1), (1, 1), (3, -1)]
+  changes = rows.flat_map(((row, amount)) => {
+    [Change { row, column: 0, amount }, Change { row, column: 1, amount: -amount }]
+  })
+
+  expect goes_unnoticed(changes, counts, unaided(counts), ungrouped(counts))
+  expect not goes_unnoticed(changes[..4], counts, unaided(counts), ungrouped(counts))
+  expect not goes_unnoticed(changes[4..], counts, unaided(counts), ungrouped(counts))
 }
 
 test "it finds a loop that goes through every row" {

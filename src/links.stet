@@ -3,9 +3,13 @@
 // Each row and each column is a point. Going round a loop of links, you can add 1 and take 1 by
 // turns and every total still adds up. So a cell on a loop of hidden cells has a second possible
 // value.
+//
+// With subtotals, a column has a point for each of its sums. An ordinary cell links its row to the
+// sum that it's part of, and a subtotal's cell links its own sum to the one around that. So a
+// subtotal's row has no links: it adds up whenever the rows under it do.
 import ./counts { Counts }
 
-// Rows are numbered first, and then columns.
+// Rows are numbered first, and then the columns of each sum, in the order of the sums' results.
 pub type Point = Size
 
 pub type Amount = Int where -1 <= it <= 1
@@ -13,31 +17,67 @@ pub type Amount = Int where -1 <= it <= 1
 // What a step along a link does to its cell.
 pub data Change { row: Size, column: Size, amount: Amount }
 
-pub type Links { height: Size, width: Size }
+pub type Links {
+  height: Size,
+  width: Size,
+  // The ends of each row's first cell.
+  first_ends: List<(Point, Point)>,
+  // The parts of each sum, and then its result.
+  rows_in: List<List<Size>>,
+}
 
-pub fn Links.new(counts: Counts) -> Links { Links { height: counts.height, width: counts.width } }
+pub fn Links.new(counts: Counts) -> Links {
+  (height, width) = (counts.height, counts.width)
+  var first_ends = List.filled_by(height, row => (Point(row), Point(row)))
+  var parts = List.filled(height, List<Size>()), rows_in = List<List<Size>>()
+  for row, sum in counts.sums.part_of { parts[sum].push(row) }
+  for sum in 0..height {
+    if not counts.sums.is_result(sum) { continue }
+    point = height + rows_in.size * width
+    for row in parts[sum] { first_ends[row].1 = point }
+    if sum == height - 1 { first_ends[sum].1 = point } else { first_ends[sum].0 = point }
+    rows_in.push(parts[sum] + [sum])
+  }
 
-pub fn Links.point_count(self) -> Size { @height + @width }
+  Links { height, width, first_ends, rows_in }
+}
+
+pub fn Links.point_count(self) -> Size { @height + @rows_in.size * @width }
 
 // The two points that a cell links, the lower first.
-pub fn Links.ends(self, row: Size, column: Size) -> (Point, Point) { (row, @height + column) }
+pub fn Links.ends(self, row: Size, column: Size) -> (Point, Point) {
+  (low, high) = @first_ends[row]
+  (if low < @height { low } else { low + column }, high + column)
+}
+
+// The rows in the sum that this point stands for.
+fn Links.rows_at(self, point: Point) -> [Size] { @rows_in[(point - @height) / @width] }
 
 pub fn Links.count_at(self, point: Point) -> Size {
-  if point < @height { @width } else { @height }
+  if point >= @height { return @rows_at(point).size }
+  if @first_ends[point].0 == point { @width } else { 0 }
 }
 
 pub fn Links.each_step(self, from: Point, visit: fn(Point, Change)) {
   if from < @height {
-    for column in 0..@width { visit(@height + column, @change(from, column, true)) }
+    first = @first_ends[from].1
+    for column in 0..@count_at(from) { visit(first + column, @change(from, column, true)) }
   } else {
-    for row in 0..@height { visit(row, @change(row, from - @height, false)) }
+    column = (from - @height) % @width
+    for row in @rows_at(from) {
+      (low, high) = @ends(row, column)
+      visit(if from == low { high } else { low }, @change(row, column, from == low))
+    }
   }
 }
 
 // Returns none if no cell links the two.
 pub fn Links.step(self, from: Point, to: Point) -> Change? {
-  if (from < @height) == (to < @height) { return none }
-  @change(min(from, to), max(from, to) - @height, from < to)
+  (low, high) = (min(from, to), max(from, to))
+  row = if low < @height { low } else { try @rows_at(low).last() }
+  column = high - @first_ends[row].1
+  if not (0 <= column < @width) or @ends(row, column).0 != low { return none }
+  @change(row, column, from < to)
 }
 
 pub fn Links.changes_along(self, route: [Point]) -> List<Change> {

@@ -15,8 +15,17 @@ spec fn keeps_row(changes: [Change], row: Int, total_column: Int) -> Bool {
   net_in(changes, row, row + 1, 0, total_column) == net_at(changes, row, total_column)
 }
 
-spec fn keeps_column(changes: [Change], column: Int, total_row: Int) -> Bool {
-  net_in(changes, 0, total_row, column, column + 1) == net_at(changes, total_row, column)
+// The net change in the parts of a sum that are in rows 0..end.
+spec fn net_under(changes: [Change], sums: Sums, sum: Int, column: Int, end: Int) -> Int {
+  changes.sum(change => {
+    is_part = change.row < end and sums.part_of.get(change.row) == sum and change.column == column
+    if is_part { change.amount } else { 0 }
+  })
+}
+
+spec fn is_sum_kept(changes: [Change], sums: Sums, sum: Int, column: Int) -> Bool {
+  not sums.is_result(sum)
+    or net_under(changes, sums, sum, column, sums.part_of.size) == net_at(changes, sum, column)
 }
 
 spec fn is_unnoticed(
@@ -35,7 +44,9 @@ spec fn is_unnoticed(
     and net_at(changes, row, column) != 0
     and counts.cells[row][column] + net_at(changes, row, column) >= floors.at(row, column)
     and keeps_row(changes, row, counts.width - 1)
-    and keeps_column(changes, column, counts.height - 1)
+    and is_sum_kept(changes, public.sums, row, column)
+    and (row >= public.sums.part_of.size
+      or is_sum_kept(changes, public.sums, public.sums.part_of[row], column))
 }
 
 spec fn are_uncertain(is_cleared: [List<Bool>], public: Published, floors: Floors) -> Bool {
@@ -70,14 +81,6 @@ proof fn row_sum_changes(was: [Int], now: [Int], changes: [Change], row: Int, en
   if end > 0 { row_sum_changes(was, now, changes, row, end - 1) }
 }
 
-proof fn column_sum_changes(was: [Int], now: [Int], changes: [Change], column: Int, end: Int) {
-  require 0 <= end <= was.size, now.size == was.size
-  require every row in 0..end { now[row] == was[row] + net_at(changes, row, column) }
-  claim now[..end].sum() == was[..end].sum() + net_in(changes, 0, end, column, column + 1)
-
-  if end > 0 { column_sum_changes(was, now, changes, column, end - 1) }
-}
-
 proof fn untouched_is_unchanged(changes: [Change], top: Int, bottom: Int, left: Int, right: Int) {
   claim net_in(changes, top, bottom, left, right) == 0
     or any change in changes { top <= change.row < bottom and left <= change.column < right }
@@ -92,22 +95,11 @@ proof fn changed_table_fits(changes: [Change], counts: Counts, public: Published
   claim fits(changed(counts, changes), public, floors)
 
   now = changed(counts, changes)
-  (total_row, total_column) = (counts.height - 1, counts.width - 1)
+  total_column = counts.width - 1
   prove every row in 0..counts.height { adds_up(now[row]) } by {
     untouched_is_unchanged(changes, row, row + 1, 0, total_column)
     untouched_is_unchanged(changes, row, row + 1, total_column, total_column + 1)
     row_sum_changes(counts.cells[row], now[row], changes, row, total_column)
-  }
-
-  prove every column in 0..counts.width { adds_up(now.map(row => row[column])) } by {
-    prove keeps_column(changes, column, total_row)
-    column_sum_changes(
-      counts.cells.map(row => row[column]),
-      now.map(row => row[column]),
-      changes,
-      column,
-      total_row,
-    )
   }
 
   prove every row in 0..counts.height {
