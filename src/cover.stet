@@ -9,12 +9,19 @@ import ./floors { Floors }
 import ./links { Change, Links, Point }
 import ./published { Threshold, is_sensitive }
 
-data Route { cost: Int, points: List<Point> }
+type Cost = i128
+
+// In a table with subtotals, each of these is more than any route costs without such a cell.
+const subtotal_cost: Cost = 1 << 80
+const total_row_cost: Cost = 1 << 120
+
+data Route { cost: Cost, points: List<Point> }
 
 type Cover {
   counts: read Counts,
   floors: read Floors,
   links: read Links,
+  has_subtotals: Bool,
   hidden: List<List<Bool>>,
   // Within one of these sets, the loops found so far lead from any point to any other.
   looped: UnionFind = UnionFind.new(),
@@ -32,6 +39,7 @@ pub fn propose(counts: Counts, floors: Floors, threshold: Threshold) -> List<Lis
     counts,
     floors,
     links: network,
+    has_subtotals: counts.sums.subtotal_flags.has(true),
     hidden: sensitive,
     is_on_a_loop: List.filled(network.point_count(), false),
   }
@@ -67,12 +75,17 @@ fn Cover.is_better_start(self, point: Point, other: Point) -> Bool {
 }
 
 // What it costs to have this step in a loop, or none if it can't be in one that runs this way.
-fn Cover.step_cost(self, change: Change, is_forward: Bool) -> Int? {
+fn Cover.step_cost(self, change: Change, is_forward: Bool) -> Cost? {
   Change { row, column, amount } = change
   count = @counts.cells[row][column]
   adds_one = (amount > 0) == is_forward
   if count == 0 or (not adds_one and count == @floors.at(row, column)) { return none }
   if @hidden[row][column] { return 0 }
+
+  if @has_subtotals {
+    if row == @counts.height - 1 { return total_row_cost + count }
+    if @counts.sums.is_subtotal(row) { return subtotal_cost + count }
+  }
 
   // A total costs more than any route through ordinary cells.
   is_total = row == @counts.height - 1 or column == @counts.width - 1
@@ -87,8 +100,8 @@ fn Cover.cheapest_route(edit self, start: Point, goal: Point, is_forward: Bool) 
   network = @links
   points = network.point_count()
   goal_set = @looped.find(goal)
-  var costs = List.filled(points, Int.max_value()), previous = List.filled(points, start)
-  var queue = Heap<(Int, Bool, Point)>()
+  var costs = List.filled(points, i128.max_value()), previous = List.filled(points, start)
+  var queue = Heap<(Cost, Bool, Point)>()
   costs[start] = 0
   queue.push((0, true, start), (a, b) => a < b)
   while queue.pop((a, b) => a < b) is some((cost, is_short_of_goal, from)) {

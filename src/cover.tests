@@ -1,11 +1,14 @@
 import random
 import ./audit
 import ./floors { Floor }
-import ./helpers { drawn_table, given_away, sketch, ungrouped, with_totals }
+import ./helpers { drawn_table, given_away, sketch, ungrouped, with_subtotals, with_totals }
 import ./published { Published }
 
 fn publish(rows: [List<Int>], threshold: Threshold = 5) -> List<List<Int?>> {
-  counts = with_totals(rows)
+  covered(with_totals(rows), threshold)
+}
+
+fn covered(counts: Counts, threshold: Threshold = 5) -> List<List<Int?>> {
   Published.new(
     counts,
     ungrouped(counts),
@@ -43,6 +46,26 @@ test "a cell that adding two rows and subtracting two columns would give away is
     Published.new(counts, ungrouped(counts), 5, counts.cells.map(row => row.map(_ => false)))
   expect given_away(rows, unaided.cells) == [(0, 2)]
   expect given_away(rows, publish(rows)) == []
+}
+
+test "cover comes from under the same subtotal, however many records that hides" {
+  expect sketch(covered(with_subtotals([[[3, 9], [900, 900]], [[6, 7]]])))
+    == "x x 12 / x x 1800 / 903 909 1812 / 6 7 13 / 6 7 13 / 909 916 1825"
+}
+
+test "the totals of ordinary rows are hidden sooner than a subtotal" {
+  expect sketch(covered(with_subtotals([[[3, 9], [50, 0]], [[6, 7]]])))
+    == "x 9 x / x 0 x / 53 9 62 / 6 7 13 / 6 7 13 / 59 16 75"
+}
+
+test "any number of subtotals are hidden sooner than the Total row" {
+  expect sketch(covered(with_subtotals([[[3, 0]], [[900, 900]]])))
+    == "x 0 x / x 0 x / x 900 x / x 900 x / 903 900 1803"
+}
+
+test "the Total row gives cover if no subtotal can" {
+  expect sketch(covered(with_subtotals([[[3, 9]], [[0, 50]]])))
+    == "x x 12 / x x 12 / 0 50 50 / 0 50 50 / x x 62"
 }
 
 type Side = Int where 1 <= it <= 3
