@@ -14,7 +14,11 @@ pub fn Counts.grand_total(self) -> Int { @cells[@height - 1][@width - 1] }
 
 // Whether a category is counted in the line at this position, which may be that of the totals.
 pub spec fn is_in_line(layout: Layout, category: Int, at: Int) -> Bool {
-  at == layout.lines.size or layout.line_of.get(category) == at
+  at == layout.lines.size
+    or layout.line_of.get(category) == at
+    or (0 <= at < layout.lines.size
+      and layout.subtotals_of.get(category) is some(subtotals)
+      and subtotals.has(at))
 }
 
 pub spec fn records_in(
@@ -34,10 +38,13 @@ pub spec fn records_in(
 }
 
 pub fn Counts.of(entries: [Entry], rows: Layout, columns: Layout) -> Counts {
-  require rows.line_of.all(at => at < rows.lines.size)
+  require rows.sums.height() == rows.lines.size + 1
+  require rows.line_of.all(at => at < rows.lines.size and not rows.sums.is_subtotal(at))
+  require rows.subtotals_of.all(subtotals => subtotals.all(at => rows.sums.is_subtotal(at)))
   require columns.line_of.all(at => at < columns.lines.size)
+  require columns.subtotals_of.all(subtotals => subtotals.is_empty())
 
-  // Each cell and total counts just the records that belong in its row and its column.
+  // Each cell, subtotal and total counts just the records that belong in its row and its column.
   claim result.height == rows.lines.size + 1 and result.width == columns.lines.size + 1
   claim every row in 0..result.height {
     every column in 0..result.width {
@@ -59,7 +66,11 @@ pub fn Counts.of(entries: [Entry], rows: Layout, columns: Layout) -> Counts {
     cells[row][total_column] += entry.count
     cells[total_row][column] += entry.count
     cells[total_row][total_column] += entry.count
+    for subtotal in rows.subtotals_of[entry.row] {
+      cells[subtotal][column] += entry.count
+      cells[subtotal][total_column] += entry.count
+    }
   }
 
-  Counts { height: total_row + 1, width: total_column + 1, cells, sums: Sums.flat(total_row) }
+  Counts { height: total_row + 1, width: total_column + 1, cells, sums: rows.sums }
 }

@@ -4,7 +4,7 @@ import ./cover
 import ./floors { Floors }
 import ./published { Published, Threshold, is_small }
 import ./tally { Tally }
-import ./tree { Layout, Node, Tree }
+import ./tree { Kind, Layout, Node, Tree }
 
 pub type Axis = rows | columns
 
@@ -76,7 +76,7 @@ pub fn Draft.of(records: Tally, plan: Plan) -> Draft {
       != records.columns.count(name => plan.trees.columns.holds(line, name))
   }
 
-  rows = plan.trees.rows.layout(records.rows)
+  rows = plan.trees.rows.layout(records.rows, with_subtotals: plan.trees.rows.subtotals)
   columns = plan.trees.columns.layout(records.columns)
   counts = Counts.of(records.entries, rows, columns)
 
@@ -87,7 +87,7 @@ pub fn Draft.of(records: Tally, plan: Plan) -> Draft {
   Draft { layouts: PerAxis { rows, columns }, counts, public, detail }
 }
 
-// How much of the table survives. Totals are counted only in `hidden_totals`.
+// How much of the table survives. Totals and subtotals are counted only in `hidden_totals`.
 pub data Detail {
   shown_records: Int = 0,
   shown_cells: Int = 0,  // Zeros aren't included.
@@ -99,9 +99,10 @@ pub data Detail {
 fn Detail.of(counts: Counts, public: Published) -> Detail {
   var detail = Detail {}
   for row, cells in counts.cells {
+    is_sum = counts.sums.is_result(row)
     for column, count in cells {
       is_hidden = public.cells[row][column] is none
-      if row == counts.height - 1 or column == counts.width - 1 {
+      if is_sum or column == counts.width - 1 {
         if is_hidden { detail.hidden_totals += 1 }
       } else if is_small(count, public.threshold) {
         detail.small_cells += 1
@@ -117,16 +118,17 @@ fn Detail.of(counts: Counts, public: Published) -> Detail {
   detail
 }
 
-// A heading for each line and then for the totals, no two of them alike. Where a group has the name
-// of a category, it's the group's that changes.
-pub fn headings(lines: [Node]) -> List<Text> {
-  var found: List<Text> = lines.map(line => line.name()), taken = Set<Text>()
+// A heading for each line and then for the totals, no two of them alike. Where two would be, a
+// subtotal's changes sooner than a group's, and a group's sooner than a category's.
+pub fn headings(layout: Layout) -> List<Text> {
+  var found: List<Text> = layout.lines.map(line => line.name()), taken = Set<Text>()
   found.push("Total")
   taken.add("Total")
-  for (is_group, suffix) in [(false, " (category)"), (true, " (group)")] {
-    for at, line in lines {
-      if (line is :group(_)) != is_group { continue }
-      while not taken.add(found[at]) { found[at].add(suffix) }
+  for kind in [Kind.category, Kind.group, Kind.subtotal] {
+    for at in 0..layout.lines.size {
+      if layout.kind(at) != kind { continue }
+      if kind is :subtotal { found[at].add(" total") }
+      while not taken.add(found[at]) { found[at].add(" ({kind.name})") }
     }
   }
 

@@ -1,4 +1,4 @@
-import ./helpers { records_of, sketch, town }
+import ./helpers { districts, noise_and_potholes, records_of, sketch, south, town }
 
 test "a merge brings hidden records back" {
   var plan = Plan {}
@@ -18,6 +18,20 @@ test "nothing at all is published of a single record" {
 }
 
 test "no two headings are alike" {
-  lines: List<Node> = [:group(["Noise"]), :group(["Total"]), :category("Noise"), :category("Total")]
-  expect headings(lines) == ["Noise (group)", "Total (group)", "Noise", "Total (category)", "Total"]
+  var groups = Tree {}
+  _ = groups.add_group([:category("Bees")], "Noise")
+  _ = groups.add_group([:category("Rats")], "Total")
+  expect headings(groups.layout(["Bees", "Noise", "Rats", "Total"]))
+    == ["Noise (group)", "Total (group)", "Noise", "Total (category)", "Total"]
+}
+
+test "a subtotal's counts aren't among those shown, and its hidden ones are hidden totals" {
+  records = noise_and_potholes([("Ash", 3, 20)] + south)
+  expect Draft.of(records, districts()).detail == Detail {
+    shown_records: 110,
+    shown_cells: 2,
+    small_cells: 1,
+    covering_cells: 3,
+    hidden_totals: 4,
+  }
 }

@@ -38,8 +38,8 @@ fn table_csv(public: Published, layouts: PerAxis<Layout>, fields: PerAxis<Text>)
   proved require audit.gives_nothing_away(public, Floors.of(layouts.rows, layouts.columns))
 
   var out = csv.Writer.for_people(',')
-  out.write_row(["{fields.rows} by {fields.columns}"] + headings(layouts.columns.lines))
-  for row, heading in headings(layouts.rows.lines) {
+  out.write_row(["{fields.rows} by {fields.columns}"] + headings(layouts.columns))
+  for row, heading in headings(layouts.rows) {
     out.write_cell(heading)
     for cell in public.cells[row] {
       out.write_cell(if cell is some(count) { "{count}" } else { "hidden" })
@@ -64,7 +64,7 @@ fn definitions_csv(
   var levels = 0
   for axis in Axis.all {
     layout = layouts.on(axis)
-    titles = headings(layout.lines)
+    titles = headings(layout)
     names = categories(records, axis)
     for at in List.filled_by(names.size, at => at).sorted_by(at => layout.line_of[at]) {
       branch = plan.trees.on(axis).branch_of(names[at])

@@ -1,6 +1,7 @@
 import random
 import ./helpers {
-  base_and, edit_at_random, merging, one_noise_each, outer, records_named, records_of, town,
+  base_and, districts, edit_at_random, merging, noise_and_potholes, north, one_noise_each, outer,
+  records_named, records_of, south, town,
 }
 import ./tree { Node, Tree }
 
@@ -169,6 +170,82 @@ test "a column's categories count at any depth, but only if they have records" {
 test "the grand total is hidden if it would give such a total away" {
   expect table_of(records_named(one_noise_each(outer)), merging(outer))
     == ["Outer,hidden,hidden", "Total,hidden,hidden"]
+}
+
+test "each open group has a subtotal after its members, and the definitions are as before" {
+  records = noise_and_potholes(north + south)
+  expect table_of(records, districts()) == [
+    "Ash,hidden,hidden,23",
+    "Bay,hidden,hidden,70",
+    "North total,33,60,93",
+    "Cove,6,7,13",
+    "Dell,50,60,110",
+    "South total,56,67,123",
+    "Total,89,127,216",
+  ]
+  expect to_csv(records, titles, districts()).cut_text("\r\n\r\n").1
+    == to_csv(records, titles, districts(subtotals: false)).cut_text("\r\n\r\n").1
+}
+
+test "a group of one row has a subtotal, and another subtotal covers it if it's small" {
+  expect table_of(noise_and_potholes(north[..1] + south), districts()) == [
+    "Ash,hidden,hidden,23",
+    "North total,hidden,hidden,23",
+    "Cove,hidden,hidden,13",
+    "Dell,50,60,110",
+    "South total,hidden,hidden,123",
+    "Total,59,87,146",
+  ]
+}
+
+test "a subtotal doesn't show that two of its rows have one record each" {
+  records = noise_and_potholes([("Ash", 1, 20), ("Bay", 30, 40), ("Elm", 1, 10)] + south)
+  expect table_of(records, districts()) == [
+    "Ash,hidden,hidden,21",
+    "Bay,hidden,hidden,70",
+    "Elm,hidden,hidden,11",
+    "North total,32,70,102",
+    "Cove,6,7,13",
+    "Dell,50,60,110",
+    "South total,56,67,123",
+    "Total,88,137,225",
+  ]
+}
+
+test "a subtotal with one record for each of its categories is hidden" {
+  places: List<Text> = ["Fern", "Glen", "Holt", "Ivy", "Kew"]
+  var plan = merging(places)
+  plan.trees.rows.toggle_merged(["Outer"])
+  plan.trees.rows.subtotals = true
+  rows = table_of(noise_and_potholes(places.map(place => (place, Size(1), Size(0))) + south), plan)
+  expect rows[5] == "Outer total,hidden,0,hidden" and rows.last() == "Total,61,67,128"
+}
+
+test "groups have subtotals at any depth, unless they're merged or have no records" {
+  records = noise_and_potholes([("Ash", 8, 20), ("Bay", 30, 40), ("North total", 5, 5)] + south)
+  var plan = districts()
+  plan.trees.rows.branches["Skye"] = ["Isles"]
+  plan.trees.rows.toggle_merged(["South"])
+  city = plan.trees.rows.add_group([:group(["North"]), :group(["South"])], "City")
+  expect table_of(records, plan) == ["City,94,127,221", "North total,5,5,10", "Total,99,132,231"]
+
+  plan.trees.rows.toggle_merged(city)
+  expect table_of(records, plan) == [
+    "Ash,8,20,28",
+    "Bay,30,40,70",
+    "North total (subtotal),38,60,98",
+    "South,56,67,123",
+    "City total,94,127,221",
+    "North total,5,5,10",
+    "Total,99,132,231",
+  ]
+}
+
+test "the setting does nothing if no group gets a subtotal" {
+  var plan = merging(["Ash", "Cove"])
+  before = to_csv(town(), titles, plan)
+  plan.trees.rows.subtotals = true
+  expect to_csv(town(), titles, plan) == before
 }
 
 // Every way to share out at most `most` records among this many places.

@@ -7,13 +7,17 @@ pub type Floor = Int where it >= 1
 // The floor of each row's total, and of each column's.
 pub data Floors { rows: List<Floor>, columns: List<Floor> }
 
+spec fn categories_in(layout: Layout, line: Size) -> Int {
+  layout.line_of.count(at => at == line) + layout.subtotals_of.count(each => each.has(line))
+}
+
 pub fn Floors.of(rows: Layout, columns: Layout) -> Floors {
   claim every row in 0..rows.lines.size {
-    result.at(row, columns.lines.size) == rows.line_of.count(at => at == row)
+    result.at(row, columns.lines.size) == categories_in(rows, row)
   }
 
   claim every column in 0..columns.lines.size {
-    result.at(rows.lines.size, column) == columns.line_of.count(at => at == column)
+    result.at(rows.lines.size, column) == categories_in(columns, column)
   }
 
   Floors { rows: categories_per_line(rows), columns: categories_per_line(columns) }
@@ -34,6 +38,10 @@ fn categories_per_line(layout: Layout) -> List<Floor> {
     }
 
     sizes[at] += 1
+  }
+
+  for subtotals in layout.subtotals_of {
+    for at in subtotals { sizes[at] += 1 }
   }
 
   sizes.map(size => Floor(size))

@@ -93,6 +93,29 @@ pub fn merging(places: [Text], threshold: Threshold = 5) -> Plan {
   plan
 }
 
+// Each place has a number of requests about noise, and then about potholes.
+pub fn noise_and_potholes(places: [(Text, Size, Size)]) -> Tally {
+  var counts = List<(Text, Text, Size)>()
+  for (place, noise, potholes) in places {
+    if noise > 0 { counts.push((place, "Noise", noise)) }
+    if potholes > 0 { counts.push((place, "Pothole", potholes)) }
+  }
+
+  records_named(counts)
+}
+
+pub const north: List<(Text, Size, Size)> = [("Ash", 3, 20), ("Bay", 30, 40)]
+pub const south: List<(Text, Size, Size)> = [("Cove", 6, 7), ("Dell", 50, 60)]
+
+// A plan in which North and South are open groups.
+pub fn districts(subtotals: Bool = true) -> Plan {
+  var plan = Plan {}
+  plan.trees.rows.subtotals = subtotals
+  for place in ["Ash", "Bay", "Elm"] { plan.trees.rows.branches[place] = ["North"] }
+  for place in ["Cove", "Dell"] { plan.trees.rows.branches[place] = ["South"] }
+  plan
+}
+
 // Plays a reader who knows that zeros are never hidden, by trying every table that's within 1 of
 // the true one. Returns the hidden cells that have the same value in all the tables that fit.
 pub fn given_away(rows: [List<Int>], public: [List<Int?>]) -> List<(Int, Int)> {

@@ -23,8 +23,8 @@ pub fn Sheet.new(records: Frozen<Tally>, plan: Plan) -> Sheet {
       columns: plan.trees.columns.outline(records.columns),
     },
     headings: PerAxis {
-      rows: headings(result.layouts.rows.lines),
-      columns: headings(result.layouts.columns.lines),
+      rows: headings(result.layouts.rows),
+      columns: headings(result.layouts.columns),
     },
     draft: result,
   }

@@ -5,17 +5,23 @@
 import json { Json }
 import unicode
 import ./names
+import ./sums { Sums }
 
 // Names of groups, from the outermost inward. The empty branch is the top level.
 pub type Branch = List<Text>
 
 pub type Node = category(Text) | group(Branch)
 
+// The kinds of line, in the order that they have within a group.
+pub type Kind = group | category | subtotal
+
 pub data Tree {
   // A category that isn't here is at the top level, so a tree fits any file of records.
   branches: Map<Text, Branch> = Map(),
   // The groups that are published as one line. The members of any other are published separately.
   merged: Set<Branch> = Set(),
+  // Whether open groups get subtotals when this tree gives the table's rows.
+  subtotals: Bool = false,
 }
 
 pub Tree is Json
@@ -25,6 +31,10 @@ pub fn Node.name(self) -> Str {
     :category(name) => name
     :group(branch) => branch.last() else "(top level)"
   }
+}
+
+fn Node.kind(self) -> Kind {
+  if self is :category(_) { :category } else { :group }
 }
 
 pub fn Tree.branch_of(self, category: Str) -> [Text] {
@@ -83,33 +93,74 @@ pub fn Tree.line_for(self, category: Str) -> Node {
   :category(category)
 }
 
-// The rows, or the columns, of a table. `line_of` has a position in `lines` for each category.
-pub data Layout { lines: List<Node>, line_of: List<Size> }
+// The groups around a line, from the outermost inward.
+fn Tree.groups_around(self, line: Node) -> List<Node> {
+  branch = @parent(line)
+  List.filled_by(branch.size, depth => Node.group(branch[..depth + 1]))
+}
 
-// Lines come in the order of the tree: at each level, groups by name and then loose categories.
-pub fn Tree.layout(self, categories: [Text]) -> Layout {
-  // Each category is counted in the line that holds it, and no other line holds it.
-  claim result.line_of.size == categories.size
-  claim every at in result.line_of { at < result.lines.size }
+// The rows, or the columns, of a table. An open group among the `lines` is a subtotal. For each
+// category, `line_of` has the position of its ordinary line, and `subtotals_of` those of the
+// subtotals that count it too.
+pub data Layout {
+  lines: List<Node>,
+  line_of: List<Size>,
+  subtotals_of: List<Set<Size>>,
+  sums: Sums,
+}
+
+pub fn Layout.kind(self, at: Int) -> Kind {
+  if @sums.is_subtotal(at) { :subtotal } else { @lines[at].kind() }
+}
+
+// Lines come in the order of the tree: at each level, groups by name, then loose categories, and
+// then any subtotal.
+pub fn Tree.layout(self, categories: [Text], with_subtotals: Bool = false) -> Layout {
+  // Each category is counted in the lines that hold it, and just one of those isn't a subtotal.
+  claim result.line_of.size == categories.size and result.subtotals_of.size == categories.size
+  claim every at in result.line_of { at < result.lines.size and not result.sums.is_subtotal(at) }
+  claim every subtotals in result.subtotals_of {
+    every at in subtotals { result.sums.is_subtotal(at) }
+  }
+
   claim every index, category in categories {
-    every at, line in result.lines { @holds(line, category) == (at == result.line_of[index]) }
+    every at, line in result.lines {
+      @holds(line, category) == (at == result.line_of[index] or result.subtotals_of[index].has(at))
+    }
   }
 
   wanted = categories.map(category => @line_for(category))
-  lines = Set.of(wanted.sorted_by(line => @sort_key(line)))
-  line_of: List<Size> =
-    wanted.map(line => lines.position(line) else panic("each line is in the set"))
+  around = wanted.map(line => if with_subtotals { @groups_around(line) } else { [] })
+  open_groups = Set.of(around.flat_map(groups => groups))
+  lines = Set.of((wanted + open_groups.keys()).sorted_by(line => {
+    var key = @sort_key(line)
+    if open_groups.has(line) { key.push((Int(Kind.subtotal), ("", ""))) }
+    key
+  }))
 
-  prove every line in lines.keys() { @is_line(line) }
+  part_of: List<Size> = lines.map(line => {
+    is_in_subtotal = with_subtotals and not @parent(line).is_empty()
+    if is_in_subtotal { position(lines, :group(@parent(line))) } else { lines.size }
+  })
+
   prove every index, category in categories {
-    every line in lines.keys() {
+    every line in wanted {
       if @holds(line, category) { line == wanted[index] }
     }
   } by {
     lines_never_overlap(self, line, wanted[index], category)
   }
 
-  Layout { lines: lines.keys(), line_of }
+  Layout {
+    lines: lines.keys(),
+    line_of: wanted.map(line => position(lines, line)),
+    subtotals_of: around.map(groups => Set.of(groups.map(group => position(lines, group)))),
+    sums: Sums { part_of, subtotal_flags: lines.map(line => open_groups.has(line)) },
+  }
+}
+
+fn position(lines: Set<Node>, line: Node) -> Size {
+  lines.position(line) else panic("each line is in the set")
 }
 
 // The branch of the group that `node` is directly in.
@@ -120,9 +171,9 @@ pub fn Tree.parent(self, node: Node) -> Branch {
   }
 }
 
-fn Tree.sort_key(self, node: Node) -> List<(Bool, (Text, Text))> {
-  var key = @parent(node).map(group => (false, names.sort_key(group)))
-  key.push((node is :category(_), names.sort_key(node.name())))
+fn Tree.sort_key(self, node: Node) -> List<(Int, (Text, Text))> {
+  var key = @parent(node).map(group => (Int(Kind.group), names.sort_key(group)))
+  key.push((Int(node.kind()), names.sort_key(node.name())))
   key
 }
 
