@@ -39,9 +39,10 @@ fn Estimate.rank(self) -> (Int, Int) { (-@rescued, @size) }
 
 // Returns the best first. With `about`, it considers only merges that take in that line.
 pub fn merges(records: Tally, plan: Plan, about: (Axis, Node)? = none) -> List<Suggestion> {
-  // Each reveals what it promises, and not by lowering the threshold.
+  // Each reveals what it promises, and not by lowering the threshold or dropping the subtotals.
   claim every each in result {
     each.plan.threshold == plan.threshold
+      and each.plan.trees.rows.subtotals == plan.trees.rows.subtotals
       and each.is_gain(Draft.of(records, plan).detail, Draft.of(records, each.plan).detail)
   }
 
@@ -58,6 +59,7 @@ pub fn merges(records: Tally, plan: Plan, about: (Axis, Node)? = none) -> List<S
       // Stating this keeps the proof quick.
       invariant every each in found {
         each.plan.threshold == plan.threshold
+          and each.plan.trees.rows.subtotals == plan.trees.rows.subtotals
           and each.is_gain(current.detail, Draft.of(records, each.plan).detail)
       }
 
@@ -77,16 +79,17 @@ pub fn merges(records: Tally, plan: Plan, about: (Axis, Node)? = none) -> List<S
   found
 }
 
-// A row or a column. Its total is the last of its counts, and is at its floor if each of the line's
-// categories has just one record.
+// An ordinary row or a column, without any subtotals. Its total is the last of its counts, and is
+// at its floor if each of the line's categories has just one record.
 data Line { node: Node, parent: Branch, counts: List<Int>, is_at_floor: Bool }
 
 fn lines_of(current: Draft, tree: Tree, axis: Axis) -> List<Line> {
   cells = current.counts.cells
   nodes = current.layouts.on(axis).lines
+  rows = current.layouts.rows.ordinary_lines() + [current.layouts.rows.lines.size]
   floors = Floors.of(current.layouts.rows, current.layouts.columns)
-  List.filled_by(nodes.size, at => {
-    counts = if axis is :rows { cells[at] } else { cells.map(row => row[at]) }
+  current.layouts.on(axis).ordinary_lines().map(at => {
+    counts = if axis is :rows { cells[at] } else { rows.map(row => cells[row][at]) }
     floor = if axis is :rows { floors.rows[at] } else { floors.columns[at] }
     Line {
       node: nodes[at],
@@ -103,9 +106,13 @@ fn shortlist(current: Draft, plan: Plan, axis: Axis, about: Node?, limit: Size) 
   subjects =
     List.filled_by(lines.size, at => at).filter(at => about is none or about == lines[at].node)
 
+  // A subtotal is already the row that merging all of its group would give.
+  has_subtotals = axis is :rows and tree.subtotals
+
   // Each line gets a share of the list, so that one sparse line can't fill it.
   var found = List<Candidate>(), seen = Set<(Int, Int)>()
   for at in subjects {
+    if has_subtotals and is_group_of_two(lines, lines[at].parent) { continue }
     for (other, estimate) in partners(lines, at, plan.threshold)
         .first_items(limit.ceil_div(subjects.size)) {
       (first, second) = (min(at, other), max(at, other))
@@ -116,7 +123,7 @@ fn shortlist(current: Draft, plan: Plan, axis: Axis, about: Node?, limit: Size) 
   }
 
   for group in tree.groups() {
-    if not subjects.any(at => lines[at].parent.starts_with(group)) { continue }
+    if has_subtotals or not subjects.any(at => lines[at].parent.starts_with(group)) { continue }
     members = lines.filter(line => line.parent.starts_with(group))
     found.push(Candidate {
       merge: :open_group(group),
@@ -127,6 +134,10 @@ fn shortlist(current: Draft, plan: Plan, axis: Axis, about: Node?, limit: Size) 
   found.sort_by(each => each.estimate.rank())
   found.truncate(limit)
   found
+}
+
+fn is_group_of_two(lines: [Line], branch: Branch) -> Bool {
+  not branch.is_empty() and lines.count(line => line.parent.starts_with(branch)) == 2
 }
 
 // The lines that the one at `at` could be paired with, the likeliest first.

@@ -1,6 +1,7 @@
 import random
 import ./helpers {
-  base_and, drawn_table, edit_at_random, merging, one_noise_each, records_of, sketch, town,
+  base_and, districts, drawn_table, edit_at_random, merging, noise_and_potholes, north,
+  one_noise_each, records_of, sketch, south, town,
 }
 
 fn summary(found: [Suggestion]) -> List<Text> {
@@ -22,6 +23,26 @@ test "an open group is suggested whole, and no pair crosses its edge" {
   west = plan.trees.rows.add_group([:category("Ash"), :category("Bay"), :category("Cove")], "West")
   plan.trees.rows.toggle_merged(west)
   expect summary(merges(records, plan, (:rows, :category("Ash")))) == ["West: 33 2"]
+}
+
+test "with subtotals, a pair is suggested within a group, but the whole group isn't" {
+  records = noise_and_potholes(north + south + [("Elm", 2, 10)])
+  found = merges(records, districts())
+  expect summary(found) == ["North/Ash + Elm: 35 2", "Noise + Pothole: 35 -1"]
+  expect sketch(Draft.of(records, found[0].plan).public.cells)
+    == "5 30 35 / 30 40 70 / 35 70 105 / 6 7 13 / 50 60 110 / 56 67 123 / 91 137 228"
+}
+
+test "nor is a pair that's all of its group" {
+  expect summary(merges(noise_and_potholes(north + south), districts()))
+    == ["Noise + Pothole: 93 0"]
+}
+
+test "the columns have no subtotals, so their groups are still suggested whole" {
+  var plan = districts()
+  plan.trees.columns.subtotals = true
+  for kind in ["Noise", "Pothole"] { plan.trees.columns.branches[kind] = ["Street"] }
+  expect summary(merges(noise_and_potholes(north + south), plan)).has("Street: 93 0")
 }
 
 test "merging two categories of one record each doesn't reveal them" {
@@ -80,12 +101,18 @@ test "each suggestion keeps its promise, and no pair in a small table does bette
   }
 }
 
-// The counts above zero that a reader would see, leaving out the totals.
+// The counts above zero that a reader would see, leaving out the totals and subtotals.
 fn shown_counts(records: Tally, plan: Plan) -> List<Int> {
-  cells = Draft.of(records, plan).public.cells
-  cells[..cells.size - 1]
+  result = Draft.of(records, plan)
+  Set.of(result.layouts.rows.line_of)
+    .map(row => result.public.cells[row])
     .flat_map(row => row[..row.size - 1].filter_map(cell => cell))
     .filter(count => count > 0)
+}
+
+fn row_count(records: Tally, plan: Plan, group: Branch) -> Int {
+  members = records.rows.filter(name => plan.trees.rows.holds(:group(group), name))
+  Set.of(members.map(name => plan.trees.rows.line_for(name))).size
 }
 
 test "among nested groups, a suggestion makes one merge, and the table shows its promise" (
@@ -100,11 +127,19 @@ test "among nested groups, a suggestion makes one merge, and the table shows its
     }
   }
 
+  plan.trees.rows.subtotals = each(false, true)
   before = shown_counts(records, plan)
   for suggestion in merges(records, plan) {
     after = shown_counts(records, suggestion.plan)
     expect after.sum() == before.sum() + suggestion.more_records
     expect after.size == before.size + suggestion.more_cells
+
+    if plan.trees.rows.subtotals {
+      for group in plan.trees.rows.groups() {
+        if plan.trees.rows.merged.any(merged => group.starts_with(merged)) { continue }
+        expect row_count(records, suggestion.plan, group) >= min(row_count(records, plan, group), 2)
+      }
+    }
 
     // Taking the merge back gives the plan that she had.
     var undone = copy suggestion.plan

@@ -113,6 +113,10 @@ pub fn Layout.kind(self, at: Int) -> Kind {
   if @sums.is_subtotal(at) { :subtotal } else { @lines[at].kind() }
 }
 
+pub fn Layout.ordinary_lines(self) -> List<Size> {
+  List.filled_by(@lines.size, at => Size(at)).filter(at => not @sums.is_subtotal(at))
+}
+
 // Lines come in the order of the tree: at each level, groups by name, then loose categories, and
 // then any subtotal.
 pub fn Tree.layout(self, categories: [Text], with_subtotals: Bool = false) -> Layout {
