@@ -74,6 +74,10 @@ pub fn App.selected_lines(self, axis: Axis) -> List<Size> {
   @sheet.lines_of(axis, @selected_on(axis))
 }
 
+pub fn App.highlighted_lines(self, axis: Axis) -> List<Size> {
+  @selected_lines(axis) + @sheet.subtotals_of(axis, @selected_on(axis))
+}
+
 pub fn App.move_cursor(edit self, at: Size) { @cursors.on(@axis) = at }
 
 // If the node has gone, the cursor stays as near as it can to where it was.
@@ -152,6 +156,12 @@ pub fn App.step_threshold(edit self, step: Int) {
   } else {
     @tell("The threshold can't go past {current}.")
   }
+}
+
+pub fn App.toggle_subtotals(edit self) {
+  var plan = copy @sheet.plan
+  plan.trees.rows.subtotals = not plan.trees.rows.subtotals
+  @change_plan(plan)
 }
 
 // This moves down too, so that a run of items can be marked with one key.

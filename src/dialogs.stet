@@ -20,6 +20,7 @@ const help_text = """
   Enter        merge a group (■), or open it (□)
   r, d         rename or dissolve a group
   s, S         suggest merges for the table, or for this item
+  t            turn the rows' subtotals on or off
   +, -         raise or lower the threshold
   v            view the hidden counts, on this screen only
   u, U         undo or redo

@@ -2,6 +2,7 @@
 import sockets { FakeSignals }
 import system { FakeDisk, FakeEnv, FakeLog, FakeStdin, FakeStdout }
 import unix { FakeTerminal }
+import ./helpers { north, south }
 
 fn disk_with_records() -> FakeDisk {
   var disk = FakeDisk.new()
@@ -126,4 +127,39 @@ test "the records are left alone, even if they're named as the export or the gro
   expect main() == 0 and Stdout.out.contains("Not exported")
   Env.arguments = ["in.csv", "--groups", "in.csv", "--threshold", "9"]
   expect main() == 1 and Fs.files["in.csv"] == records
+}
+
+test "subtotals are off in older groups, and stay with their field while it gives the columns" {
+  run_as_written()
+  Fs.files["in.csv"] = copy "neighborhood,type\n".bytes
+  for (place, noise, potholes) in north + south {
+    Fs.files["in.csv"].extend(
+      "{place},Noise\n".repeat(noise) + "{place},Pothole\n".repeat(potholes)
+    )
+  }
+
+  branches = `{"Ash":["North"],"Bay":["North"],"Cove":["South"],"Dell":["South"]}`
+  Fs.files["groups.json"] =
+    concat([`{"threshold":5,"trees":{"neighborhood":{"merged":[],"branches":`, branches, "}}}"])
+  export_with("in.csv --out before.csv")
+  expect not text_of("before.csv").contains("North total")
+
+  Stdin.after(1s, "tq")
+  expect main() == 0
+
+  Env.arguments = ["in.csv", "--rows", "type", "--columns", "neighborhood"]
+  Stdin.after(1s, "+-eq")
+  expect main() == 0 and not text_of("published.csv").contains("North total")
+
+  export_with("in.csv --out after.csv")
+  expect text_of("after.csv").lines()[1..9] == [
+    "Ash,hidden,hidden,23",
+    "Bay,hidden,hidden,70",
+    "North total,33,60,93",
+    "Cove,6,7,13",
+    "Dell,50,60,110",
+    "South total,56,67,123",
+    "Total,89,127,216",
+    "",
+  ]
 }

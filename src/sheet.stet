@@ -30,8 +30,8 @@ pub fn Sheet.new(records: Frozen<Tally>, plan: Plan) -> Sheet {
   }
 }
 
-// The positions of the lines that count this node's records, in order. An open group has several,
-// and a category with no records has none.
+// The positions of the ordinary lines that count this node's records, in order. An open group has
+// several, and a category with no records has none.
 pub fn Sheet.lines_of(self, axis: Axis, node: Node) -> List<Size> {
   var found = List<Size>()
   for at, name in categories(@records.value, axis) {
@@ -40,5 +40,19 @@ pub fn Sheet.lines_of(self, axis: Axis, node: Node) -> List<Size> {
 
   found.sort()
   found.dedup()
+  found
+}
+
+// The positions of a group's subtotal and of those inside it, in order, so its own is the last.
+pub fn Sheet.subtotals_of(self, axis: Axis, node: Node) -> List<Size> {
+  :group(branch) = node else return []
+  layout = @draft.layouts.on(axis)
+  var found = List<Size>()
+  for at, line in layout.lines {
+    if layout.sums.is_subtotal(at) and line is :group(inner) and inner.starts_with(branch) {
+      found.push(at)
+    }
+  }
+
   found
 }

@@ -14,21 +14,23 @@ const max_row_heading_width = 24
 const max_column_heading_width = 11
 
 // `selected` has the positions of the lines to highlight, and the page is the one with the first of
-// each. With `is_peeking`, hidden counts are shown in brackets.
+// each, unless the rows end with a subtotal. With `is_peeking`, hidden counts are shown in
+// brackets.
 pub fn draw(edit frame: Frame, sheet: Sheet, selected: PerAxis<List<Size>>, is_peeking: Bool) {
   widest = sheet.headings.rows.map(heading => tui.display_width(heading)).max() else 0
   label_width = min(widest, min(max_row_heading_width, frame.columns / 3))
   widths = List.filled_by(sheet.draft.counts.width, column => column_width(sheet, column))
   columns = page(widths, frame.columns - label_width, selected.columns.first() else 0)
   heights = List.filled(sheet.draft.counts.height, 1)
-  rows = page(heights, frame.rows - heading_rows - 1, selected.rows.first() else 0)
+  rows = page(heights, frame.rows - heading_rows - 1, row_to_show(sheet, selected.rows))
 
   frame.put(0, heading_rows, "─".repeat(frame.columns), muted)
   note = page_note("rows", rows) + page_note("columns", columns)
   frame.put(frame.columns - tui.display_width(note), heading_rows, note, muted)
   for y, row in rows {
     heading = unicode.truncate(sheet.headings.rows[row], label_width)
-    frame.put(0, heading_rows + 1 + y, heading, heading_style(selected.rows.has(row)))
+    style = in_row(sheet, row, heading_style(selected.rows.has(row)))
+    frame.put(0, heading_rows + 1 + y, heading, style)
   }
 
   var right = label_width
@@ -44,9 +46,24 @@ pub fn draw(edit frame: Frame, sheet: Sheet, selected: PerAxis<List<Size>>, is_p
     }
 
     for y, row in rows {
-      put_before(edit frame, right, heading_rows + 1 + y, cell(sheet, row, column, is_peeking))
+      var run = cell(sheet, row, column, is_peeking)
+      run.style = in_row(sheet, row, run.style)
+      put_before(edit frame, right, heading_rows + 1 + y, run)
     }
   }
+}
+
+// A page may have nothing but subtotals, and then selecting their groups is the only way to it.
+fn row_to_show(sheet: Sheet, selected: [Size]) -> Int {
+  if selected.last() is some(last) and sheet.draft.counts.sums.is_subtotal(last) { return last }
+  selected.first() else 0
+}
+
+// A subtotal stands out even without color, and keeps any color that means something.
+fn in_row(sheet: Sheet, row: Int, style: Style) -> Style {
+  if not sheet.draft.counts.sums.is_subtotal(row) { return style }
+  color: tui.Color = if style.color is :usual { :magenta } else { style.color }
+  Style { ..style, color, bold: true, italic: true, dim: false }
 }
 
 fn put_before(edit frame: Frame, right: Int, y: Int, run: Run) {

@@ -53,7 +53,11 @@ fn tree_screen(edit app: App, files: Workspace) {
   summary(app.sheet.value)
   ui.row(height: :fill, () => {
     tree_panel(edit app, files.fields)
-    selected = PerAxis { rows: app.selected_lines(:rows), columns: app.selected_lines(:columns) }
+    selected = PerAxis {
+      rows: app.highlighted_lines(:rows),
+      columns: app.highlighted_lines(:columns),
+    }
+
     table_panel("Table", app.sheet.value, selected, app.is_peeking)
   })
 
@@ -106,6 +110,7 @@ fn tree_keys(edit app: App) {
   if ui.is_pressed(:char('m')) { app.dialog = :move(0) }
   if ui.is_pressed(:char('r')) { app.start_rename() }
   if ui.is_pressed(:char('d')) { app.dissolve() }
+  if ui.is_pressed(:char('t')) { app.toggle_subtotals() }
   if ui.is_pressed(:char('u')) { app.undo() }
   if ui.is_pressed(:char('U')) { app.redo() }
   if ui.is_pressed(:char('s'), help: "suggest") {
@@ -189,7 +194,9 @@ fn tree_item(app: App, node: Node) {
 }
 
 fn table_panel(title: Str, sheet: Sheet, selected: PerAxis<List<Size>>, is_peeking: Bool) {
-  ui.panel(if is_peeking { "{title}, with its hidden counts" } else { title }, width: :fill, () => {
+  subtotals_note = if sheet.plan.trees.rows.subtotals { " (Subtotals on)" } else { "" }
+  peeking_note = if is_peeking { ", with its hidden counts" } else { "" }
+  ui.panel("{title}{subtotals_note}{peeking_note}", width: :fill, () => {
     ui.canvas((edit frame) => table_view.draw(edit frame, sheet, selected, is_peeking))
   })
 }

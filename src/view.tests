@@ -3,7 +3,10 @@ import random
 import system { FakeDisk }
 import tasks
 import ./draft { Plan }
-import ./helpers { base_and, merging, one_noise_each, outer, records_of, town }
+import ./helpers {
+  base_and, districts, merging, noise_and_potholes, north, one_noise_each, outer, records_of, south,
+  town,
+}
 import ./search { Search }
 import ./workspace { Paths }
 
@@ -28,11 +31,11 @@ fn Desk.press(edit self, keys: Str) -> Text {
 // Nothing does the searches meanwhile, so each is as slow as the test likes.
 fn Desk.press_while_busy(edit self, keys: Str) -> Text {
   @session.send_keys(keys, uses_alt: false)
-  frame = @session.render((edit provider) => with ui.View = edit provider {
-    show(edit @app, edit @files)
-  })
+  @frame().text().words().list().join(" ")
+}
 
-  frame.text().words().list().join(" ")
+fn Desk.frame(edit self) -> tui.Frame {
+  @session.render((edit provider) => with ui.View = edit provider { show(edit @app, edit @files) })
 }
 
 test "the screen says how much survives, and follows the threshold" {
@@ -84,7 +87,7 @@ test "a preview hides its counts too, until v is pressed" {
 
 test "no other key shows a hidden count, on any screen" (choices: List<u8>) {
   keys: List<Text> =
-    [down, right, "\r", "\t", "\x1b", "gA\r"] + "sS gmrduU+-/?eyn".char_list().map(key => "{key}")
+    [down, right, "\r", "\t", "\x1b", "gA\r"] + "sS gmrdtuU+-/?eyn".char_list().map(key => "{key}")
   var desk = sparse_desk()
   for choice in choices.first_items(30) {
     expect not shows_a_hidden_count(desk.press(keys[choice % keys.size]))
@@ -220,7 +223,7 @@ test "q quits during a search" {
 
 test "whatever is typed during a search, stopping it leaves everything as it was" (seed: u64) {
   keys: List<Text> =
-    [down, right, "\r", "\t", "gA\r"] + "sS mrduU+-=/?evy".char_list().map(key => "{key}")
+    [down, right, "\r", "\t", "gA\r"] + "sS mrdtuU+-=/?evy".char_list().map(key => "{key}")
   var rng = random.new(seed), desk = sparse_desk()
   before = desk.press("+ ")
   (plan, files) = (desk.app.sheet.plan, Fs.files)
@@ -277,7 +280,7 @@ test "a new group is saved even if a search for merges starts at once" {
 
 test "wherever the program is stopped, the groups on the screen have been saved" (seed: u64) {
   keys: List<Text> =
-    [down, "\r", "\t", "\x1b", "gA\r", "gB\r"] + " smrduU+-".char_list().map(key => "{key}")
+    [down, "\r", "\t", "\x1b", "gA\r", "gB\r"] + " smrdtuU+-".char_list().map(key => "{key}")
   var rng = random.new(seed), desk = sparse_desk()
   for _ in 0..20 {
     _ = desk.press(keys[rng.below(keys.size)])
@@ -329,4 +332,81 @@ test "the largest threshold hides everything, and can't be raised" {
   desk.app = App.new(town(), Plan { threshold: Int.max_value() })
   screen = desk.press("+")
   expect screen.contains("can't go past") and screen.contains(" 0% of 455")
+}
+
+fn district_desk(places: [(Text, Size, Size)], plan: Plan = districts()) -> Desk {
+  var desk = Desk.new()
+  desk.app = App.new(noise_and_potholes(places), plan)
+  desk
+}
+
+test "t turns subtotals on and off from either tree, and can be undone" {
+  var desk = district_desk(north + south, districts(subtotals: false))
+  off = desk.press(each("", "\t"))
+  expect off.contains("83% of 216") and not off.contains("Subtotals")
+  expect off.contains("Ash <5 × 23") and off.contains("Cove × × 13")
+
+  on = desk.press("t")
+  expect on.contains("56% of 216 records shown, in 4 of 8 counts")
+  expect on.contains("hidden totals: 0")
+  expect on.contains("Subtotals") and on.contains("North total 33 60 93")
+  expect desk.press("u") == off and desk.press("U") == on and desk.press("t") == off
+  expect desk.press("?").contains("t turn the rows' subtotals on or off")
+}
+
+test "a subtotal's hidden counts look like any others" {
+  var desk = district_desk(north[..1] + south)
+  screen = desk.press("")
+  expect screen.contains("Ash <5 × 23") and screen.contains("North total <5 × 23")
+  expect screen.contains("South total × × 123")
+  expect desk.press("v").contains("South total [56] [67] 123")
+}
+
+test "a subtotal with one record for each of its categories is hidden, though it isn't small" {
+  places: List<Text> = ["Fern", "Glen", "Holt", "Ivy", "Kew"]
+  var desk = district_desk(places.map(place => (place, Size(1), Size(0))) + south, merging(places))
+  expect desk.press("\rt").contains("Outer total × 0 ×")
+}
+
+test "a preview has the subtotals, and so has the table once it's accepted" {
+  var desk = district_desk(north + south + [("Elm", 2, 10)])
+  screen = desk.press("s")
+  expect screen.contains("+35 records") and screen.contains("+2 counts")
+  expect screen.contains("Subtotals") and screen.contains("North total 35 70 105")
+  expect desk.press("\re").contains("100% of 228")
+  expect exported().contains("North total,35,70,105") and not exported().contains("hidden")
+}
+
+test "S takes an open group of one row for that row, even if it has a subtotal" {
+  var desk = district_desk(north[..1] + south)
+  expect desk.press("S").contains("No single merge")
+}
+
+fn Desk.texts_in(edit self, has_style: fn(Style) -> Bool) -> List<Text> {
+  runs = @frame().runs().flat_map(row => row)
+  runs.filter(run => has_style(run.style)).map(run => run.text)
+}
+
+test "subtotals stand out, and are highlighted with their groups" {
+  var desk = district_desk(north + south)
+  expect desk.texts_in(style => style.bold and style.italic)
+    == ["North total", "33", "60", "93", "South total", "56", "67", "123"]
+  expect desk.texts_in(style => style.underline) == ["Noise", "Ash", "Bay", "North total"]
+
+  _ = desk.press("gCity\r\r")
+  expect desk.texts_in(style => style.underline)
+    == ["Noise", "Ash", "Bay", "North total", "City total"]
+  _ = desk.press("{down}{down}")
+  expect desk.texts_in(style => style.underline) == ["Noise", "Ash"]
+}
+
+test "selecting a group brings its subtotal into view, even on a page of nothing else" {
+  groups: List<Text> = List.filled_by(40, depth => "Zone {depth}")
+  var plan = districts()
+  plan.trees.rows.branches = Map.of_pairs([("Ash", groups)])
+  var desk = district_desk(north[..1], plan)
+  for group in groups {
+    expect desk.press("").contains("{group} total <5")
+    _ = desk.press(down)
+  }
 }
