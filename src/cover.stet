@@ -15,6 +15,8 @@ type Cost = i128
 const subtotal_cost: Cost = 1 << 80
 const total_row_cost: Cost = 1 << 120
 
+const no_route: Cost = i128.max_value()
+
 data Route { cost: Cost, points: List<Point> }
 
 type Cover {
@@ -26,6 +28,38 @@ type Cover {
   // Within one of these sets, the loops found so far lead from any point to any other.
   looped: UnionFind = UnionFind.new(),
   is_on_a_loop: List<Bool>,
+  reached: Reached,
+}
+
+// The cheapest way that a search has found to each point. Searches share it, since with subtotals
+// there are very many points, and each search reaches few of them.
+type Reached { costs: List<Cost>, previous: List<Point>, points: List<Point> = [] }
+
+fn Reached.new(points: Size) -> Reached {
+  Reached { costs: List.filled(points, no_route), previous: List.filled(points, Point(0)) }
+}
+
+fn Reached.add(edit self, point: Point, previous: Point, cost: Cost) {
+  if @costs[point] == no_route { @points.push(point) }
+  @costs[point] = cost
+  @previous[point] = previous
+}
+
+// The start is its own previous point.
+fn Reached.restart(edit self, start: Point) {
+  for point in @points { @costs[point] = no_route }
+  @points.clear()
+  @add(start, start, 0)
+}
+
+fn Reached.route_to(self, end: Point) -> Route {
+  var points: List<Point> = [end], at = end
+  while @previous[at] != at {
+    at = @previous[at]
+    points.push(at)
+  }
+
+  Route { cost: @costs[end], points }
 }
 
 // Returns whether to hide each cell.
@@ -42,6 +76,7 @@ pub fn propose(counts: Counts, floors: Floors, threshold: Threshold) -> List<Lis
     has_subtotals: counts.sums.subtotal_flags.has(true),
     hidden: sensitive,
     is_on_a_loop: List.filled(network.point_count(), false),
+    reached: Reached.new(network.point_count()),
   }
 
   for row, cells in sensitive {
@@ -58,8 +93,9 @@ fn Cover.put_on_loop(edit self, row: Size, column: Size) {
   if @looped.find(low) == @looped.find(high) { return }
 
   (start, goal) = if @is_better_start(low, high) { (low, high) } else { (high, low) }
-  routes = [true, false].filter_map(is_forward => @cheapest_route(start, goal, is_forward))
-  route = routes.min_by(each => each.cost) else panic("a cell makes a loop with its totals")
+  forward = @cheapest_route(start, goal, true, no_route)
+  backward = @cheapest_route(start, goal, false, forward?.cost else no_route)
+  route = backward else forward else panic("a cell makes a loop with its totals")
   for change in @links.changes_along(route.points) { @hidden[change.row][change.column] = true }
 
   for point in route.points {
@@ -92,42 +128,36 @@ fn Cover.step_cost(self, change: Change, is_forward: Bool) -> Cost? {
   if is_total { count + @counts.grand_total() } else { count }
 }
 
-// Dijkstra's search for the rest of a loop through the link from `goal` to `start`. It can stop at
-// any point that's already looped with the goal.
-fn Cover.cheapest_route(edit self, start: Point, goal: Point, is_forward: Bool) -> Route? {
-  _ = try @step_cost(try @links.step(goal, start), is_forward)
-
+// Dijkstra's search for the rest of a loop through the link from `goal` to `start`, for less than
+// `to_beat`. It can stop at any point that's already looped with the goal.
+fn Cover.cheapest_route(
+  edit self,
+  start: Point,
+  goal: Point,
+  is_forward: Bool,
+  to_beat: Cost,
+) -> Route? {
   network = @links
-  points = network.point_count()
+  _ = try @step_cost(try network.step(goal, start), is_forward)
+
   goal_set = @looped.find(goal)
-  var costs = List.filled(points, i128.max_value()), previous = List.filled(points, start)
-  var queue = Heap<(Cost, Bool, Point)>()
-  costs[start] = 0
+  var queue = Heap<(Cost, Bool, Point)>(), most = to_beat - 1
+  @reached.restart(start)
   queue.push((0, true, start), (a, b) => a < b)
   while queue.pop((a, b) => a < b) is some((cost, is_short_of_goal, from)) {
-    if not is_short_of_goal { return Route { cost, points: trace_back(previous, from) } }
-    if cost > costs[from] { continue }
+    if not is_short_of_goal { return @reached.route_to(from) }
+    if cost > @reached.costs[from] { continue }
 
     network.each_step(from, (to, change) => {
       if from == start and to == goal { return }
       total = cost + (@step_cost(change, is_forward) else return)
-      if total >= costs[to] { return }
-      costs[to] = total
-      previous[to] = from
-      queue.push((total, @looped.find(to) != goal_set, to), (a, b) => a < b)
+      if total > most or total >= @reached.costs[to] { return }
+      @reached.add(to, from, total)
+      is_at_goal = @looped.find(to) == goal_set
+      if is_at_goal { most = total }
+      queue.push((total, not is_at_goal, to), (a, b) => a < b)
     })
   }
 
   none
-}
-
-// The start is its own previous point.
-fn trace_back(previous: [Point], end: Point) -> List<Point> {
-  var points: List<Point> = [end], at = end
-  while previous[at] != at {
-    at = previous[at]
-    points.push(at)
-  }
-
-  points
 }
