@@ -79,8 +79,11 @@ pub fn propose(counts: Counts, floors: Floors, threshold: Threshold) -> List<Lis
     reached: Reached.new(network.point_count()),
   }
 
-  for row, cells in sensitive {
-    for column, needs_cover in cells {
+  // Going up, a subtotal is covered before the rows under it. Their loops can then use its cover,
+  // and their searches needn't wander through the other groups.
+  for step in 0..counts.height {
+    row = if cover.has_subtotals { counts.height - 1 - step } else { step }
+    for column, needs_cover in sensitive[row] {
       if needs_cover { cover.put_on_loop(row, column) }
     }
   }
