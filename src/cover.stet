@@ -69,20 +69,22 @@ pub fn propose(counts: Counts, floors: Floors, threshold: Threshold) -> List<Lis
   }))
 
   network = Links.new(counts)
+  subtotal_count = counts.sums.subtotal_flags.count(flag => flag)
   var cover = Cover {
     counts,
     floors,
     links: network,
-    has_subtotals: counts.sums.subtotal_flags.has(true),
+    has_subtotals: subtotal_count > 0,
     hidden: sensitive,
     is_on_a_loop: List.filled(network.point_count(), false),
     reached: Reached.new(network.point_count()),
   }
 
-  // Going up, a subtotal is covered before the rows under it. Their loops can then use its cover,
-  // and their searches needn't wander through the other groups.
+  // A search may wander through the whole table if neither of its ends is looped with the rest.
+  // That happens for each group when going down the rows, and for each column when going up.
+  goes_up = subtotal_count > counts.width
   for step in 0..counts.height {
-    row = if cover.has_subtotals { counts.height - 1 - step } else { step }
+    row = if goes_up { counts.height - 1 - step } else { step }
     for column, needs_cover in sensitive[row] {
       if needs_cover { cover.put_on_loop(row, column) }
     }

@@ -21,23 +21,78 @@ fn Table.can_step(self, from: Point, to: Point) -> Bool {
 // clearing these for each one.
 data Visit { search: Int = 0, previous: Point = 0 }
 
-pub type Finder {
-  table: Table,
-  steps_from: List<List<Point>>,
+// A breadth-first search from one end of a link.
+type Side {
+  neighbors: List<List<Point>>,
   visits: List<Visit>,
-  searches: Int = 0,
+  search: Int = 0,
+  start: Point = 0,
+  queue: Deque<Point> = Deque(),
+  steps_tried: Int = 0,
 }
+
+fn Side.new(points: Size) -> Side {
+  Side { neighbors: List.filled(points, List<Point>()), visits: List.filled(points, Visit {}) }
+}
+
+fn Side.has_reached(self, point: Point) -> Bool { @visits[point].search == @search }
+
+fn Side.restart(edit self, start: Point) {
+  @search += 1
+  (@start, @steps_tried) = (start, 0)
+  @visits[start] = Visit { search: @search, previous: start }
+  @queue.clear()
+  @queue.push_back(start)
+}
+
+// The steps that it will have tried once it has advanced again, or none if it can't.
+fn Side.next_effort(self) -> Int? { @steps_tried + @neighbors[try @queue.first()].size }
+
+// Goes on from the next point in the queue. Returns any new point that has a way on to the far end.
+fn Side.advance(edit self, far_end: Point, has_way_on: fn(Point) -> Bool) -> Point? {
+  from = try @queue.pop_front()
+  @steps_tried += @neighbors[from].size
+  for to in @neighbors[from] {
+    if @has_reached(to) or to == far_end { continue }
+    @visits[to] = Visit { search: @search, previous: from }
+    if has_way_on(to) { return to }
+    @queue.push_back(to)
+  }
+
+  none
+}
+
+// `from` has been reached, or else is next to the start.
+fn Side.way_back(self, from: Point) -> List<Point> {
+  var points = List<Point>(), at = from
+  while at != @start {
+    at = if @has_reached(at) { @visits[at].previous } else { @start }
+    points.push(at)
+  }
+
+  points
+}
+
+// `ahead` follows the steps that are allowed, and `behind` follows them backward.
+pub type Finder { table: Table, ahead: Side, behind: Side }
 
 pub fn Finder.new(counts: Counts, public: Published, floors: Floors) -> Finder {
   grid = Table { counts, public, floors, links: Links.new(counts) }
-  var steps_from = List.filled(grid.links.point_count(), List<Point>())
-  for from, edit steps in steps_from {
-    grid.links.each_step(from, (to, change) => {
-      if grid.allows(change) { steps.push(to) }
-    })
+  points = grid.links.point_count()
+  var ahead = Side.new(points), behind = Side.new(points)
+  for row, cells in public.cells {
+    for column, cell in cells {
+      if cell is not none { continue }
+      (low, high) = grid.links.ends(row, column)
+      for (from, to) in [(low, high), (high, low)] {
+        if not grid.can_step(from, to) { continue }
+        ahead.neighbors[from].push(to)
+        behind.neighbors[to].push(from)
+      }
+    }
   }
 
-  Finder { table: grid, visits: List.filled(steps_from.size, Visit {}), steps_from }
+  Finder { table: grid, ahead, behind }
 }
 
 // Returns nothing if this cell is on no loop.
@@ -47,29 +102,26 @@ pub fn Finder.loop_through(edit self, row: Size, column: Size) -> List<Change> {
   @table.links.changes_along(points)
 }
 
-// A breadth-first search for another way back, after a step from `goal` to `start`.
+// Looks for another way back, after a step from `goal` to `start`. It searches from both ends,
+// since a loop through subtotals is so long that a search from one would cover most of the table.
 fn Finder.loop_after(edit self, goal: Point, start: Point) -> List<Point>? {
   if not @table.can_step(goal, start) { return none }
 
-  @searches += 1
-  @visits[start] = Visit { search: @searches, previous: goal }
-  var queue = Deque<Point>()
-  queue.push_back(start)
-  while queue.pop_front() is some(from) {
-    for to in @steps_from[from] {
-      if to == goal or @visits[to].search == @searches { continue }
-      @visits[to] = Visit { search: @searches, previous: from }
-      if @table.can_step(to, goal) {
-        var points: List<Point> = [goal, to], at = to
-        while at != goal {
-          at = @visits[at].previous
-          points.push(at)
-        }
+  grid = @table
+  edit ahead = @ahead
+  edit behind = @behind
+  ahead.restart(start)
+  behind.restart(goal)
+  while ahead.queue.size > 0 {
+    // Most loops are short, and `ahead` finds them by itself, so `behind` only ever catches up.
+    meeting = if ahead.steps_tried <= (try behind.next_effort()) {
+      ahead.advance(goal, point => behind.has_reached(point) or grid.can_step(point, goal))
+    } else {
+      behind.advance(start, point => ahead.has_reached(point) or grid.can_step(start, point))
+    }
 
-        return points.reversed()
-      }
-
-      queue.push_back(to)
+    if meeting is some(point) {
+      return [goal] + ahead.way_back(point).reversed() + [point] + behind.way_back(point)
     }
   }
 
