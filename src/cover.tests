@@ -1,8 +1,12 @@
 import random
 import ./audit
+import ./draft { Draft }
 import ./floors { Floor }
-import ./helpers { drawn_table, given_away, sketch, ungrouped, with_subtotals, with_totals }
+import ./helpers {
+  drawn_districts, drawn_table, given_away, sketch, ungrouped, with_subtotals, with_totals,
+}
 import ./published { Published }
+import ./tally { Tally }
 
 fn publish(rows: [List<Int>], threshold: Threshold = 5) -> List<List<Int?>> {
   covered(with_totals(rows), threshold)
@@ -119,3 +123,101 @@ test "larger tables pass the audit" (
 }
 
 fn drawn_floor(total: Int, edit rng: random.Rng) -> Floor { max(total - rng.below(2), 1) }
+
+fn drawn_draft(height: Size, width: Size, seed: u64, threshold: Threshold) -> Draft {
+  var rng = random.new(seed), pairs = Map<(Text, Text), Size>()
+  mix = [0, 0, 1, 2, 4, 9, 70].flat_map(count => List.filled(rng.below(6), count)) + [0, 1]
+  pairs[("0", "0")] = 3
+  for row in 0..height {
+    for column in 0..width {
+      count = mix[rng.below(mix.size)]
+      if count > 0 { pairs[("{row}", "{column}")] = count }
+    }
+  }
+
+  records = Tally.of(pairs)
+  Draft.of(records, drawn_districts(records, threshold, edit rng))
+}
+
+test "tables with subtotals pass the audit, with no more hidden than was proposed" (
+  height: AuditedSide,
+  width: AuditedSide,
+  seed: u64,
+  threshold: Limit,
+) {
+  Draft { layouts, counts, public, .. } = drawn_draft(height, width, seed, threshold)
+  floors = Floors.of(layouts.rows, layouts.columns)
+  expect audit.passes(counts, public, floors)
+  expect public.cells.map(row => row.map(cell => cell is none))
+    == propose(counts, floors, threshold)
+}
+
+// Ordinary cells matter least, then the totals of ordinary rows, subtotals, and the Total row.
+// Where no group has a subtotal, all totals matter alike.
+fn importance(counts: Counts, row: Int, column: Int) -> Int {
+  if row == counts.height - 1 {
+    return if counts.sums.subtotal_flags.has(true) { 3 } else { 1 }
+  }
+
+  if counts.sums.is_subtotal(row) { 2 } else if column == counts.width - 1 { 1 } else { 0 }
+}
+
+// Tries every table whose ordinary cells are within 1 of the true ones. For each that a reader
+// could believe, returns the cells that differ.
+fn possible_covers(counts: Counts, floors: Floors) -> List<List<(Int, Int)>> {
+  cells = List
+    .filled_by(counts.height * counts.width, at => (at / counts.width, at % counts.width))
+    .filter(((row, column)) => counts.cells[row][column] > 0)
+  ordinary = cells.filter(((row, column)) => importance(counts, row, column) == 0)
+  var found = List<List<(Int, Int)>>()
+  for attempt in 0..3.pow(ordinary.size) {
+    var other = copy counts.cells
+    for place, (own_row, column) in ordinary {
+      var next: Int? = own_row
+      while next is some(row) {
+        for at in [column, counts.width - 1] { other[row][at] += attempt / 3.pow(place) % 3 - 1 }
+        next = counts.sums.part_of.get(row)
+      }
+    }
+
+    if cells.all(((row, column)) => other[row][column] >= floors.at(row, column)) {
+      found.push(cells.filter(((row, column)) => other[row][column] != counts.cells[row][column]))
+    }
+  }
+
+  found
+}
+
+test "with subtotals, every hidden count has a second value, and no cover matters more than it must" (
+  seed: u64,
+  threshold: Limit,
+) {
+  (height, width) = each((3, 2), (2, 3), (5, 1))
+  Draft { layouts, counts, public, .. } = drawn_draft(height, width, seed, threshold)
+  floors = Floors.of(layouts.rows, layouts.columns)
+  covers = possible_covers(counts, floors)
+
+  // A sensitive count is hidden in any case, so nothing is lost by using it as cover.
+  losses = List.filled_by(counts.height, row => List.filled_by(counts.width, column => {
+    count = counts.cells[row][column]
+    if count < threshold or count == floors.at(row, column) {
+      -1
+    } else {
+      importance(counts, row, column)
+    }
+  }))
+
+  var needed = 0, lost = 0
+  for row, cells in public.cells {
+    for column, cell in cells {
+      if cell is not none { continue }
+      choices = covers.filter(cover => cover.has((row, column)))
+      expect choices.any(cover => cover.all(((r, c)) => public.cells[r][c] is none))
+      lost = max(lost, losses[row][column])
+      if losses[row][column] >= 0 { continue }
+      while not choices.any(cover => cover.all(((r, c)) => losses[r][c] <= needed)) { needed += 1 }
+    }
+  }
+
+  expect lost == needed
+}

@@ -1,7 +1,7 @@
 import random
 import ./helpers {
-  base_and, districts, edit_at_random, merging, noise_and_potholes, north, one_noise_each, outer,
-  records_named, records_of, south, town,
+  base_and, districts, drawn_districts, open_with_subtotals, edit_at_random, merging,
+  noise_and_potholes, north, one_noise_each, outer, records_named, records_of, south, town,
 }
 import ./tree { Node, Tree }
 
@@ -86,6 +86,8 @@ test "the file keeps every rule, however the groups are edited" (seed: u64) {
     }
   }
 
+  if each(false, true) { open_with_subtotals(edit plan, edit rng) }
+
   (top, bottom) = to_csv(records, titles, plan).cut_text("\r\n\r\n")
   grid = csv.rows(top, ',')
   definitions = csv.rows(bottom else panic("there are no definitions"), ',')
@@ -97,9 +99,8 @@ test "the file keeps every rule, however the groups are edited" (seed: u64) {
   (total_row, total_column) = (grid.size - 1, grid[0].size - 1)
   var truth = List.filled(grid.size, List.filled(grid[0].size, 0))
   for (area, kind) in originals {
-    row = only_position(grid.map(cells => cells[0]), definitions, "area", area)
     column = only_position(grid[0], definitions, "type", kind)
-    for r in [row, total_row] {
+    for r in rows_counting(grid, definitions, area) {
       for c in [column, total_column] { truth[r][c] += 1 }
     }
   }
@@ -113,6 +114,37 @@ test "the file keeps every rule, however the groups are edited" (seed: u64) {
       expect truth[row][column] == 0 or truth[row][column] >= plan.threshold
     }
   }
+
+  // A sum is of the rows directly under its result, or else of all the ordinary rows under it.
+  var direct = Map<Int, Set<Int>>(), ordinary = Map<Int, Set<Int>>()
+  for area in records.rows {
+    rows = rows_counting(grid, definitions, area)
+    for level in 1..rows.size {
+      direct.get_or_insert(rows[level], Set()).add(rows[level - 1])
+      ordinary.get_or_insert(rows[level], Set()).add(rows[0])
+    }
+  }
+
+  expect ordinary[total_row].size + direct.size == total_row
+  for sum, parts in direct {
+    expect parts.keys().max() == sum - 1
+    for column in 1..=total_column {
+      for rows in [parts.keys(), ordinary[sum].keys()] {
+        expect (rows + [sum]).count(row => grid[row][column] == "hidden") != 1
+      }
+    }
+  }
+}
+
+// The rows that count an area: its own, then any subtotals from the innermost outward, then Total.
+fn rows_counting(grid: [List<Text>], definitions: [List<Text>], area: Str) -> List<Int> {
+  labels = grid.map(cells => cells[0])
+  definition = definitions.first_where(row => row[0] == "area" and row[1] == area)
+    else panic("{area} isn't defined")
+  subtotals = definition[3..].reversed().filter_map(group => labels.find("{group} total"))
+  [only_position(labels, definitions, "area", area)]
+    + subtotals.map(at => Int(at))
+    + [grid.size - 1]
 }
 
 // A category is listed with its groups, under the outermost one that's merged or else its own name.
@@ -270,7 +302,7 @@ fn worlds_that_fit(grid: [List<Text>], definitions: [List<Text>], most: Int) -> 
   (height, width) = (grid.size - 1, grid[0].size - 1)
   rows = definitions
     .filter(line => line[0] == "area")
-    .map(line => only_position(grid.map(cells => cells[0]), definitions, "area", line[1]) - 1)
+    .map(line => rows_counting(grid, definitions, line[1]).map(row => row - 1))
   columns = definitions
     .filter(line => line[0] == "type")
     .map(line => only_position(grid[0], definitions, "type", line[1]) - 1)
@@ -284,7 +316,7 @@ fn worlds_that_fit(grid: [List<Text>], definitions: [List<Text>], most: Int) -> 
       (area, kind) = (at / columns.size, at % columns.size)
       totals[area] += count
       totals[rows.size + kind] += count
-      for row in [rows[area], height - 1] {
+      for row in rows[area] {
         for column in [columns[kind], width - 1] { cells[row * width + column] += count }
       }
     }
@@ -338,6 +370,19 @@ test "nor can the count of a rare category, however it's merged" (seed: u64) {
   }
 
   expect_nothing_given_away(records, plan, total)
+}
+
+test "nor does a subtotal give any of those away" (seed: u64) {
+  var rng = random.new(seed), pairs = Map<(Text, Text), Size>()
+  (areas, kinds) = [(5, 1), (4, 1), (3, 2), (2, 3)][rng.below(4)]
+  total = areas + rng.below(9 - areas)
+  for at in 0..total {
+    area = if at < areas { at } else { rng.below(1 + rng.below(areas)) }
+    pairs.get_or_insert(("{area}", "{rng.below(kinds)}"), 0) += 1
+  }
+
+  records = Tally.of(pairs)
+  expect_nothing_given_away(records, drawn_districts(records, 2 + rng.below(2), edit rng), total)
 }
 
 // The reader can't be sure of any hidden count, or that a category has some small number of

@@ -1,6 +1,6 @@
 import random
 import ./counts { Counts }
-import ./draft { Plan }
+import ./draft { Axis, Plan, categories }
 import ./floors { Floor, Floors }
 import ./published { Threshold }
 import ./sums { Sums }
@@ -166,4 +166,24 @@ pub fn edit_at_random(edit tree: Tree, names: [Text], edit rng: random.Rng) {
     (4, _) => tree.move(picked, tree.parent(other)) catch :into_itself { return }
     else => _ = tree.add_group(picked, name) catch :name_taken { return }
   }
+}
+
+// Turns subtotals on, and opens most of the rows' groups so that they get them.
+pub fn open_with_subtotals(edit plan: Plan, edit rng: random.Rng) {
+  for axis in Axis.all { plan.trees.on(axis).subtotals = true }
+  plan.trees.rows.merged.retain(_ => rng.below(4) == 0)
+}
+
+// A plan with subtotals, and with groups beside and inside one another.
+pub fn drawn_districts(records: Tally, threshold: Threshold, edit rng: random.Rng) -> Plan {
+  var plan = Plan { threshold }
+  for number in 0..=rng.below(records.rows.size + 1) {
+    axis: Axis = if rng.below(6) == 0 { :columns } else { :rows }
+    nodes = plan.trees.on(axis).outline(categories(records, axis))
+    members = List.filled_by(1 + rng.below(4), _ => nodes[rng.below(nodes.size)])
+    _ = plan.trees.on(axis).add_group(members, "Group {number}")
+  }
+
+  open_with_subtotals(edit plan, edit rng)
+  plan
 }
