@@ -1,11 +1,14 @@
 #!/usr/bin/env python3
 """Runs the built program on a big city's records, and checks the export against its own count.
+Then it does so again with subtotals for 12 districts.
 
 Usage: large.py [RECORDS NEIGHBORHOODS TYPES]
 """
-import collections, csv, fcntl, os, pty, random, select, struct, subprocess, sys, termios, time
+import collections, csv, fcntl, json, os, pty, random, select, struct, subprocess, sys, termios, time
 
 THRESHOLD = 6
+DISTRICTS = [f"District {n}" for n in range(12)]
+REDRAW = "\x0c"  # Otherwise only the characters that change are sent.
 record_count, place_count, type_count = map(int, sys.argv[1:] or [1_000_000, 260, 200])
 
 
@@ -14,7 +17,7 @@ def long_tail(prefix, count):
     return random.choices(names, [1 / (n + 1) for n in range(count)], k=record_count)
 
 
-def press(keys, expected):
+def press(terminal, keys, expected):
     start, seen = time.time(), b""
     os.write(terminal, keys.encode())
     while expected.encode() not in seen:
@@ -23,40 +26,64 @@ def press(keys, expected):
     print(f"{expected}: {time.time() - start:.2f} s")
 
 
+def run(height, width, steps):
+    terminal, device = pty.openpty()
+    fcntl.ioctl(device, termios.TIOCSWINSZ, struct.pack("HHHH", height, width, 0, 0))
+    command = [os.environ["PROGRAM"], "in.csv", "--threshold", str(THRESHOLD)]
+    env = {**os.environ, "TERM": "xterm"}
+    child = subprocess.Popen(command, stdin=device, stdout=device, env=env)
+    os.close(device)
+    try:
+        for keys, expected in [("", "Threshold"), *steps, ("e", "Exported")]:
+            press(terminal, keys, expected)
+        os.write(terminal, b"q")
+        assert child.wait(30) == 0
+    finally:
+        child.kill()
+
+
+def check_export(district_of):
+    """Returns the number of rows under the table's header."""
+    with open("published.csv", newline="") as file:
+        rows = list(csv.reader(file))
+    os.remove("published.csv")
+    gap = rows.index([])
+    heading = {(field, category): under for field, category, under, *_ in rows[gap + 2 :]}
+    truth, sums = collections.Counter(), collections.defaultdict(set)
+    for (place, kind), count in collections.Counter(records).items():
+        subtotals = [f"{district_of[place]} total"] if district_of else []
+        counted_in = [heading["neighborhood", place], *subtotals, "Total"]
+        for part, result in zip(counted_in, counted_in[1:]):
+            sums[result] |= {part, result}
+        for row in counted_in:
+            for column in (heading["type", kind], "Total"):
+                truth[row, column] += count
+
+    for row in rows[1:gap]:
+        for column, cell in zip(rows[0][1:], row[1:]):
+            count = truth[row[0], column]
+            assert cell == "hidden" or (cell == str(count) and not 0 < count < THRESHOLD)
+        assert row.count("hidden") != 1
+    for members in sums.values():
+        for column in zip(*(row for row in rows[1:gap] if row[0] in members)):
+            assert column.count("hidden") != 1
+    assert rows[gap - 1][-1] == str(record_count)
+    return gap - 1
+
+
 random.seed(1)
 records = list(zip(long_tail("Place", place_count), long_tail("Type", type_count)))
 with open("in.csv", "w", newline="") as file:
     csv.writer(file).writerows([("neighborhood", "type")] + records)
 
-terminal, device = pty.openpty()
-fcntl.ioctl(device, termios.TIOCSWINSZ, struct.pack("HHHH", 40, 120, 0, 0))
-command = [os.environ["PROGRAM"], "in.csv", "--threshold", str(THRESHOLD)]
-child = subprocess.Popen(command, stdin=device, stdout=device, env={**os.environ, "TERM": "xterm"})
-os.close(device)
-try:
-    press("", "Threshold")
-    press("s", "Preview")
-    press("\r", "rename")
-    press("e", "Exported")
-    os.write(terminal, b"q")
-    assert child.wait(30) == 0
-finally:
-    child.kill()
+run(40, 120, [("s", "Preview"), ("\r", "rename")])
+check_export({})
 
-with open("published.csv", newline="") as file:
-    rows = list(csv.reader(file))
-gap = rows.index([])
-heading = {(field, category): under for field, category, under, *_ in rows[gap + 2 :]}
-truth = collections.Counter()
-for (place, kind), count in collections.Counter(records).items():
-    for row in (heading["neighborhood", place], "Total"):
-        for column in (heading["type", kind], "Total"):
-            truth[row, column] += count
+district_of = {f"Place {n}": DISTRICTS[n % len(DISTRICTS)] for n in range(place_count)}
+with open("groups.json", "w") as file:
+    branches = {place: [district] for place, district in district_of.items()}
+    json.dump({"threshold": THRESHOLD, "trees": {"neighborhood": {"branches": branches}}}, file)
 
-for row in rows[1:gap]:
-    for column, cell in zip(rows[0][1:], row[1:]):
-        count = truth[row[0], column]
-        assert cell == "hidden" or (cell == str(count) and not 0 < count < THRESHOLD)
-for line in rows[:gap] + list(zip(*rows[:gap])):
-    assert line.count("hidden") != 1
-assert rows[gap - 1][-1] == str(record_count)
+visits = [(f"/{district}\r{REDRAW}", f"{district} total") for district in DISTRICTS]
+run(24, 80, [("t", "Subtotals"), *visits])
+assert check_export(district_of) == len({place for place, _ in records}) + len(DISTRICTS) + 1
