@@ -168,7 +168,7 @@ fn goes_unnoticed(changes: [Change], counts: Counts, public: Published, floors: 
 }
 
 // Whether the parts of any sum that has its result in this cell change by as much as the cell does.
-fn keeps_sum(changes: [Change], sums: Sums, row: Int, column: Int) -> Bool {
+fn keeps_sum(changes: [Change], sums: Sums, row: Size, column: Int) -> Bool {
   claim result == is_sum_kept(changes, sums, row, column)
 
   if not sums.is_result(row) { return true }

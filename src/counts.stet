@@ -46,6 +46,7 @@ pub fn Counts.of(entries: [Entry], rows: Layout, columns: Layout) -> Counts {
 
   // Each cell, subtotal and total counts just the records that belong in its row and its column.
   claim result.height == rows.lines.size + 1 and result.width == columns.lines.size + 1
+  claim result.sums == rows.sums
   claim every row in 0..result.height {
     every column in 0..result.width {
       result.cells[row][column] == records_in(entries, rows, columns, row, column)
@@ -66,7 +67,16 @@ pub fn Counts.of(entries: [Entry], rows: Layout, columns: Layout) -> Counts {
     cells[row][total_column] += entry.count
     cells[total_row][column] += entry.count
     cells[total_row][total_column] += entry.count
-    for subtotal in rows.subtotals_of[entry.row] {
+    spec before = cells
+    subtotals = rows.subtotals_of[entry.row]
+    for subtotal in subtotals {
+      invariant every r in 0..=total_row {
+        every c in 0..=total_column {
+          is_added = subtotals.has(r) and not _rest.has(r) and (c == column or c == total_column)
+          cells[r][c] == before[r][c] + if is_added { entry.count } else { 0 }
+        }
+      }
+
       cells[subtotal][column] += entry.count
       cells[subtotal][total_column] += entry.count
     }

@@ -65,6 +65,9 @@ pub fn Draft.of(records: Tally, plan: Plan) -> Draft {
     }
   }
 
+  // The sums that it protects are those of the rows' groups.
+  claim result.public.sums == result.layouts.rows.sums
+
   // No published total says that each of the categories under it has exactly one record.
   claim every row, line in result.layouts.rows.lines {
     result.public.cells[row][result.public.width - 1]

@@ -40,8 +40,22 @@ fn categories_per_line(layout: Layout) -> List<Floor> {
     sizes[at] += 1
   }
 
-  for subtotals in layout.subtotals_of {
-    for at in subtotals { sizes[at] += 1 }
+  for done, subtotals in layout.subtotals_of {
+    invariant every line in 0..sizes.size {
+      sizes[line]
+        == layout.line_of.count(at => at == line)
+          + layout.subtotals_of[..done].count(each => each.has(line))
+    }
+
+    spec before = sizes
+    for at in subtotals {
+      invariant every line in 0..sizes.size {
+        sizes[line]
+          == before[line] + if subtotals.has(line) and not _rest.has(line) { 1 } else { 0 }
+      }
+
+      sizes[at] += 1
+    }
   }
 
   sizes.map(size => Floor(size))

@@ -1,5 +1,7 @@
 // A table as the public gets it. It doesn't hold the hidden counts, so nothing made from it can
 // print one.
+part proofs/published
+
 import ./counts { Counts }
 import ./floors { Floor, Floors }
 import ./sums { Sums }
@@ -22,6 +24,7 @@ pub type Published {
   pub readonly cells: List<List<Int?>>,
   pub readonly sums: Sums,
 }
+  claim @cells.size == @sums.height()
   claim every row in @cells { row.size == @width }
   // No published count is above zero and below the threshold.
   claim every row in @cells {
@@ -80,6 +83,10 @@ pub fn Published.new(
 
   while next_to_hide(cells, counts.width, counts.sums) is some((row, column)) {
     cells[row][column] = none
+  }
+
+  prove every column in 0..counts.width { cells.count(row => row[column] is none) != 1 } by {
+    no_lone_count_in_column(counts.sums, hidden_in(cells, column))
   }
 
   Published { threshold, width: counts.width, cells, sums: counts.sums }

@@ -24,7 +24,12 @@ pub fn Sums.rows_in(self, sum: Size) -> List<Size> {
 }
 
 pub spec fn Sums.parts_total(self, sum: Int, column: [Int]) -> Int {
-  range_list(0, @part_of.size).sum(row => {
+  @parts_above(@part_of.size, sum, column)
+}
+
+// This leaves out the rows from `end` on.
+pub spec fn Sums.parts_above(self, end: Int, sum: Int, column: [Int]) -> Int {
+  range_list(0, end).sum(row => {
     if @part_of.get(row) == sum { column.get(row) else 0 } else { 0 }
   })
 }

@@ -93,10 +93,31 @@ pub fn Tree.line_for(self, category: Str) -> Node {
   :category(category)
 }
 
-// The groups around a line, from the outermost inward.
-fn Tree.groups_around(self, line: Node) -> List<Node> {
-  branch = @parent(line)
-  List.filled_by(branch.size, depth => Node.group(branch[..depth + 1]))
+// An open group that has no merged group around it.
+spec fn Tree.is_open_group(self, node: Node) -> Bool {
+  node is :group(branch) and branch.size > 0 and @is_open_to(branch, branch.size)
+}
+
+// The groups that would count a category in their subtotals.
+fn Tree.open_groups_around(self, category: Str) -> List<Node> {
+  claim every node: Node {
+    result.has(node) == (@is_open_group(node) and @holds(node, category))
+  }
+
+  branch = @branch_of(category)
+  var found = List<Node>()
+  for depth in 0..branch.size {
+    invariant @is_open_to(branch, depth)
+    invariant every node: Node {
+      found.has(node)
+        == (node is :group(group) and 0 < group.size <= depth and branch.starts_with(group))
+    }
+
+    if @merged.has(branch[..depth + 1]) { break }
+    found.push(:group(branch[..depth + 1]))
+  }
+
+  found
 }
 
 // The rows, or the columns, of a table. An open group among the `lines` is a subtotal. For each
@@ -117,8 +138,6 @@ pub fn Layout.ordinary_lines(self) -> List<Size> {
   List.filled_by(@lines.size, at => Size(at)).filter(at => not @sums.is_subtotal(at))
 }
 
-// Lines come in the order of the tree: at each level, groups by name, then loose categories, and
-// then any subtotal.
 pub fn Tree.layout(self, categories: [Text], with_subtotals: Bool = false) -> Layout {
   // Each category is counted in the lines that hold it, and just one of those isn't a subtotal.
   claim result.line_of.size == categories.size and result.subtotals_of.size == categories.size
@@ -133,38 +152,106 @@ pub fn Tree.layout(self, categories: [Text], with_subtotals: Bool = false) -> La
     }
   }
 
-  wanted = categories.map(category => @line_for(category))
-  around = wanted.map(line => if with_subtotals { @groups_around(line) } else { [] })
-  open_groups = Set.of(around.flat_map(groups => groups))
-  lines = Set.of((wanted + open_groups.keys()).sorted_by(line => {
-    var key = @sort_key(line)
-    if open_groups.has(line) { key.push((Int(Kind.subtotal), ("", ""))) }
-    key
-  }))
+  // Each line is part of the subtotal of the group that it's directly in, or else of the total.
+  claim result.sums.height() == result.lines.size + 1
+  claim every at, line in result.lines {
+    @is_part_of(line, result.lines, result.sums.part_of[at], with_subtotals)
+  }
 
-  part_of: List<Size> = lines.map(line => {
-    is_in_subtotal = with_subtotals and not @parent(line).is_empty()
-    if is_in_subtotal { position(lines, :group(@parent(line))) } else { lines.size }
-  })
+  wanted = categories.map(category => @line_for(category))
+  around =
+    categories.map(category => if with_subtotals { @open_groups_around(category) } else { [] })
+  prove every groups in around {
+    every group in groups { @is_open_group(group) }
+  }
+
+  lines = @in_table_order(wanted, around)
+  line_of: List<Size> = wanted.map(line => position(lines, line))
+  subtotals_of = around.map(groups => positions(lines, groups))
+  nesting = Sums {
+    part_of: lines.keys().map(line => @sum_for(line, lines, with_subtotals)),
+    subtotal_flags: lines.keys().map(line => @is_open(line)),
+  }
 
   prove every index, category in categories {
-    every line in wanted {
-      if @holds(line, category) { line == wanted[index] }
+    every line in lines.keys() {
+      if @is_line(line) and @holds(line, category) { line == wanted[index] }
     }
   } by {
     lines_never_overlap(self, line, wanted[index], category)
   }
 
-  Layout {
-    lines: lines.keys(),
-    line_of: wanted.map(line => position(lines, line)),
-    subtotals_of: around.map(groups => Set.of(groups.map(group => position(lines, group)))),
-    sums: Sums { part_of, subtotal_flags: lines.map(line => open_groups.has(line)) },
+  prove every index, category in categories {
+    every line in lines.keys() {
+      @holds(line, category) == (line == wanted[index] or around[index].has(line))
+    }
   }
+
+  prove every index in 0..categories.size {
+    every at in subtotals_of[index] { at < lines.size and @is_open_group(lines.keys()[at]) }
+  }
+
+  prove every at, line in lines.keys() {
+    if @is_open_group(line) { nesting.is_subtotal(at) }
+  }
+
+  Layout { lines: lines.keys(), line_of, subtotals_of, sums: nesting }
+}
+
+fn Tree.is_open(self, node: Node) -> Bool { node is :group(branch) and not @merged.has(branch) }
+
+// At each level, groups come by name, then loose categories, and then the subtotal.
+fn Tree.in_table_order(self, ordinary: [Node], around: [List<Node>]) -> Set<Node> {
+  proved require every line in ordinary { @is_line(line) }
+  proved require every groups in around {
+    every group in groups { @is_open_group(group) }
+  }
+
+  claim every line in result.keys() { @is_line(line) or @is_open_group(line) }
+  claim if around.all(groups => groups.is_empty()) {
+    every line in result.keys() { @is_line(line) }
+  }
+
+  subtotals = Set.of(around.flat_map(groups => groups)).keys()
+  prove every line in subtotals { @is_open_group(line) }
+  Set.of((ordinary + subtotals).sorted_by(line => {
+    var key = @sort_key(line)
+    if @is_open(line) { key.push((Int(Kind.subtotal), ("", ""))) }
+    key
+  }))
+}
+
+spec fn Tree.is_part_of(self, line: Node, lines: [Node], sum: Int, with_subtotals: Bool) -> Bool {
+  parent = match line {
+    :category(name) => @branch_of(name)
+    :group(branch) => branch[..max(branch.size - 1, 0)]
+  }
+
+  if with_subtotals and parent.size > 0 {
+    lines.get(sum) is some(:group(group)) and group == parent
+  } else {
+    sum == lines.size
+  }
+}
+
+fn Tree.sum_for(self, line: Node, lines: Set<Node>, with_subtotals: Bool) -> Size {
+  claim @is_part_of(line, lines.keys(), result, with_subtotals)
+
+  if not with_subtotals { return lines.size }
+  parent = @parent(line)
+  if parent.is_empty() { lines.size } else { position(lines, :group(parent)) }
 }
 
 fn position(lines: Set<Node>, line: Node) -> Size {
   lines.position(line) else panic("each line is in the set")
+}
+
+fn positions(lines: Set<Node>, wanted: [Node]) -> Set<Size> {
+  claim every at: Size {
+    result.has(at) == (at < lines.size and wanted.has(lines.keys()[at]))
+  }
+
+  Set.of(wanted.map(line => position(lines, line)))
 }
 
 // The branch of the group that `node` is directly in.

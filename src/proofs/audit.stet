@@ -23,9 +23,17 @@ spec fn net_under(changes: [Change], sums: Sums, sum: Int, column: Int, end: Int
   })
 }
 
-spec fn is_sum_kept(changes: [Change], sums: Sums, sum: Int, column: Int) -> Bool {
+spec fn is_sum_kept(changes: [Change], sums: Sums, sum: Size, column: Int) -> Bool {
+  opaque
+
   not sums.is_result(sum)
     or net_under(changes, sums, sum, column, sums.part_of.size) == net_at(changes, sum, column)
+}
+
+// A cell may be the result of one sum, and part of another.
+spec fn keeps_its_sums(changes: [Change], sums: Sums, row: Size, column: Int) -> Bool {
+  is_sum_kept(changes, sums, row, column)
+    and (row >= sums.part_of.size or is_sum_kept(changes, sums, sums.part_of[row], column))
 }
 
 spec fn is_unnoticed(
@@ -44,9 +52,7 @@ spec fn is_unnoticed(
     and net_at(changes, row, column) != 0
     and counts.cells[row][column] + net_at(changes, row, column) >= floors.at(row, column)
     and keeps_row(changes, row, counts.width - 1)
-    and is_sum_kept(changes, public.sums, row, column)
-    and (row >= public.sums.part_of.size
-      or is_sum_kept(changes, public.sums, public.sums.part_of[row], column))
+    and keeps_its_sums(changes, public.sums, row, column)
 }
 
 spec fn are_uncertain(is_cleared: [List<Bool>], public: Published, floors: Floors) -> Bool {
@@ -81,6 +87,54 @@ proof fn row_sum_changes(was: [Int], now: [Int], changes: [Change], row: Int, en
   if end > 0 { row_sum_changes(was, now, changes, row, end - 1) }
 }
 
+proof fn parts_change(
+  was: [Int],
+  now: [Int],
+  changes: [Change],
+  sums: Sums,
+  sum: Int,
+  column: Int,
+  end: Int,
+) {
+  require 0 <= end <= was.size, now.size == was.size
+  require every row in 0..end { now[row] == was[row] + net_at(changes, row, column) }
+  claim sums.parts_above(end, sum, now)
+    == sums.parts_above(end, sum, was) + net_under(changes, sums, sum, column, end)
+
+  if end > 0 { parts_change(was, now, changes, sums, sum, column, end - 1) }
+}
+
+// A sum that no change touches is kept too.
+proof fn every_sum_is_kept(changes: [Change], sums: Sums, sum: Size, column: Int) {
+  require every change in changes { keeps_its_sums(changes, sums, change.row, change.column) }
+  claim is_sum_kept(changes, sums, sum, column)
+
+  is_touched = any change in changes {
+    change.column == column and (change.row == sum or sums.part_of.get(change.row) == sum)
+  }
+
+  if not is_touched {
+    prove is_sum_kept(changes, sums, sum, column) by {
+      unfold is_sum_kept(changes, sums, sum, column)
+    }
+  }
+}
+
+proof fn column_still_adds_up(was: [Int], now: [Int], changes: [Change], sums: Sums, column: Int) {
+  require was.size == sums.height(), now.size == was.size, column_adds_up(was, sums)
+  require every row in 0..was.size { now[row] == was[row] + net_at(changes, row, column) }
+  require every change in changes { keeps_its_sums(changes, sums, change.row, change.column) }
+  claim column_adds_up(now, sums)
+
+  prove every sum in 0..now.size {
+    if sums.is_result(sum) { sums.parts_total(sum, now) == now[sum] }
+  } by {
+    every_sum_is_kept(changes, sums, sum, column)
+    unfold is_sum_kept(changes, sums, sum, column)
+    parts_change(was, now, changes, sums, sum, column, sums.part_of.size)
+  }
+}
+
 proof fn untouched_is_unchanged(changes: [Change], top: Int, bottom: Int, left: Int, right: Int) {
   claim net_in(changes, top, bottom, left, right) == 0
     or any change in changes { top <= change.row < bottom and left <= change.column < right }
@@ -100,6 +154,18 @@ proof fn changed_table_fits(changes: [Change], counts: Counts, public: Published
     untouched_is_unchanged(changes, row, row + 1, 0, total_column)
     untouched_is_unchanged(changes, row, row + 1, total_column, total_column + 1)
     row_sum_changes(counts.cells[row], now[row], changes, row, total_column)
+  }
+
+  prove every column in 0..counts.width {
+    column_adds_up(now.map(row => row[column]), public.sums)
+  } by {
+    column_still_adds_up(
+      counts.cells.map(row => row[column]),
+      now.map(row => row[column]),
+      changes,
+      public.sums,
+      column,
+    )
   }
 
   prove every row in 0..counts.height {
