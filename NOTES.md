@@ -23,7 +23,7 @@ None.
 - Enough is hidden that every hidden count has a second possible value, however many subtractions a reader makes. That value may differ by only 1.
 - Covers aren't chosen at random, and earlier exports aren't remembered.
 - Totals, even the grand total, are hidden as cover only when no ordinary cells will do.
-- In a table with subtotals, a count's cover comes from ordinary cells if they will do, then from the totals of ordinary rows, then from subtotals, and from the Total row only if nothing else will. Counts are covered one at a time, and no cover is taken back.
+- In a table with subtotals, a count's cover comes from ordinary cells if they will do, then from the totals of ordinary rows, then from subtotals, and from the Total row only if nothing else will. No cover in the Total row could be spared by hiding more elsewhere.
 - `t`, in either tree, turns subtotals on or off for the rows, and can be undone. They're off at first, and in groups saved before there were any. The setting is saved with the groups of the rows' field, and is kept but does nothing while that field gives the columns.
 - With subtotals on, the table's title says "Subtotals", and each open group has one just after its last member, unless it has no records or is inside a merged group. If no group gets one, the table, suggestions and export are as with subtotals off.
 - North's subtotal is headed "North total", with " (subtotal)" after it if that would repeat another row's heading. The export's definitions don't mention subtotals.

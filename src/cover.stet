@@ -68,14 +68,55 @@ pub fn propose(counts: Counts, floors: Floors, threshold: Threshold) -> List<Lis
     is_sensitive(counts.cells[row][column], floors.at(row, column), threshold)
   }))
 
+  last = counts.height - 1
+  if counts.sums.subtotal_count() == 0 {
+    return with_cover(counts, floors, sensitive, sensitive[last])
+  }
+
+  unavoidable = List.filled_by(counts.width, column => {
+    sensitive[last][column] or can_only_rise(counts, floors, column)
+  })
+
+  // Cover that one count took from the Total row may not be needed once another has taken its own.
+  var hidden = with_cover(counts, floors, sensitive, unavoidable)
+  for column in 0..counts.width {
+    if unavoidable[column] or not hidden[last][column] { continue }
+    var fewer = copy hidden[last]
+    fewer[column] = false
+    if fewer == unavoidable { continue }
+    attempt = with_cover(counts, floors, sensitive, fewer)
+    if attempt[last] == fewer { hidden = attempt }
+  }
+
+  hidden
+}
+
+// Whether each count in a column is as low as a reader knows it can be, as its total would show.
+fn can_only_rise(counts: Counts, floors: Floors, column: Size) -> Bool {
+  (total_row, total_column) = (counts.height - 1, counts.width - 1)
+  counts.cells[total_row][column] > 0 and every row in 0..total_row {
+    count = counts.cells[row][column]
+    counts.sums.is_subtotal(row)
+      or count <= 1
+      or (count == counts.cells[row][total_column] and count == floors.at(row, total_column))
+  }
+}
+
+// `total_row` says which cells of the last row are hidden from the start.
+fn with_cover(
+  counts: Counts,
+  floors: Floors,
+  sensitive: [List<Bool>],
+  total_row: [Bool],
+) -> List<List<Bool>> {
   network = Links.new(counts)
-  subtotal_count = counts.sums.subtotal_flags.count(flag => flag)
+  subtotal_count = counts.sums.subtotal_count()
   var cover = Cover {
     counts,
     floors,
     links: network,
     has_subtotals: subtotal_count > 0,
-    hidden: sensitive,
+    hidden: sensitive[..counts.height - 1] + [copy total_row],
     is_on_a_loop: List.filled(network.point_count(), false),
     reached: Reached.new(network.point_count()),
   }

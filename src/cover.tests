@@ -156,7 +156,7 @@ test "tables with subtotals pass the audit, with no more hidden than was propose
 // Where no group has a subtotal, all totals matter alike.
 fn importance(counts: Counts, row: Int, column: Int) -> Int {
   if row == counts.height - 1 {
-    return if counts.sums.subtotal_flags.has(true) { 3 } else { 1 }
+    return if counts.sums.subtotal_count() > 0 { 3 } else { 1 }
   }
 
   if counts.sums.is_subtotal(row) { 2 } else if column == counts.width - 1 { 1 } else { 0 }
@@ -220,4 +220,39 @@ test "with subtotals, every hidden count has a second value, and no cover matter
   }
 
   expect lost == needed
+}
+
+test "no cover in the Total row could be spared, whatever else were hidden" (seed: u64) {
+  (height, width) = each((3, 2), (2, 3))
+  threshold: Threshold = each(2, 3)
+  Draft { layouts, counts, public, .. } = drawn_draft(height, width, seed, threshold)
+  if counts.sums.subtotal_count() == 0 { return }
+
+  floors = Floors.of(layouts.rows, layouts.columns)
+  last = counts.height - 1
+  covers = possible_covers(counts, floors)
+    .filter(cover => cover.all(((r, c)) => r < last or public.cells[r][c] is none))
+  sensitive = Set.of(covers.flat_map(cover => cover))
+    .keys()
+    .filter(((r, c)) => is_sensitive(counts.cells[r][c], floors.at(r, c), threshold))
+  for column, total in public.cells[last] {
+    if total is not none or sensitive.has((last, column)) { continue }
+    others = covers.filter(cover => not cover.has((last, column)))
+    expect sensitive.any(cell => not others.any(cover => cover.has(cell)))
+  }
+}
+
+// The last column's total has to be hidden, or it would show that each of its cells is 1.
+test "a column's total isn't hidden where one that has to be hidden will do" {
+  rows: List<List<Int>> = [[3, 5, 1]] + List.filled(9, [0, 0, 1])
+  expect sketch(covered(with_subtotals([rows])).last_items(1)) == "x 5 x 18"
+}
+
+// The second row has 21 categories, so one of its two columns' totals has to be hidden.
+test "nor where one that a later count chooses will do" {
+  counts = with_subtotals([[[3, 5, 0, 0], [0, 0, 10, 11], [0, 9, 0, 0]]])
+  floors = Floors { ..ungrouped(counts), rows: [1, 21, 1, 23] }
+  public = Published.new(counts, floors, 5, propose(counts, floors, 5))
+  expect sketch(public.cells.last_items(1)) == "x 14 x 11 38"
+  expect audit.passes(counts, public, floors)
 }

@@ -14,6 +14,8 @@ pub fn Sums.flat(rows: Size) -> Sums {
 
 pub fn Sums.height(self) -> Size { @part_of.size + 1 }
 
+pub fn Sums.subtotal_count(self) -> Size { @subtotal_flags.count(flag => flag) }
+
 pub fn Sums.is_subtotal(self, row: Int) -> Bool { @subtotal_flags.get(row) == true }
 
 pub fn Sums.is_result(self, row: Int) -> Bool { row == @part_of.size or @is_subtotal(row) }
