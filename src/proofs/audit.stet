@@ -108,16 +108,6 @@ proof fn parts_change(
 proof fn every_sum_is_kept(changes: [Change], sums: Sums, sum: Size, column: Int) {
   require every change in changes { keeps_its_sums(changes, sums, change.row, change.column) }
   claim is_sum_kept(changes, sums, sum, column)
-
-  is_touched = any change in changes {
-    change.column == column and (change.row == sum or sums.part_of.get(change.row) == sum)
-  }
-
-  if not is_touched {
-    prove is_sum_kept(changes, sums, sum, column) by {
-      unfold is_sum_kept(changes, sums, sum, column)
-    }
-  }
 }
 
 proof fn column_still_adds_up(was: [Int], now: [Int], changes: [Change], sums: Sums, column: Int) {
@@ -130,7 +120,6 @@ proof fn column_still_adds_up(was: [Int], now: [Int], changes: [Change], sums: S
     if sums.is_result(sum) { sums.parts_total(sum, now) == now[sum] }
   } by {
     every_sum_is_kept(changes, sums, sum, column)
-    unfold is_sum_kept(changes, sums, sum, column)
     parts_change(was, now, changes, sums, sum, column, sums.part_of.size)
   }
 }

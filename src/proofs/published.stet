@@ -7,13 +7,8 @@ proof fn no_lone_count_in_column(sums: Sums, hidden: [Int]) {
   claim hidden.count(flag => flag == 1) != 1
 
   if hidden.count(flag => flag == 1) == 1 and hidden.find(1) is some(lone) {
-    prove every row in 0..hidden.size {
-      hidden[row] == if row == lone { 1 } else { 0 }
-    }
-
     sum = sums.part_of.get(lone) else lone
     lone_part_total(sums, hidden, lone, sum, sums.part_of.size)
-    prove sums.is_result(sum) and sums.parts_total(sum, hidden) + hidden[sum] == 1
   }
 }
 
