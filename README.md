@@ -29,6 +29,7 @@ categories under it, which would show that each has one record. The export write
 | Enter | Merges a group into one line (■), or opens it to publish its members (□) |
 | Tab | Switches between the rows' tree and the columns' tree |
 | `s` | Suggests merges, with a preview of each. `S` does so for the selected item. Escape stops a long search |
+| `t` | Turns the rows' subtotals on or off |
 | `+`, `-` | Changes the threshold |
 | `e` | Exports to published.csv: the table, a blank line, and the group definitions |
 | `?` | Lists the rest: move, rename, dissolve, find, undo, and view the hidden counts |
@@ -44,20 +45,51 @@ In a table of 1,000 by 1,000, suggestions take about 4 s. Time grows with the sq
 rows: with 10,000, suggestions take about 10 s and an export 3 s. A search can be stopped, but no
 key works during an export.
 
+## Publishing two levels
+To publish districts and their neighborhoods, put both in one table. Two exports would undo each other.
+1. Mark a district's neighborhoods with Space, press `g` and name the district.
+2. Press Enter to open the group (□), so that each neighborhood has its own row.
+3. When every district has its group, press `t` for subtotals, and `e` to export.
+
+```
+neighborhood by type,Noise,Pothole,Total
+Ash,hidden,hidden,23
+Bay,hidden,hidden,70
+North total,33,60,93
+Cove,6,7,13
+Dell,50,60,110
+South total,56,67,123
+Total,89,127,216
+```
+
+Each open group gets a subtotal, at any depth, and selecting the group brings it into view. Only rows
+have subtotals. For subtotals of types, give the types the rows with `--rows` and `--columns`. The
+setting is saved with the groups.
+
+Subtotals give a reader more to subtract, so more may be hidden. Cover comes from ordinary cells if
+they will do, then from the totals of ordinary rows, then from subtotals, and last from the Total row.
+
+With 12 districts in the table of 260 by 200, `t` and an export each take under 0.1 s, and suggestions
+up to 2 s. In the table of 1,000 by 1,000, they take about 1 s each, and suggestions 10 s.
+
 ## What's proved
-For any records, groups and threshold:
-- No published count or total is above zero and below the threshold. That's the one from
+For any records, groups and threshold, with subtotals or without:
+- No published count, subtotal or total is above zero and below the threshold. That's the one from
   `--threshold` when the program starts, if you gave one.
-- No published total of a row or column equals the number of categories under it, at any depth.
-- No row or column has exactly one hidden cell, counting its total as one of its cells.
+- No published total of a row, subtotal or column equals the number of categories under it, at any
+  depth.
+- No row or column has exactly one hidden cell, counting its total as one of its cells. Nor has any
+  sum within a column: a subtotal with the rows and subtotals directly under it, or the Total row
+  with those at the top level.
 - Each row that's read after the header is counted once, under its own two categories. Splitting the
   CSV into rows, and trimming names and matching them to the columns you named, are only tested.
-- Each category belongs to exactly one row or column, however the groups are nested, and each
-  published cell and total is the number of records that belong to it.
+- Each category belongs to exactly one ordinary row or column, however the groups are nested, and
+  each published cell, subtotal and total is the number of records that belong to it. Which groups
+  get a subtotal, and its place and heading, are only tested.
 - Moving items, and dissolving or renaming a group, leave every category in just the groups that it
   should be in. Which groups stay merged, and where a new group goes, are only tested.
-- A suggestion keeps the threshold, and raises the number of records shown by what it promises.
-  Working that number out from the table's cells is only tested.
+- A suggestion keeps the threshold and the subtotals setting, and raises the number of records shown
+  by what it promises. Working that number out from the table's cells is only tested.
 
 These are proved of the values in memory. Handing them from one part of the program to the next, and
 writing the table to the screen and the export, are only tested.
@@ -65,14 +97,17 @@ writing the table to the screen and the export, are only tested.
 ## What's checked on every export
 An export is refused if either check fails, and it's proved that neither can be skipped.
 - Every hidden count has a second value that fits all that's published, even for a reader who
-  combines many rows and columns, and knows that zeros are never hidden and that each category in
-  the definitions has records. It's proved that a table which passes this audit has those values.
-  That every table passes is only tested, on drawn tables of up to 24 by 24 and one of 260 by 200.
+  combines many rows, subtotals and columns, and knows that zeros are never hidden and that each
+  category in the definitions has records. It's proved that a table which passes this audit has those
+  values. That every table passes is only tested, with subtotals and without, on drawn tables of up
+  to 24 by 24 and one of 260 by 200.
 - The export isn't the file of records or of groups, under any name. Catching that before the groups
   have first been saved is only tested.
 
 ## What's only tested
 - The program never hides a zero, and hides few other records. It doesn't always find the fewest.
+- With subtotals, cover comes in the order given above, and a column's ordinary cells and its total
+  never have exactly one hidden count among them.
 - The export's group definitions match both trees, and it has a byte-order mark unless it's all ASCII.
 - A reader can't work out any one category's small count from the table and its definitions. That's
   tried against every set of records that fits, on drawn files of up to 8 records.
