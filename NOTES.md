@@ -1,7 +1,7 @@
 # Notes
 
 ## Open questions
-None.
+- The shares ticket leaves a cell empty "where no share can be given", and doesn't say where that is. A hidden count could be worked out from its share and its row's total, and a hidden total from a published count and its share. So rules 5, 8 and 9 decide, as rule 11 says. That also leaves out a few harmless shares, such as a hidden total's own 100.0. Are those wanted?
 
 ## Rules that must always hold
 1. No published count is above zero and below the threshold.
@@ -13,6 +13,9 @@ None.
 7. My records are never overwritten, and my groups are never lost without my being told.
 8. A hidden count is on the screen only after I press `v`, and is never in the export. The screen may say which counts are small, even at a threshold of 2, where each of them is 1.
 9. No reader can work out from an export, by adding and subtracting with the help of its definitions, that a category has exactly some number of records below the threshold.
+10. Every share that's given is the true count as a percentage of its row's true total, to one decimal place, with a half rounded up.
+11. Shares tell a reader nothing that the table of counts doesn't. A hidden count has no share, and if a row's total is hidden, only its zeros have one. Every other cell has its share.
+12. With `--shares`, the table of counts and the definitions are exactly what they would be without it.
 
 ## Other rules
 - Categories are trimmed, and otherwise compared exactly, so "Noise" and "noise" are two. An empty one is counted as "(blank)".
@@ -39,6 +42,8 @@ None.
 - Groups are saved by column name, so they apply to any file with that column. A grouped category with no records stays in the tree, but isn't in the table or the export.
 - A groups file is refused if it has a column twice, a group has no name, two groups of one tree have the same name, or a merged group has no members.
 - A groups file that can't be read, or that something else has changed, is never saved over. One that's deleted during a session is written again at the next change. Groups that can't be saved are printed at exit, with exit code 1.
+- With `--shares`, the shares are a second table between the counts and the definitions, with a blank line on each side. Its rows, columns and headings are the counts', with " (% of row)" after the first heading. A cell with no share is empty.
+- `--shares` isn't saved, and changes nothing on the screen or in the suggestions.
 - An export that has any character outside ASCII begins with a UTF-8 byte-order mark, for Excel. Any other has none.
 - An export is refused if its audit can't find a second value for every hidden count. Only a bug could cause that.
 - Undo lasts until the program ends. An export asks before it replaces a file, and creates the groups file first if there's none.
