@@ -1,10 +1,11 @@
-// The file that's published: the table, a blank line, and the definitions of its groups. They share
-// one file so that a table can't be found beside the definitions of another.
+// The file that's published: the table, any shares, and the definitions of its groups, with blank
+// lines between. They're in one file so that a table can't be found beside another's definitions.
 import csv
 import ./audit
 import ./draft { Axis, Draft, PerAxis, Plan, categories, headings }
 import ./floors { Floors }
 import ./published { Published }
+import ./shares { share_of }
 import ./tally { Tally }
 import ./tree { Layout }
 
@@ -21,30 +22,51 @@ pub FailedAudit is Shown {
 }
 
 // `fields` names the columns of the records that the table's rows and columns come from.
-pub fn to_csv(records: Tally, fields: PerAxis<Text>, plan: Plan) -> Text {
-  claim before table_csv(public, _, _) { public.threshold == plan.threshold }
+pub fn to_csv(
+  records: Tally,
+  fields: PerAxis<Text>,
+  plan: Plan,
+  with_shares: Bool = false,
+) -> Text {
+  claim before table_csv(public, _, _, _) { public.threshold == plan.threshold }
 
   result = Draft.of(records, plan)
   floors = Floors.of(result.layouts.rows, result.layouts.columns)
   if not audit.passes(result.counts, result.public, floors) { fail FailedAudit {} }
 
-  cells = table_csv(result.public, result.layouts, fields)
-  text = "{cells}\r\n{definitions_csv(records, plan, result.layouts, fields)}"
+  title = "{fields.rows} by {fields.columns}"
+  var parts: List<Text> = [table_csv(result.public, result.layouts, title, count_text)]
+  if with_shares {
+    parts.push(table_csv(result.public, result.layouts, "{title} (% of row)", share_text))
+  }
+
+  parts.push(definitions_csv(records, plan, result.layouts, fields))
+  text = parts.join("\r\n")
   if text.is_ascii() { text } else { "{byte_order_mark}{text}" }
 }
 
 // Every hidden cell is written the same way, so as not to say which are the small ones.
-fn table_csv(public: Published, layouts: PerAxis<Layout>, fields: PerAxis<Text>) -> Text {
+fn count_text(row: [Int?], column: Size) -> Text {
+  if row[column] is some(count) { "{count}" } else { "hidden" }
+}
+
+fn share_text(row: [Int?], column: Size) -> Text {
+  if share_of(row, column) is some(share) { "{share}" } else { "" }
+}
+
+fn table_csv(
+  public: Published,
+  layouts: PerAxis<Layout>,
+  title: Text,
+  cell_text: fn([Int?], Size) -> Text,
+) -> Text {
   proved require audit.gives_nothing_away(public, Floors.of(layouts.rows, layouts.columns))
 
   var out = csv.Writer.for_people(',')
-  out.write_row(["{fields.rows} by {fields.columns}"] + headings(layouts.columns))
+  out.write_row([title] + headings(layouts.columns))
   for row, heading in headings(layouts.rows) {
     out.write_cell(heading)
-    for cell in public.cells[row] {
-      out.write_cell(if cell is some(count) { "{count}" } else { "hidden" })
-    }
-
+    for column in 0..public.width { out.write_cell(cell_text(public.cells[row], column)) }
     out.end_row()
   }
 

@@ -280,6 +280,75 @@ test "the setting does nothing if no group gets a subtotal" {
   expect to_csv(town(), titles, plan) == before
 }
 
+// Nothing here has to be hidden.
+const busy_north: List<(Text, Size, Size)> = [("Ash", 8, 20), ("Bay", 30, 40)]
+
+fn shares_of(records: Tally, plan: Plan) -> List<Text> {
+  parts = to_csv(records, titles, plan, with_shares: true).split_text("\r\n\r\n").list()
+  parts[1].lines()[1..].map(line => "{line}")
+}
+
+test "shares come between the counts and the definitions" {
+  records = noise_and_potholes(busy_north + south)
+  fields = PerAxis<Text> { rows: "neighborhood", columns: "type" }
+  expect to_csv(records, fields, Plan {}, with_shares: true).lines()[5..15] == [
+    "Total,94,127,221",
+    "",
+    "neighborhood by type (% of row),Noise,Pothole,Total",
+    "Ash,28.6,71.4,100.0",
+    "Bay,42.9,57.1,100.0",
+    "Cove,46.2,53.8,100.0",
+    "Dell,45.5,54.5,100.0",
+    "Total,42.5,57.5,100.0",
+    "",
+    "Field,Category,Counted under",
+  ]
+}
+
+test "a subtotal and a merged group have shares of their own totals" {
+  var plan = districts()
+  plan.trees.rows.toggle_merged(["South"])
+  expect shares_of(noise_and_potholes(busy_north + south), plan) == [
+    "Ash,28.6,71.4,100.0",
+    "Bay,42.9,57.1,100.0",
+    "North total,38.8,61.2,100.0",
+    "South,45.5,54.5,100.0",
+    "Total,42.5,57.5,100.0",
+  ]
+}
+
+test "a row's shares needn't add up to 100" {
+  records =
+    noise_and_potholes([("Elm", 5, 75), ("Fern", 0, 12), ("Glen", 201, 199), ("Holt", 5, 19_995)])
+  expect shares_of(records, Plan {}) == [
+    "Elm,6.3,93.8,100.0",
+    "Fern,0.0,100.0,100.0",
+    "Glen,50.3,49.8,100.0",
+    "Holt,0.0,100.0,100.0",
+    "Total,1.0,99.0,100.0",
+  ]
+}
+
+test "shares add no second byte-order mark" {
+  records = noise_and_potholes(busy_north + [("Café", 6, 7), ("Dell", 50, 60)])
+  text = to_csv(records, titles, Plan {}, with_shares: true)
+  expect text.lines().has("Café,46.2,53.8,100.0")
+  expect text.starts_with("\u{feff}") and text.count("\u{feff}") == 1
+}
+
+test "a small count has no share, and nor has its cover" {
+  expect shares_of(noise_and_potholes(north + south), districts())[..3]
+    == ["Ash,,,100.0", "Bay,,,100.0", "North total,35.5,64.5,100.0"]
+}
+
+// If Bay's 40 were given as 57.1%, its total would have to be 70, and so Ash's 3.
+test "a published count has no share of a hidden total, unless it's zero" {
+  records = noise_and_potholes([("Ash", 3, 0), ("Bay", 30, 40)])
+  expect table_of(records, Plan {})
+    == ["Ash,hidden,0,hidden", "Bay,hidden,40,hidden", "Total,33,40,73"]
+  expect shares_of(records, Plan {}) == ["Ash,,0.0,", "Bay,,,", "Total,45.2,54.8,100.0"]
+}
+
 // Every way to share out at most `most` records among this many places.
 fn ways_to_share(places: Size, most: Int) -> List<List<Int>> {
   if places == 0 { return [[]] }
