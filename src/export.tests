@@ -1,6 +1,6 @@
 import random
 import ./helpers {
-  base_and, districts, drawn_districts, open_with_subtotals, edit_at_random, merging,
+  base_and, busy_north, districts, drawn_districts, open_with_subtotals, edit_at_random, merging,
   noise_and_potholes, north, one_noise_each, outer, records_named, records_of, south, town,
 }
 import ./tree { Node, Tree }
@@ -279,9 +279,6 @@ test "the setting does nothing if no group gets a subtotal" {
   plan.trees.rows.subtotals = true
   expect to_csv(town(), titles, plan) == before
 }
-
-// Nothing here has to be hidden.
-const busy_north: List<(Text, Size, Size)> = [("Ash", 8, 20), ("Bay", 30, 40)]
 
 fn shares_of(records: Tally, plan: Plan) -> List<Text> {
   parts = to_csv(records, titles, plan, with_shares: true).split_text("\r\n\r\n").list()

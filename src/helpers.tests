@@ -105,6 +105,7 @@ pub fn noise_and_potholes(places: [(Text, Size, Size)]) -> Tally {
 }
 
 pub const north: List<(Text, Size, Size)> = [("Ash", 3, 20), ("Bay", 30, 40)]
+pub const busy_north: List<(Text, Size, Size)> = [("Ash", 8, 20), ("Bay", 30, 40)]
 pub const south: List<(Text, Size, Size)> = [("Cove", 6, 7), ("Dell", 50, 60)]
 
 // A plan in which North and South are open groups.

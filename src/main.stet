@@ -27,6 +27,7 @@ data Options {
   threshold: Threshold?,        // hide counts below N (default: the saved one, or 5)
   groups: cli.File?,            // where the groups are kept (default: groups.json)
   out: cli.File?,               // where the table is exported (default: published.csv)
+  shares: Bool,                 // also export each count as a percentage of its row's total
 }
 
 Options is cli.Cli {
@@ -59,7 +60,7 @@ fn load(options: Options) -> State {
     fail Failure { message: "can't read the records: {e}" }
   }
 
-  files = Workspace.open(paths, fields) catch e {
+  files = Workspace.open(paths, fields, exports_shares: options.shares) catch e {
     fail Failure { message: "can't read the groups in {paths.groups.display()}: {e}" }
   }
 

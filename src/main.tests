@@ -2,7 +2,7 @@
 import sockets { FakeSignals }
 import system { FakeDisk, FakeEnv, FakeLog, FakeStdin, FakeStdout }
 import unix { FakeTerminal }
-import ./helpers { north, south }
+import ./helpers { busy_north, north, south }
 
 fn disk_with_records() -> FakeDisk {
   var disk = FakeDisk.new()
@@ -129,15 +129,18 @@ test "the records are left alone, even if they're named as the export or the gro
   expect main() == 1 and Fs.files["in.csv"] == records
 }
 
-test "subtotals are off in older groups, and stay with their field while it gives the columns" {
-  run_as_written()
+fn write_noise_and_potholes(places: [(Text, Size, Size)]) {
   Fs.files["in.csv"] = copy "neighborhood,type\n".bytes
-  for (place, noise, potholes) in north + south {
+  for (place, noise, potholes) in places {
     Fs.files["in.csv"].extend(
       "{place},Noise\n".repeat(noise) + "{place},Pothole\n".repeat(potholes)
     )
   }
+}
 
+test "subtotals are off in older groups, and stay with their field while it gives the columns" {
+  run_as_written()
+  write_noise_and_potholes(north + south)
   branches = `{"Ash":["North"],"Bay":["North"],"Cove":["South"],"Dell":["South"]}`
   Fs.files["groups.json"] =
     concat([`{"threshold":5,"trees":{"neighborhood":{"merged":[],"branches":`, branches, "}}}"])
@@ -162,4 +165,36 @@ test "subtotals are off in older groups, and stay with their field while it give
     "Total,89,127,216",
     "",
   ]
+}
+
+test "shares are of whichever field gives the rows" {
+  run_as_written()
+  write_noise_and_potholes(busy_north + south)
+  export_with("--shares in.csv --rows type --columns neighborhood")
+  expect text_of("published.csv").lines()[4..10] == [
+    "",
+    "type by neighborhood (% of row),Ash,Bay,Cove,Dell,Total",
+    "Noise,8.5,31.9,6.4,53.2,100.0",
+    "Pothole,15.7,31.5,5.5,47.2,100.0",
+    "Total,12.7,31.7,5.9,49.8,100.0",
+    "",
+  ]
+}
+
+test "--shares isn't saved, and changes nothing else in the export" {
+  run_as_written()
+  write_noise_and_potholes(busy_north + south)
+  Fs.files["groups.json"] = concat([
+    `{"threshold":5,"trees":{"neighborhood":{"merged":[["South"]],"branches":`,
+    `{"Ash":["North"],"Bay":["North"],"Cove":["South"],"Dell":["South"]}}}}`,
+  ])
+  Env.arguments = ["in.csv", "--shares"]
+  Stdin.after(1s, "teq")
+  expect main() == 0
+
+  export_with("in.csv --out plain.csv")
+  text = text_of("published.csv")
+  parts = text.split_text("\r\n\r\n").list()
+  expect parts.size == 3 and parts[1].lines().has("North total,38.8,61.2,100.0")
+  expect text_of("plain.csv") == "{parts[0]}\r\n\r\n{parts[2]}"
 }

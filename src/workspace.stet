@@ -37,6 +37,7 @@ fn SavedGroups.file_text(self) -> Text { "{json.pretty(json.encode(self))}\n" }
 pub type Workspace {
   pub readonly paths: Paths,
   pub readonly fields: PerAxis<Text>,
+  exports_shares: Bool,
   // What the groups file held when it was last read or written.
   saved: SavedGroups,
   // What it may hold instead, since a save can fail after it has replaced the file.
@@ -58,12 +59,16 @@ pub fn read_records(path: Path, fields: PerAxis<Text>) -> Tally {
 }
 
 // Fails if the groups file is there but isn't one, so that it's never saved over.
-pub fn Workspace.open(paths: Paths, fields: PerAxis<Text>) -> Workspace {
+pub fn Workspace.open(
+  paths: Paths,
+  fields: PerAxis<Text>,
+  exports_shares: Bool = false,
+) -> Workspace {
   saved = SavedGroups.parse(io.read(paths.groups)) catch io.Error { reason: :missing, .. } {
     SavedGroups { threshold: default_threshold, trees: Map() }
   }
 
-  Workspace { paths, fields, saved }
+  Workspace { paths, fields, exports_shares, saved }
 }
 
 pub fn Workspace.saved_plan(self) -> Plan {
@@ -130,7 +135,7 @@ pub fn Workspace.write_export(self, records: Tally, plan: Plan) {
     fail Conflict.export_is_input
   }
 
-  io.save(@paths.export, export.to_csv(records, @fields, plan))
+  io.save(@paths.export, export.to_csv(records, @fields, plan, with_shares: @exports_shares))
 }
 
 // Links, and disks that ignore case, give a file other names, which can only be recognized once it
