@@ -115,6 +115,8 @@ test "the file keeps every rule, however the groups are edited" (seed: u64) {
     }
   }
 
+  expect_shares(shares_grid(records, plan), grid, truth)
+
   // A sum is of the rows directly under its result, or else of all the ordinary rows under it.
   var direct = Map<Int, Set<Int>>(), ordinary = Map<Int, Set<Int>>()
   for area in records.rows {
@@ -134,6 +136,37 @@ test "the file keeps every rule, however the groups are edited" (seed: u64) {
       }
     }
   }
+}
+
+// Returns the table of shares, having checked that the file is otherwise as it is without them.
+fn shares_grid(records: Tally, plan: Plan) -> List<List<Text>> {
+  text = to_csv(records, titles, plan, with_shares: true)
+  parts = text.split_text("\r\n\r\n").list()
+  expect parts.size == 3 and "{parts[0]}\r\n\r\n{parts[2]}" == to_csv(records, titles, plan)
+  csv.rows(parts[1], ',')
+}
+
+// This uses long division, so as to have no arithmetic in common with the program.
+fn percentage(count: Int, total: Int) -> Text {
+  var tenths = 1000 * count / total
+  if 2 * (1000 * count % total) >= total { tenths += 1 }
+  "{tenths / 10}.{tenths % 10}"
+}
+
+// In all three tables, the first row and the first column are for the headings.
+fn expect_shares(shares: [List<Text>], grid: [List<Text>], truth: [List<Int>]) {
+  var expected = copy grid
+  expected[0][0].add(" (% of row)")
+  last = grid[0].size - 1
+  for row in 1..grid.size {
+    for column in 1..=last {
+      count = truth[row][column]
+      is_withheld = grid[row][column] == "hidden" or (grid[row][last] == "hidden" and count > 0)
+      expected[row][column] = if is_withheld { "" } else { percentage(count, truth[row][last]) }
+    }
+  }
+
+  expect shares == expected
 }
 
 // The rows that count an area: its own, then any subtotals from the innermost outward, then Total.
@@ -281,8 +314,7 @@ test "the setting does nothing if no group gets a subtotal" {
 }
 
 fn shares_of(records: Tally, plan: Plan) -> List<Text> {
-  parts = to_csv(records, titles, plan, with_shares: true).split_text("\r\n\r\n").list()
-  parts[1].lines()[1..].map(line => "{line}")
+  shares_grid(records, plan)[1..].map(cells => cells.join(","))
 }
 
 test "shares come between the counts and the definitions" {
@@ -452,7 +484,7 @@ test "nor does a subtotal give any of those away" (seed: u64) {
 }
 
 // The reader can't be sure of any hidden count, or that a category has some small number of
-// records.
+// records. Nor do the shares rule out any set of records that fits the counts.
 fn expect_nothing_given_away(records: Tally, plan: Plan, total: Int) {
   (top, bottom) = to_csv(records, titles, plan).cut_text("\r\n\r\n")
   grid = csv.rows(top, ',')
@@ -464,5 +496,15 @@ fn expect_nothing_given_away(records: Tally, plan: Plan, total: Int) {
 
   for at, count in worlds[0].own_counts {
     expect not (0 < count < plan.threshold) or worlds.any(world => world.own_counts[at] != count)
+  }
+
+  width = grid[0].size - 1
+  for row, cells in shares_grid(records, plan)[1..] {
+    for world in worlds {
+      counts = world.cells[row * width..(row + 1) * width]
+      for column, share in cells[1..] {
+        expect share == "" or share == percentage(counts[column], counts[width - 1])
+      }
+    }
   }
 }
