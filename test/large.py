@@ -1,6 +1,6 @@
 #!/usr/bin/env python3
 """Runs the built program on a big city's records, and checks the export against its own count.
-Then it does so again with subtotals for 12 districts.
+Then it does so again with subtotals for 12 districts, and then with shares too.
 
 Usage: large.py [RECORDS NEIGHBORHOODS TYPES]
 """
@@ -26,10 +26,10 @@ def press(terminal, keys, expected):
     print(f"{expected}: {time.time() - start:.2f} s")
 
 
-def run(height, width, steps):
+def run(height, width, steps, options=()):
     terminal, device = pty.openpty()
     fcntl.ioctl(device, termios.TIOCSWINSZ, struct.pack("HHHH", height, width, 0, 0))
-    command = [os.environ["PROGRAM"], "in.csv", "--threshold", str(THRESHOLD)]
+    command = [os.environ["PROGRAM"], "in.csv", "--threshold", str(THRESHOLD), *options]
     env = {**os.environ, "TERM": "xterm"}
     child = subprocess.Popen(command, stdin=device, stdout=device, env=env)
     os.close(device)
@@ -42,11 +42,15 @@ def run(height, width, steps):
         child.kill()
 
 
-def check_export(district_of):
-    """Returns the number of rows under the table's header."""
+def take_export():
     with open("published.csv", newline="") as file:
         rows = list(csv.reader(file))
     os.remove("published.csv")
+    return rows
+
+
+def check_export(rows, district_of):
+    """Returns the number of rows under the table's header."""
     gap = rows.index([])
     heading = {(field, category): under for field, category, under, *_ in rows[gap + 2 :]}
     truth, sums = collections.Counter(), collections.defaultdict(set)
@@ -71,13 +75,27 @@ def check_export(district_of):
     return gap - 1
 
 
+def share(count, total):
+    if "hidden" in (count, total):
+        return "0.0" if count == "0" else ""
+    tenths = (2000 * int(count) + int(total)) // (2 * int(total))
+    return f"{tenths // 10}.{tenths % 10}"
+
+
+def with_shares(rows):
+    gap = rows.index([])
+    header = [f"{rows[0][0]} (% of row)", *rows[0][1:]]
+    shares = [[name, *(share(cell, cells[-1]) for cell in cells)] for name, *cells in rows[1:gap]]
+    return [*rows[:gap], [], header, *shares, *rows[gap:]]
+
+
 random.seed(1)
 records = list(zip(long_tail("Place", place_count), long_tail("Type", type_count)))
 with open("in.csv", "w", newline="") as file:
     csv.writer(file).writerows([("neighborhood", "type")] + records)
 
 run(40, 120, [("s", "Preview"), ("\r", "rename")])
-check_export({})
+check_export(take_export(), {})
 
 district_of = {f"Place {n}": DISTRICTS[n % len(DISTRICTS)] for n in range(place_count)}
 with open("groups.json", "w") as file:
@@ -86,4 +104,8 @@ with open("groups.json", "w") as file:
 
 visits = [(f"/{district}\r{REDRAW}", f"{district} total") for district in DISTRICTS]
 run(24, 80, [("t", "Subtotals"), *visits])
-assert check_export(district_of) == len({place for place, _ in records}) + len(DISTRICTS) + 1
+plain = take_export()
+assert check_export(plain, district_of) == len({place for place, _ in records}) + len(DISTRICTS) + 1
+
+run(24, 80, [], ["--shares"])
+assert take_export() == with_shares(plain)
