@@ -31,7 +31,7 @@ categories under it, which would show that each has one record. The export write
 | `s` | Suggests merges, with a preview of each. `S` does so for the selected item. Escape stops a long search |
 | `t` | Turns the rows' subtotals on or off |
 | `+`, `-` | Changes the threshold |
-| `e` | Exports to published.csv: the table, a blank line, and the group definitions |
+| `e` | Exports to published.csv: the table, any shares, and the group definitions, with blank lines between |
 | `?` | Lists the rest: move, rename, dissolve, find, undo, and view the hidden counts |
 
 The input is UTF-8 CSV, with a header and one row for each record. Your groups and threshold are
@@ -72,6 +72,27 @@ they will do, then from the totals of ordinary rows, then from subtotals, and la
 With 12 districts in the table of 260 by 200, `t` and an export each take under 0.1 s, and suggestions
 up to 2 s. In the table of 1,000 by 1,000, they take about 1 s each, and suggestions 10 s.
 
+## Shares
+Start the program with `--shares`, and each export has a second table, between the counts and the
+definitions. It gives each count as a percentage of its row's total. For the table above, that's:
+
+```
+neighborhood by type (% of row),Noise,Pothole,Total
+Ash,,,100.0
+Bay,,,100.0
+North total,35.5,64.5,100.0
+Cove,46.2,53.8,100.0
+Dell,45.5,54.5,100.0
+South total,45.5,54.5,100.0
+Total,41.2,58.8,100.0
+```
+
+A hidden count's share is left empty, since a reader could multiply it by the total. If a row's total
+is hidden, only its zeros have a share, since any other count and its share could give the total away.
+
+Each share is rounded by itself, and a half rounds up, so a row's shares needn't add up to exactly
+100. The option isn't saved with the groups, and changes nothing on the screen or in the suggestions.
+
 ## What's proved
 For any records, groups and threshold, with subtotals or without:
 - No published count, subtotal or total is above zero and below the threshold. That's the one from
@@ -86,13 +107,16 @@ For any records, groups and threshold, with subtotals or without:
 - Each category belongs to exactly one ordinary row or column, however the groups are nested, and
   each published cell, subtotal and total is the number of records that belong to it. Which groups
   get a subtotal, and its place and heading, are only tested.
-- Moving items, and dissolving or renaming a group, leave every category in just the groups that it
+- A published count's share of its row's published total is right to the nearest tenth of a percent,
+  with a half rounded up. A hidden count has no share. Under a hidden total, only a zero has one, and
+  it would be the same for any total.
+ and dissolving or renaming a group, leave every category in just the groups that it
   should be in. Which groups stay merged, and where a new group goes, are only tested.
 - A suggestion keeps the threshold and the subtotals setting, and raises the number of records shown
   by what it promises. Working that number out from the table's cells is only tested.
 
 These are proved of the values in memory. Handing them from one part of the program to the next, and
-writing the table to the screen and the export, are only tested.
+writing the tables to the screen and the export, are only tested.
 
 ## What's checked on every export
 An export is refused if either check fails, and it's proved that neither can be skipped.
@@ -109,8 +133,11 @@ An export is refused if either check fails, and it's proved that neither can be 
 - With subtotals, cover comes in the order given above, and a column's ordinary cells and its total
   never have exactly one hidden count among them.
 - The export's group definitions match both trees, and it has a byte-order mark unless it's all ASCII.
-- A reader can't work out any one category's small count from the table and its definitions. That's
-  tried against every set of records that fits, on drawn files of up to 8 records.
+- With `--shares`, the counts and the definitions are just what they'd be without it, and the shares
+  have the counts' rows, columns and headings.
+ category's small count from the table and its definitions. That's
+  tried against every set of records that fits, on drawn files of up to 8 records. The shares rule
+  out none of those sets.
 - The screen shows hidden counts only after `v`. It's proved that the table and the preview are both
   drawn with that setting, but not what's drawn.
 - Edits keep the groups' names unique. A groups file is checked for that when it's opened.
@@ -118,7 +145,7 @@ An export is refused if either check fails, and it's proved that neither can be 
   the old groups or the new.
 - Escape, `q` and Ctrl-C work within a second during a search, and stopping one changes nothing. It's
   proved that the code which takes the keys never runs a search itself.
-- Undo, the choice of suggestions, and the options for columns and files work as described.
+- Undo, the choice of suggestions, and the options for columns, files and shares work as described.
 
 ## What it doesn't protect against
 - A reader can often narrow a hidden count to a short range, and one who reasons about why each
