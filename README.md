@@ -95,25 +95,25 @@ Each share is rounded by itself, and a half rounds up, so a row's shares needn't
 
 ## What's proved
 For any records, groups and threshold, with subtotals or without:
-- No published count, subtotal or total is above zero and below the threshold. That's the one from
-  `--threshold` when the program starts, if you gave one.
+- No published count, subtotal or total is above zero and below the threshold. If you give
+  `--threshold`, the program starts with that one, and not the saved one.
 - No published total of a row, subtotal or column equals the number of categories under it, at any
   depth.
-- No row or column has exactly one hidden cell, counting its total as one of its cells. Nor has any
-  sum within a column: a subtotal with the rows and subtotals directly under it, or the Total row
-  with those at the top level.
+- No row or column has exactly one hidden cell, counting its total as one of its cells. The same goes,
+  in each column, for a subtotal or the Total row together with the rows that directly add up to it.
 - Each row that's read after the header is counted once, under its own two categories. Splitting the
   CSV into rows, and trimming names and matching them to the columns you named, are only tested.
 - Each category belongs to exactly one ordinary row or column, however the groups are nested, and
   each published cell, subtotal and total is the number of records that belong to it. Which groups
   get a subtotal, and its place and heading, are only tested.
-- A published count's share of its row's published total is right to the nearest tenth of a percent,
-  with a half rounded up. A hidden count has no share. Under a hidden total, only a zero has one, and
-  it would be the same for any total.
- and dissolving or renaming a group, leave every category in just the groups that it
+- If a count and its row's total are both published, the count has a share, which is right to the
+  nearest tenth of a percent, with a half rounded up. A hidden count has no share. If a row's total is
+  hidden, only its zeros have one, which is 0.0.
+- Moving items, and dissolving or renaming a group, leave every category in just the groups that it
   should be in. Which groups stay merged, and where a new group goes, are only tested.
 - A suggestion keeps the threshold and the subtotals setting, and raises the number of records shown
-  by what it promises. Working that number out from the table's cells is only tested.
+  by what it promises. Counting the records shown, and that a suggestion makes only the merge that it
+  names, are only tested.
 
 These are proved of the values in memory. Handing them from one part of the program to the next, and
 writing the tables to the screen and the export, are only tested.
@@ -135,11 +135,12 @@ An export is refused if either check fails, and it's proved that neither can be 
 - The export's group definitions match both trees, and it has a byte-order mark unless it's all ASCII.
 - With `--shares`, the counts and the definitions are just what they'd be without it, and the shares
   have the counts' rows, columns and headings.
- category's small count from the table and its definitions. That's
-  tried against every set of records that fits, on drawn files of up to 8 records. The shares rule
-  out none of those sets.
-- The screen shows hidden counts only after `v`. It's proved that the table and the preview are both
-  drawn with that setting, but not what's drawn.
+- A reader can't work out any one category's small count by adding and subtracting, even with the
+  definitions and the shares. That's tried against every set of records that fits, on drawn files of
+  up to 8 records.
+- The table and the preview show hidden counts only after `v`. It's proved that both are drawn with
+  that setting, but not what's drawn. The line above them always gives the number of records, even
+  when the grand total is hidden.
 - Edits keep the groups' names unique. A groups file is checked for that when it's opened.
 - Each change is saved at once, or you're told, whichever call to the disk fails. A power cut leaves
   the old groups or the new.
