@@ -198,3 +198,54 @@ test "--shares isn't saved, and changes nothing else in the export" {
   expect parts.size == 3 and parts[1].lines().has("North total,38.8,61.2,100.0")
   expect text_of("plain.csv") == "{parts[0]}\r\n\r\n{parts[2]}"
 }
+
+const older_groups = `{"threshold":5,"trees":{}}`
+const ctrl_c = "\x03"
+
+// Between the two runs of keys, something else replaces the groups file, or with none deletes it.
+fn run_meddled(first_keys: Str, groups: Str?, last_keys: Str) -> u8 {
+  write_noise_and_potholes(busy_north + south)
+  Stdin.after(1s, first_keys)
+  Stdin.after(1200ms, last_keys)
+  tasks.cancel_when(
+    () => main(),
+    () => {
+      _ = tasks.sleep(1100ms)
+      if groups is some(text) {
+        Fs.files["groups.json"] = copy text.bytes
+      } else {
+        Fs.files.swap_remove("groups.json")
+      }
+
+      _ = tasks.sleep(1m)
+    },
+  )
+}
+
+test "groups whose file was replaced are printed at the end, and the file is left alone" {
+  run_as_written()
+  expect run_meddled("  gEast\r", older_groups, each("+-q", "+uq", "q", "eq", ctrl_c)) == 1
+  expect Stdout.out.contains(`"East"`) and text_of("groups.json") == older_groups
+}
+
+test "a groups file that was deleted is there again at the end" {
+  run_as_written()
+  key: Str = each("q", ctrl_c)
+  expect run_meddled("  gEast\r", none, key) == if key == "q" { 0 } else { 130 }
+  export_with("in.csv")
+  expect text_of("published.csv").contains("East,38,60,98")
+}
+
+test "groups that I only looked at aren't lost either" {
+  run_as_written()
+  Fs.files["groups.json"] =
+    copy `{"threshold":5,"trees":{"neighborhood":{"branches":{"Ash":["East"]}}}}`.bytes
+  expect run_meddled("v", none, "q") == 0 and Fs.files.has("groups.json")
+  expect run_meddled("v", older_groups, "q") == 1 and Stdout.out.contains(`"East"`)
+}
+
+test "only looking makes no groups file" {
+  run_as_written()
+  Stdin.after(1s, "vq")
+  expect main() == 0 and Fs.files.keys() == ["in.csv"]
+}

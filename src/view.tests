@@ -319,6 +319,14 @@ test "whichever call fails, the groups are saved or I'm told, and they're saved 
   }
 }
 
+test "taking a change back doesn't end the warning, if the file has lost my groups" {
+  var desk = Desk.new()
+  _ = desk.press("  gEast\r")
+  Fs.files["groups.json"] = copy `{"threshold":5,"trees":{}}`.bytes
+  expect desk.press("+").contains("Groups not saved")
+  expect desk.press(each("-", "u")).contains("Groups not saved")
+}
+
 test "/ finds the next name that matches, and ? lists the keys" {
   var desk = Desk.new()
   _ = desk.press("/E\r/E\r/E\r")
