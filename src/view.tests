@@ -327,6 +327,45 @@ test "taking a change back doesn't end the warning, if the file has lost my grou
   expect desk.press(each("-", "u")).contains("Groups not saved")
 }
 
+// Whether the next session would open with what's on the screen.
+fn Desk.would_reopen(self) -> Bool {
+  next = Desk.new() catch _ { return false }
+  Fs.files.has("groups.json") and next.app.sheet.plan == @app.sheet.plan
+}
+
+test "whatever else does to the file, it isn't saved over, and I'm warned unless it has my groups" (
+  seed: u64,
+) {
+  var rng = random.new(seed), desk = Desk.new()
+  _ = desk.press("+")
+  var mine = copy Fs.files["groups.json"]
+  var versions = [
+    `{"threshold":5,"trees":{}}`,
+    `{"threshold":6,"trees":{"ward":{}}}`,
+    `{"thre`,
+  ].map(text => copy text.bytes)
+  for _ in 0..12 {
+    match rng.below(4) {
+      0 => Fs.files["groups.json"] = versions[rng.below(versions.size)]
+      1 => Fs.files.swap_remove("groups.json")
+      else => {}
+    }
+
+    before = copy (Fs.files.get("groups.json") else mine)
+    _ = desk.press(["", down, "+", "-", "t", "gWest\r\x1b", "d", "u", "U"][rng.below(9)])
+    desk.session.advance(1s)
+    is_warned = desk.press("").contains("Groups not saved")
+    expect is_warned != desk.would_reopen()
+    if before != mine {
+      expect Fs.files["groups.json"] == before
+    } else {
+      expect not is_warned
+      mine = Fs.files["groups.json"]
+      versions.push(mine)
+    }
+  }
+}
+
 test "/ finds the next name that matches, and ? lists the keys" {
   var desk = Desk.new()
   _ = desk.press("/E\r/E\r/E\r")
