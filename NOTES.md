@@ -10,7 +10,7 @@
 4. Every published count is the true count. A subtotal's is that of its group's records.
 5. No hidden count can be worked out exactly by adding and subtracting the published ones, subtotals included, even with the help of the group definitions.
 6. A suggested merge reveals just what it promised, and stopping a search changes nothing.
-7. My records are never overwritten, and my groups are never lost without my being told.
+7. My records are never overwritten, my groups are never lost without my being told, and a groups file that something else changed is never saved over.
 8. A hidden count is on the screen only after I press `v`, and is never in the export. The screen may say which counts are small, even at a threshold of 2, where each of them is 1.
 9. No reader can work out from an export, by adding and subtracting with the help of its definitions, that a category has exactly some number of records below the threshold.
 10. Every share that's given is the true count as a percentage of its row's true total, to one decimal place, with a half rounded up.
@@ -41,7 +41,8 @@
 - The screen's "counts" are the cells that aren't zero, leaving out totals and subtotals, as its records shown do. Each hidden count of a subtotal is one of the hidden totals.
 - Groups are saved by column name, so they apply to any file with that column. A grouped category with no records stays in the tree, but isn't in the table or the export.
 - A groups file is refused if it has a column twice, a group has no name, two groups of one tree have the same name, or a merged group has no members.
-- A groups file that can't be read, or that something else has changed, is never saved over. One that's deleted during a session is written again at the next change. Groups that can't be saved are printed at exit, with exit code 1.
+- The groups file is looked at after each key, twice a second, and at exit. One that was deleted is written again, and one that can't be read is never saved over. If there never was one, only looking makes none.
+- The screen says "Groups not saved" for as long as the file doesn't hold the threshold and both trees that are on the screen. If it still doesn't at exit, they're printed, with exit code 1, even if nothing was edited. A file that something else changed raises no warning while it holds them.
 - With `--shares`, the shares are a second table between the counts and the definitions, with a blank line on each side. Its rows, columns and headings are the counts', with " (% of row)" after the first heading. A cell with no share is empty.
 - `--shares` isn't saved, and changes nothing on the screen or in the suggestions.
 - An export that has any character outside ASCII begins with a UTF-8 byte-order mark, for Excel. Any other has none.

@@ -10,7 +10,7 @@ import ./table_view { covering_style, muted, small_style }
 import ./tree { Node }
 import ./workspace { Workspace }
 
-const retry_interval = 500ms
+const save_interval = 500ms
 const side_width: ui.Length = :percent(30)
 
 pub fn show(edit app: App, edit files: Workspace) {
@@ -38,13 +38,16 @@ pub fn show(edit app: App, edit files: Workspace) {
 }
 
 // This comes before the next key is handled, since that may start an export which holds the program
-// up until it's killed. A save that fails is tried again, and the warning stays until one works.
+// up until it's killed. The timer tries a failed save again, and notices what happens to the file
+// between keys. The warning stays until the file holds the plan.
 fn autosave(edit app: App, edit files: Workspace) {
-  if app.save_warning.is_empty() or ui.every("save", retry_interval) {
+  if ui.every("save", save_interval) or app.save_warning.is_empty() {
     files.save_changes(app.sheet.plan) catch e { app.save_warning = "Groups not saved: {e}" }
   }
 
-  if files.is_saved(app.sheet.plan) { app.save_warning.clear() }
+  if app.save_warning.is_empty() { return }
+  is_saved = files.is_saved(app.sheet.plan) catch _ { false }
+  if is_saved { app.save_warning.clear() }
 }
 
 fn tree_screen(edit app: App, files: Workspace) {

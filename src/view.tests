@@ -306,13 +306,13 @@ test "whichever call fails, the groups are saved or I'm told, and they're saved 
 ) {
   var rng = random.new(seed), desk = Desk.new()
   for _ in 0..8 {
-    Disk.failing_calls = [rng.below(40)]
+    Disk.failing_calls = [rng.below(80)]
     screen = desk.press(["+", "-", "gWest\r\x1b", "d", "u", "U"][rng.below(6)])
     Disk.failing_calls = []
     expect screen.contains("not saved") or Desk.new().app.sheet.plan == desk.app.sheet.plan
 
     if rng.below(2) == 0 {
-      desk.session.advance(retry_interval)
+      desk.session.advance(save_interval)
       expect not desk.press("").contains("not saved")
       expect Desk.new().app.sheet.plan == desk.app.sheet.plan
     }

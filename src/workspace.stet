@@ -34,14 +34,30 @@ fn SavedGroups.parse(bytes: [u8]) -> SavedGroups {
 
 fn SavedGroups.file_text(self) -> Text { "{json.pretty(json.encode(self))}\n" }
 
+fn SavedGroups.plan(self, fields: PerAxis<Text>) -> Plan {
+  var plan = Plan { threshold: @threshold }
+  for axis in Axis.all {
+    if @trees.get(column_key(fields.on(axis))) is some(found) { plan.trees.on(axis) = found }
+  }
+
+  plan
+}
+
+// What was found in the groups file. `groups` is none if it wasn't valid.
+data Reading { bytes: List<u8>, groups: SavedGroups? }
+
 pub type Workspace {
   pub readonly paths: Paths,
   pub readonly fields: PerAxis<Text>,
   exports_shares: Bool,
-  // What the groups file held when it was last read or written.
+  // What the groups file held when this session opened it or last wrote it.
   saved: SavedGroups,
   // What it may hold instead, since a save can fail after it has replaced the file.
   unconfirmed: SavedGroups? = none,
+  // This is none until there has been a file. It's kept because a large one is slow to parse.
+  latest: Frozen<Reading>? = none,
+  // Groups that came through a pipe can't be read a second time.
+  is_streamed: Bool = false,
 }
 
 pub table Conflict | message: LogLine {
@@ -64,21 +80,18 @@ pub fn Workspace.open(
   fields: PerAxis<Text>,
   exports_shares: Bool = false,
 ) -> Workspace {
-  saved = SavedGroups.parse(io.read(paths.groups)) catch io.Error { reason: :missing, .. } {
-    SavedGroups { threshold: default_threshold, trees: Map() }
+  bytes = io.read(paths.groups) catch io.Error { reason: :missing, .. } {
+    empty = SavedGroups { threshold: default_threshold, trees: Map() }
+    return Workspace { paths, fields, exports_shares, saved: empty }
   }
 
-  Workspace { paths, fields, exports_shares, saved }
+  saved = SavedGroups.parse(bytes)
+  latest = Frozen.of(Reading { bytes, groups: saved })
+  is_streamed = io.stat(paths.groups) is some(stat) and stat.kind is not :file
+  Workspace { paths, fields, exports_shares, saved, latest, is_streamed }
 }
 
-pub fn Workspace.saved_plan(self) -> Plan {
-  var plan = Plan { threshold: @saved.threshold }
-  for axis in Axis.all {
-    if @saved.trees.get(column_key(@fields.on(axis))) is some(found) { plan.trees.on(axis) = found }
-  }
-
-  plan
-}
+pub fn Workspace.saved_plan(self) -> Plan { @saved.plan(@fields) }
 
 fn Workspace.with_plan(self, plan: Plan) -> SavedGroups {
   var updated = SavedGroups { ..@saved, threshold: plan.threshold }
@@ -92,16 +105,30 @@ fn Workspace.with_plan(self, plan: Plan) -> SavedGroups {
 // What the groups file holds once this plan is saved.
 pub fn Workspace.groups_json(self, plan: Plan) -> Text { @with_plan(plan).file_text() }
 
-pub fn Workspace.is_saved(self, plan: Plan) -> Bool {
-  @unconfirmed is none and plan == @saved_plan()
+// Whether the next session would open with this plan. Anything may have changed the file, so it's
+// read each time.
+pub fn Workspace.is_saved(edit self, plan: Plan) -> Bool {
+  if @is_streamed { return plan == @saved_plan() }
+
+  bytes = io.read(@paths.groups) catch io.Error { reason: :missing, .. } {
+    return @latest is none and @unconfirmed is none and plan == Plan {}
+  }
+
+  if @latest?.bytes != bytes {
+    groups: SavedGroups? = SavedGroups.parse(bytes) catch _ { none }
+    @latest = Frozen.of(Reading { bytes, groups })
+  }
+
+  @latest?.groups is some(found) and found != @unconfirmed and found.plan(@fields) == plan
 }
 
 pub fn Workspace.save_changes(edit self, plan: Plan) {
-  claim never uses files except [io.update]
+  claim never uses files except [files.read, io.update]
 
   if @is_saved(plan) { return }
 
   wanted = @with_plan(plan)
+  contents = wanted.file_text().into_bytes()
   io.update(@paths.groups, wait: 2s, had => {
     if had is some(bytes) {
       found = SavedGroups.parse(bytes) catch _ { fail Conflict.groups_changed }
@@ -110,9 +137,10 @@ pub fn Workspace.save_changes(edit self, plan: Plan) {
     }
 
     @unconfirmed = wanted
-    wanted.file_text().into_bytes()
+    contents
   })
 
+  @latest = Frozen.of(Reading { bytes: contents, groups: wanted })
   (@saved, @unconfirmed) = (wanted, none)
 }
 

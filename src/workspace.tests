@@ -151,6 +151,14 @@ test "a change by hand isn't saved over, even if it has a mistake" {
   expect Fs.files == before
 }
 
+test "groups that came from a stream aren't taken to be lost once it's empty" {
+  Fs.files["/dev/groups"] = start().groups_json(plan_with("West")).into_bytes()
+  session = Workspace.open(Paths { ..start().paths, groups: "/dev/groups" }, start().fields)
+  Fs.files["/dev/groups"] = []
+  save_new(session, "West")
+  expect Fs.files["/dev/groups"].is_empty()
+}
+
 test "groups that were written by hand apply under the column's name as the records spell it" {
   Fs.files["groups.json"] = copy `{"threshold":5,"trees":{"Area":{"branches":{"Ash":["N"]}}}}`.bytes
   expect start("Area").saved_plan().trees.rows.branch_of("Ash") == ["N"]
