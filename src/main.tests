@@ -249,3 +249,13 @@ test "only looking makes no groups file" {
   Stdin.after(1s, "vq")
   expect main() == 0 and Fs.files.keys() == ["in.csv"]
 }
+
+test "a spreadsheet's empty rows change nothing in the export" {
+  run_as_written()
+  write_noise_and_potholes(busy_north + south)
+  export_with("in.csv --out plain.csv")
+  Fs.files["in.csv"].extend(",\n".repeat(7) + " , \n\"\",\"\"\n,,,\n")
+  export_with("in.csv")
+  expect text_of("published.csv") == text_of("plain.csv")
+  expect text_of("published.csv").contains("Total,94,127,221")
+}

@@ -34,6 +34,20 @@ test "a file that can't be counted in full is refused" {
   }
 }
 
+test "an empty row isn't a record, but one with anything in any column is" {
+  tally = read_in_chunks(
+    "id,area,type\n" + "1,Ash,Noise\n".repeat(6) + "2,,\n".repeat(5) + ",,\n".repeat(3)
+  )
+  expect tally.rows == ["(blank)", "Ash"] and tally.columns == ["(blank)", "Noise"]
+  expect tally.entries
+    == [Entry { row: 1, column: 1, count: 6 }, Entry { row: 0, column: 0, count: 5 }]
+  expect read_in_chunks("area,type\n,\n,\n") fails Problem.no_records
+}
+
+test "an error's row number counts blank lines and empty rows" {
+  expect read_in_chunks("area,type\nAsh,Noise\n\n,\nBay\n") fails Problem.wrong_cell_count(5)
+}
+
 type Spelling = Int where 0 <= it < 6
 type ChunkSize = Int where 1 <= it <= 40
 
