@@ -1,3 +1,5 @@
+import random
+
 fn read_in_chunks(bytes: [u8], chunk_size: Size = 1000, column_field: Str = "type") -> Tally {
   var at = 0
   read("area", column_field, () => {
@@ -66,4 +68,30 @@ test "every row of a file is counted once, whatever is in its cells" (
   })
 
   expect counted.sorted() == records.map(((area, kind)) => "{meant[area]}|{meant[kind]}").sorted()
+}
+
+test "just the rows with something in them are counted, but all of them are numbered" (
+  seed: u64,
+  chunk_size: ChunkSize,
+) {
+  var rng = random.new(seed), rows = List<Text>()
+  blanks: List<Text> = ["", " ", "\t\u{a0}", `""`, "\" \r\n\n\""]
+  fillings: List<Text> = ["a", " 0 ", `","`, "\"\n\nb\"", "(blank)"]
+  record_count = 1 + rng.below(6)
+  for at in 0..record_count + 2 {
+    for _ in 0..rng.below(3) {
+      rows.push(List.filled_by(rng.below(6), _ => blanks[rng.below(blanks.size)]).join(","))
+    }
+
+    var cells = List.filled_by(3, _ => blanks[rng.below(blanks.size)])
+    cells[rng.below(3)] = fillings[rng.below(fillings.size)]
+    if at <= record_count {
+      rows.push(if at == 0 { "id,area,type" } else { cells.join(",") })
+    }
+  }
+
+  text = each("", "\u{feff}") + rows.map(row => row + ["\n", "\r\n"][rng.below(2)]).join("")
+  expect read_in_chunks(text, chunk_size).entries.sum(entry => entry.count) == record_count
+  expect read_in_chunks("{text}a,b", chunk_size) fails Problem.wrong_cell_count(row)
+    and row == rows.size + 1
 }
