@@ -6,7 +6,7 @@
 ## Rules that must always hold
 1. No published count is above zero and below the threshold.
 2. No row or column with a published total has exactly one hidden cell. Nor has any sum that subtotals add, counting its result: in each column, a subtotal is the sum of the rows and subtotals directly under it, and the Total row of those at the top level.
-3. Every original record contributes to exactly one ordinary cell, however the groups are nested, and is counted once in the grand total.
+3. Every row after the header that has anything in it is one record, and no other row is. Every record contributes to exactly one ordinary cell, however the groups are nested, and is counted once in the grand total.
 4. Every published count is the true count. A subtotal's is that of its group's records.
 5. No hidden count can be worked out exactly by adding and subtracting the published ones, subtotals included, even with the help of the group definitions.
 6. A suggested merge reveals just what it promised, and stopping a search changes nothing.
@@ -19,7 +19,8 @@
 
 ## Other rules
 - Categories are trimmed, and otherwise compared exactly, so "Noise" and "noise" are two. An empty one is counted as "(blank)".
-- Column names ignore case. A file with a damaged row, or no records, is refused whole. Blank lines are skipped, and don't count toward the row number in an error.
+- Column names ignore case. A file with a damaged row, or no records, is refused whole.
+- A blank line is skipped, and so is a row whose cells are all empty once trimmed, however many it has, even above the header. An error's row number counts both, as a spreadsheet does. An error in the CSV itself, such as a stray quote, gives its line in the file.
 - The threshold is 5 at first, and at least 2. One given by `--threshold` is saved like any other. The export doesn't state it.
 - Totals and subtotals are published counts. A small one is hidden, and the totals' own row and column are protected like any other.
 - A row's, subtotal's or column's total that equals the number of categories listed under it is hidden and covered, as a small count is. Only categories that have records count, at any depth of the group. On the screen it's `×` unless it's also small, and it's one of the hidden totals.

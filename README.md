@@ -34,8 +34,15 @@ categories under it, which would show that each has one record. The export write
 | `e` | Exports to published.csv: the table, any shares, and the group definitions, with blank lines between |
 | `?` | Lists the rest: move, rename, dissolve, find, undo, and view the hidden counts |
 
-The input is UTF-8 CSV, with a header and one row for each record. Your groups and threshold are
-saved in groups.json as you work. To choose other columns or files:
+The input is UTF-8 CSV, with a header and one row for each record. A record with nothing at all in it
+isn't counted, since it looks just like a spreadsheet's empty row. One with anything in any column
+is, and an empty category is called "(blank)".
+
+Your groups and threshold are saved in groups.json as you work, and it's written again if it's
+deleted. If something else changes it, it's left alone. The screen then says "Groups not saved" for as
+long as the file doesn't hold your groups, and they're printed when you leave, with exit code 1.
+
+To choose other columns or files:
 
     tmp/main examples/requests.csv --rows type --columns neighborhood --threshold 10 \
       --groups tmp/groups.json --out tmp/table.csv
@@ -101,8 +108,9 @@ For any records, groups and threshold, with subtotals or without:
   depth.
 - No row or column has exactly one hidden cell, counting its total as one of its cells. The same goes,
   in each column, for a subtotal or the Total row together with the rows that directly add up to it.
-- Each row that's read after the header is counted once, under its own two categories. Splitting the
-  CSV into rows, and trimming names and matching them to the columns you named, are only tested.
+- Each row after the header that has anything in it is counted once, under its own two categories,
+  and no other row is. Splitting the CSV into rows, numbering them in errors, and trimming names and
+  matching them to the columns you named, are only tested.
 - Each category belongs to exactly one ordinary row or column, however the groups are nested, and
   each published cell, subtotal and total is the number of records that belong to it. Which groups
   get a subtotal, and its place and heading, are only tested.

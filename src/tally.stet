@@ -1,6 +1,7 @@
 // Reads records from CSV, and counts them by their two categories. Nothing else of a record is
 // kept.
 import csv
+import streams
 import system
 import unicode
 import ./names
@@ -118,7 +119,13 @@ spec fn is_record_of(pair: (Text, Text), cells: [Text], header: Header) -> Bool 
     and names.category(column) == pair.1
 }
 
-// Counts a file a row at a time. Only proofs keep the rows themselves.
+spec fn is_filled(cells: [Text]) -> Bool {
+  any at in 0..cells.size {
+    cell_at(cells, at) is some(cell) and unicode.trim(cell).size > 0
+  }
+}
+
+// Counts a file a row at a time. Only proofs keep the rows themselves, and not the empty ones.
 type Counter {
   row_field: Text,
   column_field: Text,
@@ -139,9 +146,13 @@ type Counter {
 
 fn Counter.add(edit self, cells: List<Text>) {
   claim @row_field == old @row_field and @column_field == old @column_field
-  claim if succeeds { @rows == old @rows + [cells] }
+  claim if succeeds {
+    @rows == if is_filled(cells) { old @rows + [cells] } else { old @rows }
+  }
 
   @row_number += 1
+  if cells.all(cell => unicode.trim(cell).is_empty()) { return }
+
   if @header is some(header) {
     if cells.size != header.width { fail Problem.wrong_cell_count(@row_number) }
     pair: (Text, Text) =
@@ -154,11 +165,20 @@ fn Counter.add(edit self, cells: List<Text>) {
   @rows = proof_only(@rows + [cells])
 }
 
-fn parse_rows(edit reader: csv.ChunkReader, chunk: List<u8>?) -> List<List<Text>> {
-  if chunk is some(bytes) { reader.add(bytes) } else { reader.end() }
+// Returns the row that ends with this line, if one does. A blank line is a row of no cells, since a
+// spreadsheet gives it a number. `line` is none at the end of the file.
+fn parse_line(edit reader: csv.LineReader, line: [u8]?) -> List<Text>? {
+  step = if line is some(bytes) { reader.add_line(bytes) } else { reader.end() }
+  match step {
+    :row => reader.row
+    :need_input => if line is none or reader.is_mid_row() { none } else { some([]) }
+    :invalid(kind) => fail csv.ParseError { line: reader.line, kind }
+  }
 }
 
-spec fn rows_parsed() -> [List<Text>] { parse_rows.calls.flat_map(call => call.result else []) }
+spec fn filled_rows() -> [List<Text>] {
+  parse_line.calls.filter_map(call => call.result else none).filter(cells => is_filled(cells))
+}
 
 spec fn Tally.counts_file(
   self,
@@ -175,40 +195,33 @@ spec fn Tally.counts_file(
 // `next_chunk` gives the file a piece at a time, and none at its end. A damaged row fails the whole
 // file, since skipping it would leave a record out of the table.
 pub fn read<E>(row_field: Str, column_field: Str, next_chunk: fn() -> List<u8>? fails E) -> Tally {
-  // The file is read to its end, and each row after the first is counted once, under its own two
-  // categories.
+  // The file is read to its end, and of the rows that have anything in them, each after the first
+  // is counted once, under its own two categories. No other row is counted.
   claim if succeeds {
-    last parse_rows(_, final_chunk) returned _ and final_chunk is none
+    last parse_line(_, final_line) returned _ and final_line is none
   }
 
   claim if succeeds {
     any header: Header {
-      result.counts_file(rows_parsed(), header, row_field, column_field)
+      result.counts_file(filled_rows(), header, row_field, column_field)
     }
   }
 
-  var reader = csv.chunk_reader(',', system.no_limit)
+  var lines = streams.LineReader.new(system.no_limit), reader = csv.line_reader(',')
+  reader.max_row_bytes = system.no_limit
   var counter = Counter { row_field, column_field }
   loop {
-    invariant counter.rows == rows_parsed()
+    invariant counter.rows == filled_rows()
     invariant counter.row_field == row_field and counter.column_field == column_field
 
-    chunk = next_chunk()
-    spec earlier = rows_parsed()
-    rows = parse_rows(edit reader, chunk)
-    for done, cells in rows {
-      invariant counter.rows == earlier + rows[..done]
-      invariant counter.row_field == row_field and counter.column_field == column_field
-
-      counter.add(cells)
-    }
-
-    if chunk is none { break }
+    line = if lines.next(() => next_chunk()) { some(lines.line_with_ending()) } else { none }
+    if parse_line(edit reader, line) is some(cells) { counter.add(cells) }
+    if line is none { break }
   }
 
   if counter.counts.is_empty() { fail Problem.no_records }
   tally = Tally.of(counter.counts)
   prove counter.header is some(header)
-    and tally.counts_file(rows_parsed(), header, row_field, column_field)
+    and tally.counts_file(filled_rows(), header, row_field, column_field)
   tally
 }

@@ -19,7 +19,7 @@ test "records are counted by their categories, wherever the file is cut into chu
 }
 
 test "a record with no categories is still counted" {
-  tally = read_in_chunks("area,type\n,\n")
+  tally = read_in_chunks("id,area,type\n1,,\n")
   expect tally.rows == ["(blank)"] and tally.entries == [Entry { row: 0, column: 0, count: 1 }]
 }
 
@@ -57,17 +57,21 @@ test "every row of a file is counted once, whatever is in its cells" (
   records: List<(Spelling, Spelling)>,
   chunk_size: ChunkSize,
 ) {
-  if records.is_empty() { return }
-
   written: List<Text> = ["a", " a ", "A", "", "\"b,\r\n\"\"c\"", "area"]
   meant: List<Text> = ["a", "a", "A", "(blank)", "b,\r\n\"c", "area"]
   text = "type,area\n" + records.map(((area, kind)) => "{written[kind]},{written[area]}").join("\n")
+  filled = records.filter(((area, kind)) => written[area] != "" or written[kind] != "")
+  if filled.is_empty() {
+    expect read_in_chunks(text, chunk_size) fails Problem.no_records
+    return
+  }
+
   tally = read_in_chunks(text, chunk_size)
   counted = tally.entries.flat_map(entry => {
     List.filled(entry.count, "{tally.rows[entry.row]}|{tally.columns[entry.column]}")
   })
 
-  expect counted.sorted() == records.map(((area, kind)) => "{meant[area]}|{meant[kind]}").sorted()
+  expect counted.sorted() == filled.map(((area, kind)) => "{meant[area]}|{meant[kind]}").sorted()
 }
 
 test "just the rows with something in them are counted, but all of them are numbered" (
