@@ -4,8 +4,8 @@ import system { FakeDisk }
 import tasks
 import ./draft { Plan }
 import ./helpers {
-  base_and, districts, merging, noise_and_potholes, north, one_noise_each, outer, records_of, south,
-  town,
+  base_and, busy_north, districts, merging, noise_and_potholes, north, one_noise_each, outer,
+  records_of, south, town,
 }
 import ./search { Search }
 import ./workspace { Paths }
@@ -92,6 +92,23 @@ test "no other key shows a hidden count, on any screen" (choices: List<u8>) {
   for choice in choices.first_items(30) {
     expect not shows_a_hidden_count(desk.press(keys[choice % keys.size]))
   }
+}
+
+test "the top line leaves out a hidden grand total, until v is pressed" {
+  var desk = district_desk([("Ash", 12, 0), ("Bay", 0, 1)], Plan {})
+  expect desk.press("").contains(" 92% of records shown, in 1 of 2 counts")
+  expect desk.press("v").contains(" 92% of 13 records shown, in 1 of 2 counts")
+  desk = district_desk([("Ash", 2, 1)], Plan {})
+  expect desk.press("").contains(" 0% of records shown, in 0 of 2 counts")
+  desk = district_desk(busy_north + south, Plan {})
+  expect desk.press("").contains(" 100% of 221 records shown, in 8 of 8 counts")
+}
+
+test "so does the top line of a preview" {
+  var desk = district_desk([("Ash", 12, 0), ("Bay", 0, 1), ("Cove", 3, 0), ("Dell", 4, 0)], Plan {})
+  screen = desk.press("s")
+  expect screen.contains("Cove + Dell 7 0 7")
+  expect screen.contains(" 95% of records shown, in 2 of 3 counts")
 }
 
 test "each tree keeps its own selection" {
