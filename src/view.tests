@@ -111,6 +111,35 @@ test "so does the top line of a preview" {
   expect screen.contains(" 95% of records shown, in 2 of 3 counts")
 }
 
+fn numbers_in(screen: Str) -> List<Int> {
+  screen
+    .replace(",", "")
+    .replace("│", " ")
+    .split_in(ascii_set(" []()"))
+    .filter_map(word => word.parse_digits(10))
+}
+
+// The large counts are too large to be mistaken for a percentage or a number of cells. What a
+// suggestion gains has a sign, so it isn't among the numbers.
+test "without v, any count that's anywhere on the screen is one that its table publishes" (
+  seed: u64,
+) {
+  var rng = random.new(seed), desk = Desk.new((120, 24))
+  rows = List.filled_by(1 + rng.below(4), _ => {
+    List.filled_by(3, _ => [0, 0, 0, 1, 4, 200 + rng.below(2000)][rng.below(6)])
+  })
+
+  // A small count that's alone in its row and its column needs the grand total as cover.
+  desk.app = App.new(records_of(rows + [[0, 0, each(0, 300), 1]]), districts(subtotals: false))
+  for _ in 0..8 {
+    screen = desk.press(["s", "s", down, "\r", "\x1b", "t", "+", "-", "u", "vv"][rng.below(10)])
+    sheet = desk.app.offer?.preview else desk.app.sheet
+    for number in numbers_in(screen) {
+      expect number < 200 or sheet.draft.public.cells.any(row => row.has(number))
+    }
+  }
+}
+
 test "each tree keeps its own selection" {
   var desk = Desk.new()
   _ = desk.press("{down}{right}\t{down}")
