@@ -39,6 +39,7 @@
 - A suggestion merges an open group, or two lines that are directly in the same group. The 20 that reveal the most records are offered. In a large table only the likeliest merges are tried.
 - A suggestion keeps the subtotals setting, and never merges all the rows of a group that has a subtotal into one.
 - A search that takes more than 0.3 s says "Searching". Within a second, Escape then goes back to the table as it was, and `q` or Ctrl-C ends the program. Other keys are ignored until it's over, and a stopped search's suggestions never appear. Keys typed during a quicker search act on its result.
+- While the table or preview on the screen hides its grand total, and `v` is off, the top line leaves that number out: "92% of records shown". The percentage and the suggestions' figures stay.
 - The screen's "counts" are the cells that aren't zero, leaving out totals and subtotals, as its records shown do. Each hidden count of a subtotal is one of the hidden totals.
 - Groups are saved by column name, so they apply to any file with that column. A grouped category with no records stays in the tree, but isn't in the table or the export.
 - A groups file is refused if it has a column twice, a group has no name, two groups of one tree have the same name, or a merged group has no members.

@@ -147,8 +147,8 @@ An export is refused if either check fails, and it's proved that neither can be 
   definitions and the shares. That's tried against every set of records that fits, on drawn files of
   up to 8 records.
 - The table and the preview show hidden counts only after `v`. It's proved that both are drawn with
-  that setting, but not what's drawn. The line above them always gives the number of records, even
-  when the grand total is hidden.
+  that setting, but not what's drawn. The line above them gives a hidden grand total only after `v`
+  too.
 - Edits keep the groups' names unique. A groups file is checked for that when it's opened.
 - Each change is saved at once, or you're told, whichever call to the disk fails. A power cut leaves
   the old groups or the new.

@@ -38,6 +38,8 @@ pub type Published {
   // Nor has any sum within a column, counting its result.
   claim every column in 0..@width { has_no_lone_count(@sums, hidden_in(@cells, column)) }
 
+pub fn Published.hides_grand_total(self) -> Bool { @cells[@cells.size - 1][@width - 1] is none }
+
 // A 1 for each cell of this column that's hidden, and a 0 for each other.
 spec fn hidden_in(cells: [List<Int?>], column: Int) -> [Int] {
   cells.map(row => if 0 <= column < row.size and row[column] is none { 1 } else { 0 })

@@ -53,7 +53,7 @@ fn autosave(edit app: App, edit files: Workspace) {
 fn tree_screen(edit app: App, files: Workspace) {
   claim before table_view.draw(_, _, _, is_peeking) { is_peeking == (old app).is_peeking }
 
-  summary(app.sheet.value)
+  summary(app.sheet.value, app.is_peeking)
   ui.row(height: :fill, () => {
     tree_panel(edit app, files.fields)
     selected = PerAxis {
@@ -73,7 +73,7 @@ fn offer_screen(edit app: App, offer: Offer) {
   claim before table_view.draw(_, _, _, is_peeking) { is_peeking == (old app).is_peeking }
 
   preview = offer.preview.value
-  summary(preview)
+  summary(preview, app.is_peeking)
   ui.row(height: :fill, () => {
     ui.panel("Suggested merges", width: side_width, () => {
       suggestions = offer.suggestions.value
@@ -132,13 +132,15 @@ fn tree_keys(edit app: App) {
   if ui.is_pressed(:char('-')) { app.step_threshold(-1) }
 }
 
-fn summary(sheet: Sheet) {
+fn summary(sheet: Sheet, is_peeking: Bool) {
   detail = sheet.draft.detail
   total = sheet.draft.counts.grand_total()
   cells = detail.shown_cells + detail.small_cells + detail.covering_cells
+  is_total_shown = is_peeking or not sheet.draft.public.hides_grand_total()
+  whole: Text = if is_total_shown { "{total.with_commas()} records" } else { "records" }
 
   // This rounds down, so 100% means every record.
-  records = "{detail.shown_records * 100 / total}% of {total.with_commas()} records shown"
+  records = "{detail.shown_records * 100 / total}% of {whole} shown"
   ui.row(gap: 2, padding: (1, 0), () => {
     ui.label("Threshold {sheet.plan.threshold}", style: Style { bold: true })
     ui.progress_bar(detail.shown_records, total, style: Style { color: :green })

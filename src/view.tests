@@ -424,7 +424,8 @@ test "the largest threshold hides everything, and can't be raised" {
   var desk = Desk.new()
   desk.app = App.new(town(), Plan { threshold: Int.max_value() })
   screen = desk.press("+")
-  expect screen.contains("can't go past") and screen.contains(" 0% of 455")
+  expect screen.contains("can't go past") and screen.contains(" 0% of records")
+  expect desk.press("v").contains(" 0% of 455")
 }
 
 fn district_desk(places: [(Text, Size, Size)], plan: Plan = districts()) -> Desk {
