@@ -4,11 +4,13 @@ Then it does so again with subtotals for 12 districts, and then with shares too.
 
 Usage: large.py [RECORDS NEIGHBORHOODS TYPES]
 """
-import collections, csv, fcntl, json, os, pty, random, select, struct, subprocess, sys, termios, time
+import collections, csv, json, os, random, sys
+
+import session
+from session import REDRAW
 
 THRESHOLD = 6
 DISTRICTS = [f"District {n}" for n in range(12)]
-REDRAW = "\x0c"  # Otherwise only the characters that change are sent.
 record_count, place_count, type_count = map(int, sys.argv[1:] or [1_000_000, 260, 200])
 
 
@@ -17,29 +19,8 @@ def long_tail(prefix, count):
     return random.choices(names, [1 / (n + 1) for n in range(count)], k=record_count)
 
 
-def press(terminal, keys, expected):
-    start, seen = time.time(), b""
-    os.write(terminal, keys.encode())
-    while expected.encode() not in seen:
-        assert select.select([terminal], [], [], 120)[0], f"it never showed {expected}"
-        seen += os.read(terminal, 1 << 16)
-    print(f"{expected}: {time.time() - start:.2f} s")
-
-
 def run(height, width, steps, options=()):
-    terminal, device = pty.openpty()
-    fcntl.ioctl(device, termios.TIOCSWINSZ, struct.pack("HHHH", height, width, 0, 0))
-    command = [os.environ["PROGRAM"], "in.csv", "--threshold", str(THRESHOLD), *options]
-    env = {**os.environ, "TERM": "xterm"}
-    child = subprocess.Popen(command, stdin=device, stdout=device, env=env)
-    os.close(device)
-    try:
-        for keys, expected in [("", "Threshold"), *steps, ("e", "Exported")]:
-            press(terminal, keys, expected)
-        os.write(terminal, b"q")
-        assert child.wait(30) == 0
-    finally:
-        child.kill()
+    session.run(height, width, steps, ["--threshold", str(THRESHOLD), *options])
 
 
 def take_export():

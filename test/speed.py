@@ -1,0 +1,44 @@
+#!/usr/bin/env python3
+"""Times the built program on tables whose cover is hard to find.
+
+Each export has to match its digest. Don't change one to suit a faster search, since two different
+tables of the same records can undo each other.
+"""
+import hashlib, json, os, random
+
+import session
+from session import REDRAW
+
+# About 1 s and 10 s are wanted. These leave room for a slow or busy machine.
+STEP_LIMIT, SEARCH_LIMIT = 3, 30
+
+
+def check(name, records, digest, branch_of=None):
+    print(name)
+    with open("in.csv", "w") as file:
+        file.write("neighborhood,type\n" + "".join(f"P {p},T {t}\n" for p, t in records))
+    with open("groups.json", "w") as file:
+        branches = {f"P {p}": branch_of(p) for p, _ in records if branch_of}
+        json.dump({"threshold": 5, "trees": {"neighborhood": {"branches": branches}}}, file)
+
+    changes = [(f"+{REDRAW}", "Threshold 6"), (f"-{REDRAW}", "Threshold 5")]
+    search = [("s", "Preview"), ("\r", "rename"), (f"u{REDRAW}", "too small")]
+    for steps in [[("t", "Subtotals")] if branch_of else [], changes + search]:
+        for text, seconds in session.run(40, 120, steps).items():
+            limit = SEARCH_LIMIT if text == "Preview" else STEP_LIMIT
+            assert seconds < limit, f"{text} took {seconds:.1f} s"
+        with open("published.csv", "rb") as file:
+            assert hashlib.sha256(file.read()).hexdigest().startswith(digest), "the export changed"
+        os.remove("published.csv")
+
+
+def long_tail(count):
+    return random.choices(range(count), [1 / (n + 1) for n in range(count)], k=400_000)
+
+
+offices = [(t // 2, t) for t in range(1000) for _ in range(3 if t % 2 else 20 + t % 97)]
+check("Each type in one office", offices, "e35e89087bbdaa9d")
+
+random.seed(1)
+blocks = list(zip(long_tail(10_000), long_tail(20)))
+check("Blocks in 2,500 groups", blocks, "9b6c0be0600aa1cf", lambda p: [f"D{p % 2500}"])
