@@ -1,6 +1,6 @@
 import random
 import ./audit
-import ./draft { Draft }
+import ./draft { Draft, Plan }
 import ./floors { Floor }
 import ./helpers {
   drawn_districts, drawn_table, given_away, sketch, ungrouped, with_subtotals, with_totals,
@@ -255,4 +255,112 @@ test "nor where one that a later count chooses will do" {
   public = Published.new(counts, floors, 5, propose(counts, floors, 5))
   expect sketch(public.cells.last_items(1)) == "x 14 x 11 38"
   expect audit.passes(counts, public, floors)
+}
+
+// The choice of cover with no shortcuts. Two different tables of the same records can undo each
+// other, so a faster search has to choose just the same cells, even among equally cheap routes.
+type Plain {
+  counts: read Counts,
+  floors: read Floors,
+  links: Links,
+  neighbors: List<List<Point>>,
+  hidden: List<List<Bool>>,
+  // Points that are looped together have the same label.
+  labels: List<Int>,
+}
+
+fn Plain.cost(self, from: Point, to: Point, direction: Int) -> Cost? {
+  Change { row, column, amount } = try @links.step(from, to)
+  count = @counts.cells[row][column]
+  if count == 0 or count + amount * direction < @floors.at(row, column) { return none }
+  if @hidden[row][column] { return 0 }
+  penalties: [Cost; 4] = [0, @counts.grand_total(), 1 << 80, 1 << 120]
+  count + penalties[importance(@counts, row, column)]
+}
+
+fn Plain.route(self, start: Point, goal: Point, direction: Int) -> Route? {
+  _ = try @cost(goal, start, direction)
+  var best = Map<Point, Route>(), queue = Heap<(Cost, Bool, Point)>()
+  best[start] = Route { cost: 0, points: [start] }
+  queue.push((0, true, start), (a, b) => a < b)
+  while queue.pop((a, b) => a < b) is some((_, _, from)) {
+    route = copy best[from]
+    if @labels[from] == @labels[goal] { return route }
+    for to in @neighbors[from] {
+      cost = route.cost + (@cost(from, to, direction) else continue)
+      if (from, to) == (start, goal) or (best.has(to) and best[to].cost <= cost) { continue }
+      best[to] = Route { cost, points: route.points + [to] }
+      queue.push((cost, @labels[to] != @labels[goal], to), (a, b) => a < b)
+    }
+  }
+
+  none
+}
+
+fn Plain.cover(edit self, row: Size, column: Size) {
+  (low, high) = @links.ends(row, column)
+  if @labels[low] == @labels[high] { return }
+  ends = [low, high].sorted_by(end => {
+    (@labels.count(label => label == @labels[end]) > 1, @neighbors[end].size)
+  })
+
+  routes = [1, -1].filter_map(direction => @route(ends[0], ends[1], direction))
+  points = routes.min_by(route => route.cost)?.points else panic("there's no loop")
+  for change in @links.changes_along(points) { @hidden[change.row][change.column] = true }
+  joined = points.map(point => @labels[point])
+  @labels = @labels.map(label => if joined.has(label) { joined[0] } else { label })
+}
+
+fn plain_cover(counts: Counts, floors: Floors, sensitive: List<List<Bool>>) -> List<List<Bool>> {
+  network = Links.new(counts)
+  var neighbors = List.filled(network.point_count(), List<Point>())
+  var cells = List<(Size, Size)>()
+  for row in 0..counts.height {
+    for column in 0..counts.width {
+      (low, high) = network.ends(row, column)
+      neighbors[low].push(high)
+      neighbors[high].push(low)
+      if sensitive[row][column] { cells.push((row, column)) }
+    }
+  }
+
+  labels = List.filled_by(neighbors.size, point => point)
+  var plain = Plain { counts, floors, links: network, neighbors, hidden: sensitive, labels }
+  if counts.sums.subtotal_count() > counts.width { cells.sort_by(((row, _)) => -row) }
+  for (row, column) in cells { plain.cover(row, column) }
+  plain.hidden
+}
+
+// Shortcuts are only taken in long searches, so these tables are tall, or else wide and sparse.
+// They have few different counts, so that routes often tie.
+fn drawn_large_draft(seed: u64) -> Draft {
+  var rng = random.new(seed), pairs = Map<(Text, Text), Size>(), plan = Plan {}
+  (height, width) = (50 + rng.below(150), 2 + rng.below([4, 10, 150][rng.below(3)]))
+  mix = [1, 2, 5, 6, 11].flat_map(count => List.filled(rng.below(5), count)) + [2, 5]
+  groups = 1 + rng.below(min(height, 600 / width))
+  depth = rng.below(3)
+  for row in 0..height {
+    for _ in 0..=rng.below(6) {
+      pairs[("{row}", "{rng.below(width)}")] = mix[rng.below(mix.size)]
+    }
+
+    group = rng.below(groups)
+    branch: List<Text> = ["Borough {group % 3}", "Tract {group}"]
+    plan.trees.rows.branches["{row}"] = branch.last_items(depth)
+  }
+
+  plan.trees.rows.subtotals = true
+  Draft.of(Tally.of(pairs), plan)
+}
+
+test "the cover is just what a search with no shortcuts would choose" (seed: u64) {
+  set_time_limit(120s)
+  Draft { layouts, counts, .. } = drawn_large_draft(seed)
+  floors = Floors.of(layouts.rows, layouts.columns)
+  sensitive = List.filled_by(counts.height, row => List.filled_by(counts.width, column => {
+    is_sensitive(counts.cells[row][column], floors.at(row, column), 5)
+  }))
+
+  expect with_cover(counts, floors, sensitive, sensitive[counts.height - 1])
+    == plain_cover(counts, floors, sensitive)
 }
