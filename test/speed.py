@@ -42,3 +42,15 @@ check("Each type in one office", offices, "e35e89087bbdaa9d")
 random.seed(1)
 blocks = list(zip(long_tail(10_000), long_tail(20)))
 check("Blocks in 2,500 groups", blocks, "9b6c0be0600aa1cf", lambda p: [f"D{p % 2500}"])
+check("Those groups in one more", blocks, "d6fe218e49a2f73e", lambda p: ["City", f"D{p % 2500}"])
+check("Each block in its own group", blocks, "56737bafface5d9e", lambda p: [f"D{p}"])
+
+random.seed(2)
+scattered = [
+    (p, t)
+    for p in range(1000)
+    for t in random.choices(range(1000), k=1 + p % 4)
+    for _ in range(*random.choices([1, 1, 2, 3, 9, 30, 70]))
+]
+check("A few types in each row", scattered, "a5231b8ded06c02e")
+check("Those rows in 250 groups", scattered, "ca8b9b6f135b05a6", lambda p: [f"D{p % 250}"])
