@@ -161,7 +161,7 @@ fn Cover.step_cost(self, change: Change, is_forward: Bool) -> Cost? {
   Change { row, column, amount } = change
   count = @counts.cells[row][column]
   adds_one = (amount > 0) == is_forward
-  if count == 0 or (not adds_one and count == @floors.at(row, column)) { return none }
+  if not adds_one and count == @floors.at(row, column) { return none }
   if @hidden[row][column] { return 0 }
 
   if @has_subtotals {

@@ -24,6 +24,8 @@ pub type Links {
   first_ends: List<(Point, Point)>,
   // The parts of each sum, and then its result.
   rows_in: List<List<Size>>,
+  // Each point's cells that aren't zero. A row's are listed by column, and a sum's by row.
+  filled: List<List<Size>>,
 }
 
 pub fn Links.new(counts: Counts) -> Links {
@@ -39,10 +41,21 @@ pub fn Links.new(counts: Counts) -> Links {
     rows_in.push(parts[sum] + [sum])
   }
 
-  Links { height, width, first_ends, rows_in }
+  filled = List.filled(height + rows_in.size * width, List<Size>())
+  var links = Links { height, width, first_ends, rows_in, filled }
+  for row, cells in counts.cells {
+    for column, count in cells {
+      if count == 0 { continue }
+      (low, high) = links.ends(row, column)
+      links.filled[low].push(if low < height { column } else { row })
+      links.filled[high].push(row)
+    }
+  }
+
+  links
 }
 
-pub fn Links.point_count(self) -> Size { @height + @rows_in.size * @width }
+pub fn Links.point_count(self) -> Size { @filled.size }
 
 // The two points that a cell links, the lower first.
 pub fn Links.ends(self, row: Size, column: Size) -> (Point, Point) {
@@ -53,18 +66,22 @@ pub fn Links.ends(self, row: Size, column: Size) -> (Point, Point) {
 // The rows in the sum that this point stands for.
 fn Links.rows_at(self, point: Point) -> [Size] { @rows_in[(point - @height) / @width] }
 
+// This includes the zeros.
 pub fn Links.count_at(self, point: Point) -> Size {
   if point >= @height { return @rows_at(point).size }
   if @first_ends[point].0 == point { @width } else { 0 }
 }
 
+pub fn Links.step_count(self, from: Point) -> Size { @filled[from].size }
+
+// A zero is never hidden, so no step goes along one.
 pub fn Links.each_step(self, from: Point, visit: fn(Point, Change)) {
   if from < @height {
     first = @first_ends[from].1
-    for column in 0..@count_at(from) { visit(first + column, @change(from, column, true)) }
+    for column in @filled[from] { visit(first + column, @change(from, column, true)) }
   } else {
     column = (from - @height) % @width
-    for row in @rows_at(from) {
+    for row in @filled[from] {
       (low, high) = @ends(row, column)
       visit(if from == low { high } else { low }, @change(row, column, from == low))
     }
