@@ -17,7 +17,13 @@ const total_row_cost: Cost = 1 << 120
 
 const no_route: Cost = i128.max_value()
 
+// Most searches are over by then.
+const steps_before_looking_back = 256
+
 data Route { cost: Cost, points: List<Point> }
+
+// No route that costs more than `most` is wanted.
+data Search { start: Point, goal: Point, is_forward: Bool, most: Cost, is_narrowed: Bool = false }
 
 type Cover {
   counts: read Counts,
@@ -29,6 +35,8 @@ type Cover {
   looped: UnionFind = UnionFind.new(),
   is_on_a_loop: List<Bool>,
   reached: Reached,
+  // Once a search is narrowed, this has the cost from each point that matters to the goal.
+  behind: Reached,
 }
 
 // The cheapest way that a search has found to each point. Searches share it, since with subtotals
@@ -119,6 +127,7 @@ fn with_cover(
     hidden: sensitive[..counts.height - 1] + [copy total_row],
     is_on_a_loop: List.filled(network.point_count(), false),
     reached: Reached.new(network.point_count()),
+    behind: Reached.new(network.point_count()),
   }
 
   // A search may wander through the whole table if neither of its ends is looped with the rest.
@@ -176,6 +185,10 @@ fn Cover.step_cost(self, change: Change, is_forward: Bool) -> Cost? {
 
 // Dijkstra's search for the rest of a loop through the link from `goal` to `start`, for less than
 // `to_beat`. It can stop at any point that's already looped with the goal.
+//
+// Hidden cells are free, so it could wander through all of them before it paid for one beside the
+// goal. So each time its work doubles, it looks back from the goal for the points that still
+// matter.
 fn Cover.cheapest_route(
   edit self,
   start: Point,
@@ -187,23 +200,64 @@ fn Cover.cheapest_route(
   _ = try @step_cost(try network.step(goal, start), is_forward)
 
   goal_set = @looped.find(goal)
-  var queue = Heap<(Cost, Bool, Point)>(), most = to_beat - 1
+  var search = Search { start, goal, is_forward, most: to_beat - 1 }
+  var queue = Heap<(Cost, Bool, Point)>(), steps = 0, next_look = steps_before_looking_back
   @reached.restart(start)
   queue.push((0, true, start), (a, b) => a < b)
   while queue.pop((a, b) => a < b) is some((cost, is_short_of_goal, from)) {
     if not is_short_of_goal { return @reached.route_to(from) }
     if cost > @reached.costs[from] { continue }
 
+    steps += network.step_count(from)
+    if steps >= next_look and not search.is_narrowed {
+      @look_back(edit search, cost, steps / 2)
+      next_look = 2 * steps
+    }
+
+    if not @may_matter(search, from, cost) { continue }
     network.each_step(from, (to, change) => {
       if from == start and to == goal { return }
       total = cost + (@step_cost(change, is_forward) else return)
-      if total > most or total >= @reached.costs[to] { return }
+      if not @may_matter(search, to, total) or total >= @reached.costs[to] { return }
       @reached.add(to, from, total)
       is_at_goal = @looped.find(to) == goal_set
-      if is_at_goal { most = total }
+      if is_at_goal { search.most = total }
       queue.push((total, not is_at_goal, to), (a, b) => a < b)
     })
   }
 
   none
+}
+
+// Whether a point that's reached at this cost could be on a cheapest route. All such points are
+// kept, and come up in the same order without the others, so narrowing never changes the route.
+fn Cover.may_matter(self, search: Search, point: Point, cost: Cost) -> Bool {
+  to_go = if search.is_narrowed { @behind.costs[point] } else { 0 }
+  to_go <= search.most - cost
+}
+
+// Searches back from the goal, and narrows the search if that's over within `max_steps`. It needn't
+// go past a point that has been reached for `spent` or less, since the way there is settled.
+fn Cover.look_back(edit self, edit search: Search, spent: Cost, max_steps: Int) {
+  network = @links
+  var queue = Heap<(Cost, Point)>(), steps = 0
+  @behind.restart(search.goal)
+  queue.push((0, search.goal), (a, b) => a < b)
+  while queue.pop((a, b) => a < b) is some((cost, to)) and cost <= search.most - spent {
+    if cost > @behind.costs[to] { continue }
+    steps += network.step_count(to)
+    if steps > max_steps { return }
+
+    network.each_step(to, (from, change) => {
+      if from == search.start and to == search.goal { return }
+      to_go = cost + (@step_cost(change, not search.is_forward) else return)
+      if to_go > search.most - spent or to_go >= @behind.costs[from] { return }
+      @behind.add(from, to, to_go)
+      so_far = @reached.costs[from]
+      if so_far < search.most - to_go { search.most = so_far + to_go }
+      if so_far > spent { queue.push((to_go, from), (a, b) => a < b) }
+    })
+  }
+
+  search.is_narrowed = true
 }
