@@ -21,18 +21,30 @@ fn Table.can_step(self, from: Point, to: Point) -> Bool {
 // clearing these for each one.
 data Visit { search: Int = 0, previous: Point = 0 }
 
-// A breadth-first search from one end of a link.
+// A column may be far longer than a row, and one of its first few cells usually leads to a loop. So
+// a long one goes back in the queue after this many.
+const steps_per_turn = 16
+
+// `done` is how many of the point's neighbors have been tried.
+data Turn { point: Point, done: Size = 0 }
+
+// A search from one end of a link, which tries near points first.
 type Side {
   neighbors: List<List<Point>>,
   visits: List<Visit>,
+  table_width: Size,
   search: Int = 0,
   start: Point = 0,
-  queue: Deque<Point> = Deque(),
+  queue: Deque<Turn> = Deque(),
   steps_tried: Int = 0,
 }
 
-fn Side.new(points: Size) -> Side {
-  Side { neighbors: List.filled(points, List<Point>()), visits: List.filled(points, Visit {}) }
+fn Side.new(points: Size, table_width: Size) -> Side {
+  Side {
+    neighbors: List.filled(points, List<Point>()),
+    visits: List.filled(points, Visit {}),
+    table_width,
+  }
 }
 
 fn Side.has_reached(self, point: Point) -> Bool { @visits[point].search == @search }
@@ -42,23 +54,30 @@ fn Side.restart(edit self, start: Point) {
   (@start, @steps_tried) = (start, 0)
   @visits[start] = Visit { search: @search, previous: start }
   @queue.clear()
-  @queue.push_back(start)
+  @queue.push_back(Turn { point: start })
 }
 
 // The steps that it will have tried once it has advanced again, or none if it can't.
-fn Side.next_effort(self) -> Int? { @steps_tried + @neighbors[try @queue.first()].size }
+fn Side.next_effort(self) -> Int? { @steps_tried + @steps_in(try @queue.first()) }
+
+fn Side.steps_in(self, turn: Turn) -> Size {
+  count = @neighbors[turn.point].size
+  if count <= @table_width { count } else { min(count - turn.done, steps_per_turn) }
+}
 
 // Goes on from the next point in the queue. Returns any new point that has a way on to the far end.
 fn Side.advance(edit self, far_end: Point, has_way_on: fn(Point) -> Bool) -> Point? {
-  from = try @queue.pop_front()
-  @steps_tried += @neighbors[from].size
-  for to in @neighbors[from] {
+  turn = try @queue.pop_front()
+  (from, end) = (turn.point, turn.done + @steps_in(turn))
+  @steps_tried += end - turn.done
+  for to in @neighbors[from][turn.done..end] {
     if @has_reached(to) or to == far_end { continue }
     @visits[to] = Visit { search: @search, previous: from }
     if has_way_on(to) { return to }
-    @queue.push_back(to)
+    @queue.push_back(Turn { point: to })
   }
 
+  if end < @neighbors[from].size { @queue.push_back(Turn { point: from, done: end }) }
   none
 }
 
@@ -79,7 +98,7 @@ pub type Finder { table: Table, ahead: Side, behind: Side }
 pub fn Finder.new(counts: Counts, public: Published, floors: Floors) -> Finder {
   grid = Table { counts, public, floors, links: Links.new(counts) }
   points = grid.links.point_count()
-  var ahead = Side.new(points), behind = Side.new(points)
+  var ahead = Side.new(points, counts.width), behind = Side.new(points, counts.width)
   for row, cells in public.cells {
     for column, cell in cells {
       if cell is not none { continue }
