@@ -80,8 +80,13 @@ pub fn merges(records: Tally, plan: Plan, about: (Axis, Node)? = none) -> List<S
 }
 
 // An ordinary row or a column, without any subtotals. Its total is the last of its counts, and is
-// at its floor if each of the line's categories has just one record.
-data Line { node: Node, parent: Branch, counts: List<Int>, is_at_floor: Bool }
+// at its floor if each of the line's categories has just one record. `filled` has the positions of
+// its cells that aren't zero.
+data Line { node: Node, parent: Branch, counts: List<Int>, filled: List<Int>, is_at_floor: Bool }
+
+fn filled_cells(counts: [Int]) -> List<Int> {
+  List.filled_by(counts.size - 1, at => at).filter(at => counts[at] > 0)
+}
 
 fn lines_of(current: Draft, tree: Tree, axis: Axis) -> List<Line> {
   cells = current.counts.cells
@@ -95,6 +100,7 @@ fn lines_of(current: Draft, tree: Tree, axis: Axis) -> List<Line> {
       node: nodes[at],
       parent: tree.parent(nodes[at]),
       is_at_floor: counts.last() == floor,
+      filled: filled_cells(counts),
       counts,
     }
   })
@@ -155,15 +161,23 @@ fn partners(lines: [Line], at: Int, threshold: Threshold) -> List<(Int, Estimate
 
 fn estimate_pair(first: Line, second: Line, threshold: Threshold) -> Estimate {
   last = first.counts.size - 1
-  stays_at_floor = first.is_at_floor and second.is_at_floor
-  var rescued = 0
-  for at in 0..last {
-    rescued += at_risk(first.counts[at], first.is_at_floor, threshold)
-      + at_risk(second.counts[at], second.is_at_floor, threshold)
-      - at_risk(first.counts[at] + second.counts[at], stays_at_floor, threshold)
+  var rescued = first.filled.sum(at => rescued_at(at, first, second, threshold))
+
+  // A count that's merged with a zero gains only if its line leaves its floor.
+  if second.is_at_floor {
+    for at in second.filled {
+      if first.counts[at] == 0 { rescued += rescued_at(at, first, second, threshold) }
+    }
   }
 
   Estimate { rescued, size: first.counts[last] + second.counts[last] }
+}
+
+fn rescued_at(at: Int, first: Line, second: Line, threshold: Threshold) -> Int {
+  stays_at_floor = first.is_at_floor and second.is_at_floor
+  at_risk(first.counts[at], first.is_at_floor, threshold)
+    + at_risk(second.counts[at], second.is_at_floor, threshold)
+    - at_risk(first.counts[at] + second.counts[at], stays_at_floor, threshold)
 }
 
 fn estimate_group(members: [Line], threshold: Threshold) -> Estimate {
@@ -171,6 +185,7 @@ fn estimate_group(members: [Line], threshold: Threshold) -> Estimate {
   for member in members[1..] {
     rescued += estimate_pair(merged, member, threshold).rescued
     for at, count in member.counts { merged.counts[at] += count }
+    merged.filled = filled_cells(merged.counts)
     merged.is_at_floor = merged.is_at_floor and member.is_at_floor
   }
 

@@ -1,7 +1,7 @@
 import random
 import ./helpers {
   base_and, districts, drawn_table, edit_at_random, merging, noise_and_potholes, north,
-  one_noise_each, records_of, sketch, south, town,
+  one_noise_each, records_of, sketch, south, town, with_totals,
 }
 
 fn summary(found: [Suggestion]) -> List<Text> {
@@ -63,6 +63,25 @@ test "a merge that would reveal a group of single records is among the likeliest
   blocks: List<Text> = List.filled_by(600, at => "Block {at}")
   records = base_and(one_noise_each(blocks[..50]) + blocks[50..].map(block => (block, "Noise", 2)))
   expect summary(merges(records, merging(blocks[..50], 3)))[0] == "Outer + Block 50: 52 1"
+}
+
+test "an estimate is the records at risk before the merge, less those at risk after it" (
+  seed: u64,
+) {
+  var rng = random.new(seed +% 1)
+  rows = with_totals(drawn_table(each(2, 4), 6, seed)).cells
+  lines = rows[..rows.size - 1].map(counts => Line {
+    node: :category(""),
+    parent: [],
+    counts,
+    filled: filled_cells(counts),
+    is_at_floor: rng.below(2) == 0,
+  })
+
+  before = lines.sum(line => line.counts[..6].sum(count => at_risk(count, line.is_at_floor, 5)))
+  stays_at_floor = lines.all(line => line.is_at_floor)
+  after = rows[lines.size][..6].sum(count => at_risk(count, stays_at_floor, 5))
+  expect estimate_group(lines, 5).rescued == before - after
 }
 
 test "a new group's name is free, and doesn't grow without end" {
