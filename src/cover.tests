@@ -364,3 +364,8 @@ test "the cover is just what a search with no shortcuts would choose" (seed: u64
   expect with_cover(counts, floors, sensitive, sensitive[counts.height - 1])
     == plain_cover(counts, floors, sensitive)
 }
+
+test "tall tables pass the audit too" (seed: u64) {
+  Draft { layouts, counts, public, .. } = drawn_large_draft(seed)
+  expect audit.passes(counts, public, Floors.of(layouts.rows, layouts.columns))
+}
