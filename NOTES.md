@@ -1,7 +1,7 @@
 # Notes
 
 ## Open questions
-- The shares ticket leaves a cell empty "where no share can be given", and doesn't say where that is. A hidden count could be worked out from its share and its row's total, and a hidden total from a published count and its share. So rules 5, 8 and 9 decide, as rule 11 says. That also leaves out a few harmless shares, such as a hidden total's own 100.0. Are those wanted?
+None.
 
 ## Rules that must always hold
 1. No published count is above zero and below the threshold.
@@ -16,6 +16,7 @@
 10. Every share that's given is the true count as a percentage of its row's true total, to one decimal place, with a half rounded up.
 11. Shares tell a reader nothing that the table of counts doesn't. A hidden count has no share, and if a row's total is hidden, only its zeros have one. Every other cell has its share.
 12. With `--shares`, the table of counts and the definitions are exactly what they would be without it.
+13. Records with no empty rows give exactly the export that earlier versions gave, with the same groups and options, since two different tables of the same records can undo each other. That includes the choice among equally good covers.
 
 ## Other rules
 - Categories are trimmed, and otherwise compared exactly, so "Noise" and "noise" are two. An empty one is counted as "(blank)".
@@ -38,6 +39,7 @@
 - To "reveal more" is to have more records in cells whose count is shown.
 - A suggestion merges an open group, or two lines that are directly in the same group. The 20 that reveal the most records are offered. In a large table only the likeliest merges are tried.
 - A suggestion keeps the subtotals setting, and never merges all the rows of a group that has a subtotal into one.
+- Opening, a change and an export should take about a second each, and suggestions about ten, even in a sparse table or with thousands of subtotals. README.md gives the shapes and times of tables that take longer.
 - A search that takes more than 0.3 s says "Searching". Within a second, Escape then goes back to the table as it was, and `q` or Ctrl-C ends the program. Other keys are ignored until it's over, and a stopped search's suggestions never appear. Keys typed during a quicker search act on its result.
 - While the table or preview on the screen hides its grand total, and `v` is off, the top line leaves that number out: "92% of records shown". The percentage and the suggestions' figures stay.
 - The screen's "counts" are the cells that aren't zero, leaving out totals and subtotals, as its records shown do. Each hidden count of a subtotal is one of the hidden totals.

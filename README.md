@@ -38,19 +38,19 @@ The input is UTF-8 CSV, with a header and one row for each record. A record with
 isn't counted, since it looks just like a spreadsheet's empty row. One with anything in any column
 is, and an empty category is called "(blank)".
 
-Your groups and threshold are saved in groups.json as you work, and it's written again if it's
-deleted. If something else changes it, it's left alone. The screen then says "Groups not saved" for as
-long as the file doesn't hold your groups, and they're printed when you leave, with exit code 1.
+Your groups and threshold are saved in groups.json as you work. If that file is deleted, it's written
+again. If something else changes it, it's left alone. For as long as it doesn't hold your groups, the
+screen says "Groups not saved", and leaving prints them, with exit code 1.
 
 To choose other columns or files:
 
     tmp/main examples/requests.csv --rows type --columns neighborhood --threshold 10 \
       --groups tmp/groups.json --out tmp/table.csv
 
-A million records in a table of 260 by 200 open in about 0.2 s, and suggestions take about as long.
-In a table of 1,000 by 1,000, suggestions take about 4 s. Time grows with the square of the number of
-rows: with 10,000, suggestions take about 10 s and an export 3 s. A search can be stopped, but no
-key works during an export.
+Records can't come from standard input, which is where the keys are read.
+
+Long headings are shortened on the screen, so two that begin alike may look the same. The export has
+them whole.
 
 ## Publishing two levels
 To publish districts and their neighborhoods, put both in one table. Two exports would undo each other.
@@ -76,9 +76,6 @@ setting is saved with the groups.
 Subtotals give a reader more to subtract, so more may be hidden. Cover comes from ordinary cells if
 they will do, then from the totals of ordinary rows, then from subtotals, and last from the Total row.
 
-With 12 districts in the table of 260 by 200, `t` and an export each take under 0.1 s, and suggestions
-up to 2 s. In the table of 1,000 by 1,000, they take about 1 s each, and suggestions 10 s.
-
 ## Shares
 Start the program with `--shares`, and each export has a second table, between the counts and the
 definitions. It gives each count as a percentage of its row's total. For the table above, that's:
@@ -99,6 +96,25 @@ is hidden, only its zeros have a share, since any other count and its share coul
 
 Each share is rounded by itself, and a half rounds up, so a row's shares needn't add up to exactly
 100. The option isn't saved with the groups, and changes nothing on the screen or in the suggestions.
+
+## How long it takes
+These are rough times, in seconds. A search can be stopped, but no key works during an export.
+
+| Rows by columns | Records | Subtotals | Opening | A change | An export | Suggestions |
+|-|-:|-:|-:|-:|-:|-:|
+| 260 by 200 | 1,000,000 | 0 or 12 | 0.3 | under 0.1 | under 0.1 | 0.3 to 2 |
+| 500 by 1,000, each type in one row | 35,000 | 0 | 0.1 | 0.1 | 0.2 | 2 |
+| 1,000 by 2,000, each type in one row | 70,000 | 0 | 0.7 | 0.7 | 1 | 8 |
+| 1,000 by 1,000 | 1,000,000 | 0 | 0.6 | 0.1 | 1 | 3 |
+| 1,000 by 1,000 | 1,000,000 | 12 | 1 | 0.6 | 1 | 9 |
+| 10,000 by 20 | 400,000 | 0 | 0.3 | under 0.1 | 0.2 | 10 |
+| 10,000 by 20 | 400,000 | 2,500 | 0.3 | 0.3 | 0.5 | 4 |
+| 10,000 by 100 | 2,000,000 | 2,500 | 1.3 | 0.3 | 2 | 4 |
+| 2,000 by 2,000 | 1,000,000 | 0 | 1 | 0.5 | 2.5 | 40 |
+| 40,000 by 20 | 1,600,000 | 10,000 | 3 | 3 | 3.5 | 70 |
+
+The last two are slow because suggestions weigh each line against every other, and because the time
+to find cover can grow with the square of the number of subtotals.
 
 ## What's proved
 For any records, groups and threshold, with subtotals or without:
@@ -132,7 +148,7 @@ An export is refused if either check fails, and it's proved that neither can be 
   combines many rows, subtotals and columns, and knows that zeros are never hidden and that each
   category in the definitions has records. It's proved that a table which passes this audit has those
   values. That every table passes is only tested, with subtotals and without, on drawn tables of up
-  to 24 by 24 and one of 260 by 200.
+  to 200 by 150 and a few much larger ones.
 - The export isn't the file of records or of groups, under any name. Catching that before the groups
   have first been saved is only tested.
 
@@ -140,6 +156,8 @@ An export is refused if either check fails, and it's proved that neither can be 
 - The program never hides a zero, and hides few other records. It doesn't always find the fewest.
 - With subtotals, cover comes in the order given above, and a column's ordinary cells and its total
   never have exactly one hidden count among them.
+- Exports are the same as earlier versions gave. The search for cover is compared with one that takes
+  no shortcuts, on drawn tables, and six large exports are compared with their recorded digests.
 - The export's group definitions match both trees, and it has a byte-order mark unless it's all ASCII.
 - With `--shares`, the counts and the definitions are just what they'd be without it, and the shares
   have the counts' rows, columns and headings.
@@ -152,6 +170,8 @@ An export is refused if either check fails, and it's proved that neither can be 
 - Edits keep the groups' names unique. A groups file is checked for that when it's opened.
 - Each change is saved at once, or you're told, whichever call to the disk fails. A power cut leaves
   the old groups or the new.
+- A groups file that something else changed is never saved over, and you're told if it doesn't hold
+  your groups. One that was deleted is written again.
 - Escape, `q` and Ctrl-C work within a second during a search, and stopping one changes nothing. It's
   proved that the code which takes the keys never runs a search itself.
 - Undo, the choice of suggestions, and the options for columns, files and shares work as described.
@@ -163,5 +183,7 @@ An export is refused if either check fails, and it's proved that neither can be 
   when they're compared, so publish just one.
 - The export names every category in the records, even one that has a single record. So a group of
   five categories with a published total of 6 shows that each has 1 or 2.
+- A file that was cut short or joined to another, and is still valid CSV, is counted as it stands. A
+  name that was cut off becomes a category, and a second header becomes a record.
 - The screen is for you alone. Even without `v`, it says which counts are small, and its summary and
   suggestions are worked out from the hidden ones. At a threshold of 2, every small count is 1.
