@@ -1,4 +1,5 @@
 # Reviews
+The four bugs below have since been mended, as has the counting of empty rows.
 
 ## 2027-01-08, at 95e9833
 Two bugs were found. Neither puts a wrong or unprotected count in an export.
