@@ -141,7 +141,7 @@ pub fn Workspace.save_changes(edit self, plan: Plan) {
   })
 
   @latest = Frozen.of(Reading { bytes: contents, groups: wanted })
-  (@saved, @unconfirmed) = (wanted, none)
+  (@saved, @unconfirmed, @is_streamed) = (wanted, none, false)
 }
 
 pub fn Workspace.has_export(self) -> Bool { io.exists(@paths.export) }
