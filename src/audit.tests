@@ -1,9 +1,6 @@
 import random
-import ./helpers { drawn_table, given_away, ungrouped, with_subtotals, with_totals }
-
-// Hides only what SPEC.md's rules ask for.
-fn unaided(counts: Counts) -> Published {
-  Published.new(counts, ungrouped(counts), 5, counts.cells.map(row => row.map(_ => false)))
+import ./helpers {
+  ShortSide, drawn_table, given_away, unaided, ungrouped, with_subtotals, with_totals,
 }
 
 fn passes_unaided(rows: [List<Int>]) -> Bool {
@@ -11,30 +8,30 @@ fn passes_unaided(rows: [List<Int>]) -> Bool {
   passes(counts, unaided(counts), ungrouped(counts))
 }
 
-test "it refuses a count that can be worked out, though no hidden cell is alone" {
-  expect passes_unaided([[1, 2, 9], [2, 1, 9], [9, 9, 9]])
-  expect not passes_unaided([[1, 1, 9], [1, 1, 9], [9, 9, 9]])
-  expect not passes_unaided([[2, 2, 3, 9], [2, 2, 9, 9], [9, 9, 2, 2], [9, 9, 2, 2]])
-}
-
-test "it refuses a total that could only be lower, if that's below its number of categories" {
-  counts = with_totals([[2], [1], [50]])
-  expect passes(counts, unaided(counts), Floors { rows: [1, 1, 9], columns: [9] })
-  expect not passes(counts, unaided(counts), Floors { rows: [2, 1, 1], columns: [1] })
-}
-
 fn passes_in_groups(groups: [List<List<Int>>]) -> Bool {
   counts = with_subtotals(groups)
   passes(counts, unaided(counts), ungrouped(counts))
 }
 
-test "it refuses counts that only a subtotal gives away" {
+test "the audit refuses a count that can be worked out, though no hidden cell is alone" {
+  expect passes_unaided([[1, 2, 9], [2, 1, 9], [9, 9, 9]])
+  expect not passes_unaided([[1, 1, 9], [1, 1, 9], [9, 9, 9]])
+  expect not passes_unaided([[2, 2, 3, 9], [2, 2, 9, 9], [9, 9, 2, 2], [9, 9, 2, 2]])
+}
+
+test "the audit refuses a total that could only be lower, if that's below its number of categories" {
+  counts = with_totals([[2], [1], [50]])
+  expect passes(counts, unaided(counts), Floors { rows: [1, 1, 9], columns: [9] })
+  expect not passes(counts, unaided(counts), Floors { rows: [2, 1, 1], columns: [1] })
+}
+
+test "the audit refuses counts that only a subtotal gives away" {
   expect passes_unaided([[1, 2], [1, 2], [9, 9], [2, 2], [2, 2], [9, 9]])
   expect not passes_in_groups([[[1, 2], [1, 2], [9, 9]], [[2, 2], [2, 2], [9, 9]]])
   expect passes_in_groups([[[1, 2], [2, 2], [9, 9]], [[1, 2], [2, 2], [9, 9]]])
 }
 
-test "it finds a loop through subtotals" {
+test "the audit finds a loop through subtotals" {
   expect passes_in_groups([[[3, 20]], [[6, 7], [50, 60]]])
 }
 
@@ -50,16 +47,18 @@ test "a loop that keeps the totals right isn't enough if it upsets a subtotal" {
   expect not goes_unnoticed(changes[4..], counts, unaided(counts), ungrouped(counts))
 }
 
-test "it finds a loop that goes through every row" {
+test "the audit finds a loop that goes through every row" {
   size = 300
   expect passes_unaided(List.filled_by(size, row => List.filled_by(size, column => {
     if column == row { 1 } else if column == (row + 1) % size { 4 } else { 0 }
   })))
 }
 
-type Side = Int where 1 <= it <= 3
-
-test "it agrees with a reader who tries every table" (height: Side, width: Side, seed: u64) {
+test "the audit agrees with a reader who tries every table" (
+  height: ShortSide,
+  width: ShortSide,
+  seed: u64,
+) {
   rows = drawn_table(height, width, seed)
   counts = with_totals(rows)
   var rng = random.new(seed +% 1)

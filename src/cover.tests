@@ -3,7 +3,8 @@ import ./audit
 import ./draft { Draft, Plan }
 import ./floors { Floor }
 import ./helpers {
-  drawn_districts, drawn_table, given_away, sketch, ungrouped, with_subtotals, with_totals,
+  ShortSide, drawn_districts, drawn_table, given_away, sketch, unaided, ungrouped, with_subtotals,
+  with_totals,
 }
 import ./published { Published }
 import ./tally { Tally }
@@ -36,19 +37,13 @@ test "a large total is hidden if nothing else will do" {
 
 test "two hidden cells that add up to 2 aren't left that way" {
   rows: List<List<Int>> = [[1, 1, 9], [1, 1, 9], [9, 9, 9]]
-  counts = with_totals(rows)
-  unaided =
-    Published.new(counts, ungrouped(counts), 5, counts.cells.map(row => row.map(_ => false)))
-  expect given_away(rows, unaided.cells).size == 4
+  expect given_away(rows, unaided(with_totals(rows)).cells).size == 4
   expect given_away(rows, publish(rows)) == []
 }
 
 test "a cell that adding two rows and subtracting two columns would give away is covered" {
   rows: List<List<Int>> = [[2, 2, 3, 9], [2, 2, 9, 9], [9, 9, 2, 2], [9, 9, 2, 2]]
-  counts = with_totals(rows)
-  unaided =
-    Published.new(counts, ungrouped(counts), 5, counts.cells.map(row => row.map(_ => false)))
-  expect given_away(rows, unaided.cells) == [(0, 2)]
+  expect given_away(rows, unaided(with_totals(rows)).cells) == [(0, 2)]
   expect given_away(rows, publish(rows)) == []
 }
 
@@ -72,11 +67,30 @@ test "the Total row gives cover if no subtotal can" {
     == "x x 12 / x x 12 / 0 50 50 / 0 50 50 / x x 62"
 }
 
-type Side = Int where 1 <= it <= 3
+// The last column's total has to be hidden, or it would show that each of its cells is 1.
+test "a column's total isn't hidden where one that has to be hidden will do" {
+  rows: List<List<Int>> = [[3, 5, 1]] + List.filled(9, [0, 0, 1])
+  expect sketch(covered(with_subtotals([rows])).last_items(1)) == "x 5 x 18"
+}
+
+// The second row has 21 categories, so one of its two columns' totals has to be hidden.
+test "a column's total isn't hidden where one that a later count chooses will do" {
+  counts = with_subtotals([[[3, 5, 0, 0], [0, 0, 10, 11], [0, 9, 0, 0]]])
+  floors = Floors { ..ungrouped(counts), rows: [1, 21, 1, 23] }
+  public = Published.new(counts, floors, 5, propose(counts, floors, 5))
+  expect sketch(public.cells.last_items(1)) == "x 14 x 11 38"
+  expect audit.passes(counts, public, floors)
+}
+
 type LongSide = Int where 1 <= it <= 12
 type Limit = Int where 2 <= it <= 12
 
-test "no hidden count can be worked out" (height: Side, width: Side, seed: u64, threshold: Limit) {
+test "no hidden count can be worked out" (
+  height: ShortSide,
+  width: ShortSide,
+  seed: u64,
+  threshold: Limit,
+) {
   rows = drawn_table(height, width, seed)
   expect given_away(rows, publish(rows, threshold)) == []
 }
@@ -99,16 +113,21 @@ test "a proposal is complete, and hides no zero" (
 type AuditedSide = Int where 1 <= it <= 24
 
 // Long loops need a table that's mostly zeros, and one-way links need many counts of 1, so each
-// table has its own mix. It's tried ungrouped, and with groups that put many totals at their
-// floors.
-test "larger tables pass the audit" (
+// table has its own mix of counts.
+fn drawn_mix(edit rng: random.Rng) -> List<Int> {
+  [0, 0, 1, 2, 4, 9, 70].flat_map(count => List.filled(rng.below(6), count)) + [0, 1]
+}
+
+fn drawn_floor(total: Int, edit rng: random.Rng) -> Floor { max(total - rng.below(2), 1) }
+
+test "tables with no subtotals pass the audit, even if many totals are at their floors" (
   height: AuditedSide,
   width: AuditedSide,
   seed: u64,
   threshold: Limit,
 ) {
   var rng = random.new(seed)
-  mix = [0, 0, 1, 2, 4, 9, 70].flat_map(count => List.filled(rng.below(6), count)) + [0, 1]
+  mix = drawn_mix(edit rng)
   counts =
     with_totals(List.filled_by(height, _ => List.filled_by(width, _ => mix[rng.below(mix.size)])))
   grouped = Floors {
@@ -122,11 +141,9 @@ test "larger tables pass the audit" (
   }
 }
 
-fn drawn_floor(total: Int, edit rng: random.Rng) -> Floor { max(total - rng.below(2), 1) }
-
 fn drawn_draft(height: Size, width: Size, seed: u64, threshold: Threshold) -> Draft {
   var rng = random.new(seed), pairs = Map<(Text, Text), Size>()
-  mix = [0, 0, 1, 2, 4, 9, 70].flat_map(count => List.filled(rng.below(6), count)) + [0, 1]
+  mix = drawn_mix(edit rng)
   pairs[("0", "0")] = 3
   for row in 0..height {
     for column in 0..width {
@@ -242,21 +259,6 @@ test "no cover in the Total row could be spared, whatever else were hidden" (see
   }
 }
 
-// The last column's total has to be hidden, or it would show that each of its cells is 1.
-test "a column's total isn't hidden where one that has to be hidden will do" {
-  rows: List<List<Int>> = [[3, 5, 1]] + List.filled(9, [0, 0, 1])
-  expect sketch(covered(with_subtotals([rows])).last_items(1)) == "x 5 x 18"
-}
-
-// The second row has 21 categories, so one of its two columns' totals has to be hidden.
-test "nor where one that a later count chooses will do" {
-  counts = with_subtotals([[[3, 5, 0, 0], [0, 0, 10, 11], [0, 9, 0, 0]]])
-  floors = Floors { ..ungrouped(counts), rows: [1, 21, 1, 23] }
-  public = Published.new(counts, floors, 5, propose(counts, floors, 5))
-  expect sketch(public.cells.last_items(1)) == "x 14 x 11 38"
-  expect audit.passes(counts, public, floors)
-}
-
 // The choice of cover with no shortcuts. Two different tables of the same records can undo each
 // other, so a faster search has to choose just the same cells, even among equally cheap routes.
 type Plain {
@@ -365,7 +367,7 @@ test "the cover is just what a search with no shortcuts would choose" (seed: u64
     == plain_cover(counts, floors, sensitive)
 }
 
-test "tall tables pass the audit too" (seed: u64) {
+test "tall tables, and wide sparse ones, pass the audit" (seed: u64) {
   Draft { layouts, counts, public, .. } = drawn_large_draft(seed)
   expect audit.passes(counts, public, Floors.of(layouts.rows, layouts.columns))
 }

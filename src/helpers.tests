@@ -2,7 +2,7 @@ import random
 import ./counts { Counts }
 import ./draft { Axis, Plan, categories }
 import ./floors { Floor, Floors }
-import ./published { Threshold }
+import ./published { Published, Threshold }
 import ./sums { Sums }
 import ./tally { Tally }
 import ./tree { Node, Tree }
@@ -35,6 +35,11 @@ pub fn ungrouped(counts: Counts) -> Floors {
     rows: List.filled(counts.height - 1, Floor(1)),
     columns: List.filled(counts.width - 1, Floor(1)),
   }
+}
+
+// A table that's published with no cover proposed, so it hides only what SPEC.md's rules ask for.
+pub fn unaided(counts: Counts) -> Published {
+  Published.new(counts, ungrouped(counts), 5, counts.cells.map(row => row.map(_ => false)))
 }
 
 // Writes a table on one line, with an x for each hidden cell.
@@ -116,6 +121,9 @@ pub fn districts(subtotals: Bool = true) -> Plan {
   for place in ["Cove", "Dell"] { plan.trees.rows.branches[place] = ["South"] }
   plan
 }
+
+// The height or width of a table that's small enough for `given_away`.
+pub type ShortSide = Int where 1 <= it <= 3
 
 // Plays a reader who knows that zeros are never hidden, by trying every table that's within 1 of
 // the true one. Returns the hidden cells that have the same value in all the tables that fit.

@@ -41,12 +41,12 @@ test "the terminal is put back after SIGTERM" {
   expect Terminal.mode is :normal and Signals.exit_signal == :term
 }
 
-test "it says so if there's no terminal" {
+test "the program says so if there's no terminal" {
   Terminal.attached = false
   expect main() == 1 and Log.lines.any(line => line.contains("can't use the terminal"))
 }
 
-test "it says why it can't start" {
+test "the program says why it can't start" {
   Fs.files["groups.json"] = copy "shopping list".bytes
   expect main() == 1 and Log.lines[0].contains("can't read the groups in")
   Env.arguments = ["in.csv", "--rows", "ward"]
@@ -55,7 +55,7 @@ test "it says why it can't start" {
   expect main() == 2
 }
 
-test "it names the group that a groups file has twice" {
+test "the program names the group that a groups file has twice" {
   Fs.files["groups.json"] =
     copy `{"threshold":5,"trees":{"type":{"branches":{"a":["In"],"b":["N","In"]}}}}`.bytes
   expect main() == 1 and Log.lines[0].contains("more than one group is called In")

@@ -33,7 +33,7 @@ test "with subtotals, a pair is suggested within a group, but the whole group is
     == "5 30 35 / 30 40 70 / 35 70 105 / 6 7 13 / 50 60 110 / 56 67 123 / 91 137 228"
 }
 
-test "nor is a pair that's all of its group" {
+test "with subtotals, a pair that's all of its group isn't suggested" {
   expect summary(merges(noise_and_potholes(north + south), districts()))
     == ["Noise + Pothole: 93 0"]
 }

@@ -31,7 +31,7 @@ test "categories with no records are in the outline, but have no line" {
 }
 
 // Writes a merged group as [Name], an open one as <Name>, and a dot for each level of depth.
-fn sketch(tree: Tree) -> Text {
+fn outline_text(tree: Tree) -> Text {
   tree.outline(places)
     .map(
       node => ".".repeat(tree.parent(node).size) + match node {
@@ -49,19 +49,19 @@ fn sketch(tree: Tree) -> Text {
 test "a new group is merged, and goes in the innermost group that its members share" {
   var tree = nested()
   expect tree.add_group([:category("Bay"), :category("Dell")], " Low ") == ["North", "Low"]
-  expect sketch(tree) == "<North> .[Low] ..Bay ..Dell .<Shore> ..Cove Ash"
+  expect outline_text(tree) == "<North> .[Low] ..Bay ..Dell .<Shore> ..Cove Ash"
 }
 
 test "a group keeps its members and stays merged when it's moved, renamed or uncovered" {
   var tree = nested([["North", "Shore"], ["North"]])
   _ = tree.add_group([:category("Bay"), :group(["North"]), :category("Ash")], "City")
-  expect sketch(tree) == "[City] .[North] ..[Shore] ...Bay ...Cove ..Dell .Ash"
+  expect outline_text(tree) == "[City] .[North] ..[Shore] ...Bay ...Cove ..Dell .Ash"
   tree.dissolve(["City"])
   expect tree.rename(["North"], "Hills") == ["Hills"]
   tree.toggle_merged(["Hills"])
-  expect sketch(tree) == "<Hills> .[Shore] ..Bay ..Cove .Dell Ash"
+  expect outline_text(tree) == "<Hills> .[Shore] ..Bay ..Cove .Dell Ash"
   tree.dissolve(["Hills", "Shore"])
-  expect sketch(tree) == "<Hills> .Bay .Cove .Dell Ash"
+  expect outline_text(tree) == "<Hills> .Bay .Cove .Dell Ash"
 }
 
 test "a group ends when its last member leaves" {
@@ -190,5 +190,5 @@ test "a category goes all the way into a deep group" {
   var tree = Tree {}
   tree.branches["Bay"] = ["City", "North", "Shore", "Pier"]
   tree.move([:category("Ash")], ["City", "North", "Shore", "Pier"])
-  expect sketch(tree) == "<City> .<North> ..<Shore> ...<Pier> ....Ash ....Bay Cove Dell"
+  expect outline_text(tree) == "<City> .<North> ..<Shore> ...<Pier> ....Ash ....Bay Cove Dell"
 }

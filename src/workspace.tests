@@ -23,6 +23,10 @@ fn plan_with(group: Str) -> Plan {
 
 fn save_new(take session: Workspace, group: Str) { session.save_changes(plan_with(group)) }
 
+fn write_tree(tree: Str) {
+  Fs.files["groups.json"] = concat([`{"threshold":5,"trees":{"area":`, tree, "}}"])
+}
+
 test "groups follow their column, and outlast a session on other columns" {
   save_new(start(), "West")
   save_new(start("ward", "month"), "Inner")
@@ -41,20 +45,6 @@ test "a groups file that may not be read isn't taken to be missing" {
   expect start() fails io.Error { reason: :denied, .. }
 }
 
-test "a power cut leaves the old groups or the new, and the new if the save had ended" {
-  save_new(start(), "West")
-  var session = start(), is_saved = true
-  Disk.power_loss_after = each(0..12)
-  session.save_changes(plan_with("Shore")) catch _ { is_saved = false }
-  Disk.restart(each(0..10))
-  found = start().saved_plan()
-  expect found == plan_with("Shore") or (found == plan_with("West") and not is_saved)
-}
-
-fn write_tree(tree: Str) {
-  Fs.files["groups.json"] = concat([`{"threshold":5,"trees":{"area":`, tree, "}}"])
-}
-
 test "groups that no edit could have made are refused" {
   write_tree(`{"branches":{"Ash":["In"],"Bay":["N","In"]},"merged":[["In"],["N","In"]]}`)
   expect start() fails Flaw.repeated_name("In")
@@ -68,6 +58,52 @@ test "groups that no edit could have made are refused" {
   expect start() fails json.Error { .. }
 }
 
+test "a group with no name is refused" {
+  write_tree(`{"branches":{"Ash":[""]},"merged":[[""]]}`)
+  expect start() fails Flaw.nameless
+}
+
+test "groups that were written by hand apply under the column's name as the records spell it" {
+  Fs.files["groups.json"] = copy `{"threshold":5,"trees":{"Area":{"branches":{"Ash":["N"]}}}}`.bytes
+  expect start("Area").saved_plan().trees.rows.branch_of("Ash") == ["N"]
+}
+
+test "a groups file is used whole, with a name for each group, or else refused" (seed: u64) {
+  var rng = random.new(seed), trees = Map<Text, Tree>(), places = List<(Axis, Text, Text)>()
+  for at in 0..rng.below(4) {
+    (axis, column) = [(Axis.rows, "Área"), (Axis.columns, "Type")][rng.below(2)]
+    spelling = [column, unicode.lower(column), unicode.upper(column), " {column} "][rng.below(4)]
+    group: Text = ["N{at}", "S {at}", "W{at}", "", "\u{a0}"][rng.below(5)]
+    trees.get_or_insert(spelling, Tree {}).branches["{at}"] = [group]
+    places.push((axis, "{at}", group))
+  }
+
+  Fs.files["groups.json"] = SavedGroups { threshold: 5, trees }.file_text().into_bytes()
+  is_unclear = places.any(((_, _, group)) => unicode.trim(group).is_empty())
+    or trees.size > Set.of(places.map(((axis, _, _)) => axis)).size
+  session = start("Área", "Type") catch _ {
+    expect is_unclear
+    return
+  }
+
+  expect not is_unclear
+  for (axis, category, group) in places {
+    expect session.saved_plan().trees.on(axis).branch_of(category) == [group]
+  }
+
+  save_new(session, "West")
+}
+
+test "a power cut leaves the old groups or the new, and the new if the save had ended" {
+  save_new(start(), "West")
+  var session = start(), is_saved = true
+  Disk.power_loss_after = each(0..12)
+  session.save_changes(plan_with("Shore")) catch _ { is_saved = false }
+  Disk.restart(each(0..10))
+  found = start().saved_plan()
+  expect found == plan_with("Shore") or (found == plan_with("West") and not is_saved)
+}
+
 test "when two sessions save at once, one is kept and the other is told" {
   session = start()
   saved = tasks.map(["West", "Shore"], group => {
@@ -77,36 +113,6 @@ test "when two sessions save at once, one is kept and the other is told" {
 
   expect saved.count(is_saved => is_saved) == 1
   expect start().saved_plan() == plan_with(if saved[0] { "West" } else { "Shore" })
-}
-
-test "an export never replaces the records or the groups" {
-  Fs.files["in.csv"] = copy "area,type".bytes
-  save_new(start(), "West")
-  before = Fs.files
-  expect start(out: "./in.csv").write_export(town(), Plan {}) fails :export_is_input
-  expect start(out: "groups.json").write_export(town(), Plan {}) fails :export_is_input
-  expect Fs.files == before
-}
-
-test "nor does it take the place of groups that haven't been saved yet" {
-  Fs.ignores_case = true
-  file_details.make_symlink("groups.json", "link.csv")
-  session = start(out: match each(0..4) {
-    0 => "groups.json"
-    1 => "./groups.json"
-    2 => "link.csv"
-    else => "Groups.json"
-  })
-
-  expect session.write_export(town(), Plan {}) fails :export_is_input
-  save_new(session, "West")
-  expect start().saved_plan() == plan_with("West")
-}
-
-test "groups that can't be saved don't hold up an export" {
-  paths = Paths { records: "in.csv", groups: "nowhere/groups.json", export: "out.csv" }
-  Workspace.open(paths, start().fields).write_export(town(), Plan {})
-  expect Fs.files.keys() == ["out.csv"]
 }
 
 test "a save that failed after it had replaced the file doesn't cost me my groups" {
@@ -159,38 +165,32 @@ test "groups that came from a stream aren't taken to be lost once it's empty" {
   expect Fs.files["/dev/groups"].is_empty()
 }
 
-test "groups that were written by hand apply under the column's name as the records spell it" {
-  Fs.files["groups.json"] = copy `{"threshold":5,"trees":{"Area":{"branches":{"Ash":["N"]}}}}`.bytes
-  expect start("Area").saved_plan().trees.rows.branch_of("Ash") == ["N"]
+test "an export never replaces the records or the groups" {
+  Fs.files["in.csv"] = copy "area,type".bytes
+  save_new(start(), "West")
+  before = Fs.files
+  expect start(out: "./in.csv").write_export(town(), Plan {}) fails :export_is_input
+  expect start(out: "groups.json").write_export(town(), Plan {}) fails :export_is_input
+  expect Fs.files == before
 }
 
-test "a group with no name is refused" {
-  write_tree(`{"branches":{"Ash":[""]},"merged":[[""]]}`)
-  expect start() fails Flaw.nameless
-}
+test "an export doesn't take the place of groups that haven't been saved yet" {
+  Fs.ignores_case = true
+  file_details.make_symlink("groups.json", "link.csv")
+  session = start(out: match each(0..4) {
+    0 => "groups.json"
+    1 => "./groups.json"
+    2 => "link.csv"
+    else => "Groups.json"
+  })
 
-test "a groups file is used whole, with a name for each group, or else refused" (seed: u64) {
-  var rng = random.new(seed), trees = Map<Text, Tree>(), places = List<(Axis, Text, Text)>()
-  for at in 0..rng.below(4) {
-    (axis, column) = [(Axis.rows, "Área"), (Axis.columns, "Type")][rng.below(2)]
-    spelling = [column, unicode.lower(column), unicode.upper(column), " {column} "][rng.below(4)]
-    group: Text = ["N{at}", "S {at}", "W{at}", "", "\u{a0}"][rng.below(5)]
-    trees.get_or_insert(spelling, Tree {}).branches["{at}"] = [group]
-    places.push((axis, "{at}", group))
-  }
-
-  Fs.files["groups.json"] = SavedGroups { threshold: 5, trees }.file_text().into_bytes()
-  is_unclear = places.any(((_, _, group)) => unicode.trim(group).is_empty())
-    or trees.size > Set.of(places.map(((axis, _, _)) => axis)).size
-  session = start("Área", "Type") catch _ {
-    expect is_unclear
-    return
-  }
-
-  expect not is_unclear
-  for (axis, category, group) in places {
-    expect session.saved_plan().trees.on(axis).branch_of(category) == [group]
-  }
-
+  expect session.write_export(town(), Plan {}) fails :export_is_input
   save_new(session, "West")
+  expect start().saved_plan() == plan_with("West")
+}
+
+test "groups that can't be saved don't hold up an export" {
+  paths = Paths { records: "in.csv", groups: "nowhere/groups.json", export: "out.csv" }
+  Workspace.open(paths, start().fields).write_export(town(), Plan {})
+  expect Fs.files.keys() == ["out.csv"]
 }
