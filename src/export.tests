@@ -1,11 +1,32 @@
 import random
 import ./helpers {
-  base_and, busy_north, districts, drawn_districts, open_with_subtotals, edit_at_random, merging,
-  noise_and_potholes, north, one_noise_each, outer, records_named, records_of, south, town,
+  base_and, busy_north, districts, drawn_districts, edit_trees, merging, noise_and_potholes, north,
+  one_noise_each, open_with_subtotals, outer, records_named, records_of, south, town,
 }
 import ./tree { Node, Tree }
 
 const titles = PerAxis<Text> { rows: "area", columns: "type" }
+const default_titles = PerAxis<Text> { rows: "neighborhood", columns: "type" }
+
+data Parts { counts: Text, shares: Text, definitions: Text }
+
+// Exports with shares, and checks that the file is otherwise as it is without them.
+fn Parts.of(records: Tally, plan: Plan) -> Parts {
+  text = to_csv(records, titles, plan, with_shares: true)
+  [counts, shares, definitions] = text.split_text("\r\n\r\n").list() else panic("not three parts")
+  expect "{counts}\r\n\r\n{definitions}" == to_csv(records, titles, plan)
+  Parts { counts, shares, definitions }
+}
+
+fn below_header(part: Str) -> List<Text> { part.lines()[1..].map(line => "{line}") }
+
+fn table_of(records: Tally, plan: Plan) -> List<Text> {
+  below_header(Parts.of(records, plan).counts)
+}
+
+fn shares_of(records: Tally, plan: Plan) -> List<Text> {
+  below_header(Parts.of(records, plan).shares)
+}
 
 test "the table is followed by its definitions, which leave out categories that have no records" {
   var plan = Plan {}
@@ -53,8 +74,7 @@ test "a category can't run as a formula in a spreadsheet" {
 }
 
 fn export_with_place(name: Text) -> Text {
-  fields = PerAxis<Text> { rows: "neighborhood", columns: "type" }
-  to_csv(base_and([(name, "Noise", 8), (name, "Pothole", 9)]), fields, Plan {})
+  to_csv(base_and([(name, "Noise", 8), (name, "Pothole", 9)]), default_titles, Plan {})
 }
 
 test "the file begins with a byte-order mark only if it has a character outside ASCII" {
@@ -64,139 +84,10 @@ test "the file begins with a byte-order mark only if it has a character outside 
   expect export_with_place("Cafe").starts_with("neighborhood")
 }
 
-test "a character that's only in the definitions needs the mark too" {
+test "the file has a byte-order mark even if only its definitions need one" {
   var plan = Plan {}
   plan.trees.rows.branches["Ash"] = ["Côte"]
   expect to_csv(town(), titles, plan).starts_with("\u{feff}area")
-}
-
-// This goes by the file alone, as a reader would, and counts the original records again.
-test "the file keeps every rule, however the groups are edited" (seed: u64) {
-  var rng = random.new(seed), pairs = Map<(Text, Text), Size>()
-  originals: List<(Text, Text)> = List.filled_by(
-    1 + rng.below(200),
-    _ => ("{rng.below(1 + rng.below(8))}", "{rng.below(1 + rng.below(6))}"),
-  )
-  for pair in originals { pairs.get_or_insert(pair, 0) += 1 }
-  records = Tally.of(pairs)
-  var plan = Plan { threshold: 2 + rng.below(9) }
-  for axis in Axis.all {
-    for _ in 0..rng.below(12) {
-      edit_at_random(edit plan.trees.on(axis), categories(records, axis), edit rng)
-    }
-  }
-
-  if each(false, true) { open_with_subtotals(edit plan, edit rng) }
-
-  (top, bottom) = to_csv(records, titles, plan).cut_text("\r\n\r\n")
-  grid = csv.rows(top, ',')
-  definitions = csv.rows(bottom else panic("there are no definitions"), ',')
-  expect definitions.size == 1 + records.rows.size + records.columns.size
-  for row in definitions[1..] {
-    expect_definition(row, if row[0] == "area" { plan.trees.rows } else { plan.trees.columns })
-  }
-
-  (total_row, total_column) = (grid.size - 1, grid[0].size - 1)
-  var truth = List.filled(grid.size, List.filled(grid[0].size, 0))
-  for (area, kind) in originals {
-    column = only_position(grid[0], definitions, "type", kind)
-    for r in rows_counting(grid, definitions, area) {
-      for c in [column, total_column] { truth[r][c] += 1 }
-    }
-  }
-
-  for row in 1..=total_row {
-    expect grid[row].count(cell => cell == "hidden") != 1
-    for column in 1..=total_column {
-      expect grid.count(cells => cells[column] == "hidden") != 1
-      if grid[row][column] == "hidden" { continue }
-      expect grid[row][column] == "{truth[row][column]}"
-      expect truth[row][column] == 0 or truth[row][column] >= plan.threshold
-    }
-  }
-
-  expect_shares(shares_grid(records, plan), grid, truth)
-
-  // A sum is of the rows directly under its result, or else of all the ordinary rows under it.
-  var direct = Map<Int, Set<Int>>(), ordinary = Map<Int, Set<Int>>()
-  for area in records.rows {
-    rows = rows_counting(grid, definitions, area)
-    for level in 1..rows.size {
-      direct.get_or_insert(rows[level], Set()).add(rows[level - 1])
-      ordinary.get_or_insert(rows[level], Set()).add(rows[0])
-    }
-  }
-
-  expect ordinary[total_row].size + direct.size == total_row
-  for sum, parts in direct {
-    expect parts.keys().max() == sum - 1
-    for column in 1..=total_column {
-      for rows in [parts.keys(), ordinary[sum].keys()] {
-        expect (rows + [sum]).count(row => grid[row][column] == "hidden") != 1
-      }
-    }
-  }
-}
-
-// Returns the table of shares, having checked that the file is otherwise as it is without them.
-fn shares_grid(records: Tally, plan: Plan) -> List<List<Text>> {
-  text = to_csv(records, titles, plan, with_shares: true)
-  parts = text.split_text("\r\n\r\n").list()
-  expect parts.size == 3 and "{parts[0]}\r\n\r\n{parts[2]}" == to_csv(records, titles, plan)
-  csv.rows(parts[1], ',')
-}
-
-// This uses long division, so as to have no arithmetic in common with the program.
-fn percentage(count: Int, total: Int) -> Text {
-  var tenths = 1000 * count / total
-  if 2 * (1000 * count % total) >= total { tenths += 1 }
-  "{tenths / 10}.{tenths % 10}"
-}
-
-// In all three tables, the first row and the first column are for the headings.
-fn expect_shares(shares: [List<Text>], grid: [List<Text>], truth: [List<Int>]) {
-  var expected = copy grid
-  expected[0][0].add(" (% of row)")
-  last = grid[0].size - 1
-  for row in 1..grid.size {
-    for column in 1..=last {
-      count = truth[row][column]
-      is_withheld = grid[row][column] == "hidden" or (grid[row][last] == "hidden" and count > 0)
-      expected[row][column] = if is_withheld { "" } else { percentage(count, truth[row][last]) }
-    }
-  }
-
-  expect shares == expected
-}
-
-// The rows that count an area: its own, then any subtotals from the innermost outward, then Total.
-fn rows_counting(grid: [List<Text>], definitions: [List<Text>], area: Str) -> List<Int> {
-  labels = grid.map(cells => cells[0])
-  definition = definitions.first_where(row => row[0] == "area" and row[1] == area)
-    else panic("{area} isn't defined")
-  subtotals = definition[3..].reversed().filter_map(group => labels.find("{group} total"))
-  [only_position(labels, definitions, "area", area)]
-    + subtotals.map(at => Int(at))
-    + [grid.size - 1]
-}
-
-// A category is listed with its groups, under the outermost one that's merged or else its own name.
-fn expect_definition(row: [Text], tree: Tree) {
-  groups = tree.branches.get(row[1]) else []
-  expect row[3..] == groups + List.filled(row.size - 3 - groups.size, "")
-
-  var name = copy row[1]
-  for at, group in reverse groups {
-    if tree.merged.has(groups[..at + 1]) { name = group }
-  }
-
-  expect row[2].cut(' ').0 == name.cut(' ').0  // What follows a space keeps headings apart.
-}
-
-fn only_position(labels: [Text], definitions: [List<Text>], field: Str, category: Str) -> Int {
-  matches = definitions.filter(row => row[0] == field and row[1] == category)
-  expect matches.size == 1 and labels.count(label => label == matches[0][2]) == 1
-  labels.find(matches[0][2]) else panic("it was just counted")
 }
 
 // West and Cove add up to 3, and the definitions would say that West has at least 2.
@@ -207,17 +98,13 @@ test "the categories that are listed for a group don't give its count away" {
     == ["West,hidden,hidden", "Cove,hidden,hidden", "Dell,hidden,hidden", "Total,53,53"]
 }
 
-fn table_of(records: Tally, plan: Plan) -> List<Text> {
-  to_csv(records, titles, plan).cut_text("\r\n\r\n").0.lines()[1..].map(line => "{line}")
-}
-
 // Outer could have 6 requests about noise, and Glen 9.
 test "a row with one record for each of its categories has its total hidden, and covered" {
   expect table_of(base_and(one_noise_each(outer)), merging(outer))
     == ["Outer,hidden,0,hidden", "Fern,20,30,50", "Glen,hidden,12,hidden", "Total,35,42,77"]
 }
 
-test "with one more record, nothing is hidden" {
+test "a row with one more record than it has categories isn't hidden" {
   expect table_of(base_and([("Ash", "Noise", 2)] + one_noise_each(outer[1..])), merging(outer))
     == ["Outer,6,0,6", "Fern,20,30,50", "Glen,10,12,22", "Total,36,42,78"]
 }
@@ -232,7 +119,7 @@ test "a column's categories count at any depth, but only if they have records" {
     == ["Fern,hidden,hidden,30,55", "Glen,0,10,12,22", "Total,hidden,hidden,42,77"]
 }
 
-test "the grand total is hidden if it would give such a total away" {
+test "the grand total is hidden if it would show that each category has one record" {
   expect table_of(records_named(one_noise_each(outer)), merging(outer))
     == ["Outer,hidden,hidden", "Total,hidden,hidden"]
 }
@@ -248,8 +135,8 @@ test "each open group has a subtotal after its members, and the definitions are 
     "South total,56,67,123",
     "Total,89,127,216",
   ]
-  expect to_csv(records, titles, districts()).cut_text("\r\n\r\n").1
-    == to_csv(records, titles, districts(subtotals: false)).cut_text("\r\n\r\n").1
+  expect Parts.of(records, districts()).definitions
+    == Parts.of(records, districts(subtotals: false)).definitions
 }
 
 test "a group of one row has a subtotal, and another subtotal covers it if it's small" {
@@ -313,14 +200,9 @@ test "the setting does nothing if no group gets a subtotal" {
   expect to_csv(town(), titles, plan) == before
 }
 
-fn shares_of(records: Tally, plan: Plan) -> List<Text> {
-  shares_grid(records, plan)[1..].map(cells => cells.join(","))
-}
-
 test "shares come between the counts and the definitions" {
   records = noise_and_potholes(busy_north + south)
-  fields = PerAxis<Text> { rows: "neighborhood", columns: "type" }
-  expect to_csv(records, fields, Plan {}, with_shares: true).lines()[5..15] == [
+  expect to_csv(records, default_titles, Plan {}, with_shares: true).lines()[5..15] == [
     "Total,94,127,221",
     "",
     "neighborhood by type (% of row),Noise,Pothole,Total",
@@ -378,6 +260,169 @@ test "a published count has no share of a hidden total, unless it's zero" {
   expect shares_of(records, Plan {}) == ["Ash,,0.0,", "Bay,,,", "Total,45.2,54.8,100.0"]
 }
 
+// The cells of an export. The tests from here on go by these alone, as a reader would. In `counts`
+// and `shares`, the first row and the first column are the headings.
+data Export { counts: List<List<Text>>, shares: List<List<Text>>, definitions: List<List<Text>> }
+
+fn Export.of(records: Tally, plan: Plan) -> Export {
+  parts = Parts.of(records, plan)
+  Export {
+    counts: csv.rows(parts.counts, ','),
+    shares: csv.rows(parts.shares, ','),
+    definitions: csv.rows(parts.definitions, ','),
+  }
+}
+
+fn Export.total_row(self) -> Int { @counts.size - 1 }
+
+fn Export.total_column(self) -> Int { @counts[0].size - 1 }
+
+fn Export.is_hidden(self, row: Int, column: Int) -> Bool { @counts[row][column] == "hidden" }
+
+fn Export.only_definition(self, field: Str, category: Str) -> List<Text> {
+  matches = @definitions.filter(row => row[0] == field and row[1] == category)
+  expect matches.size == 1
+  matches[0]
+}
+
+fn only_position(labels: [Text], heading: Str) -> Int {
+  expect labels.count(label => label == heading) == 1
+  labels.find(heading) else panic("it was just counted")
+}
+
+// The rows that count an area: its own, then any subtotals from the innermost outward, then Total.
+fn Export.rows_counting(self, area: Str) -> List<Int> {
+  labels = @counts.map(cells => cells[0])
+  definition = @only_definition("area", area)
+  subtotals = definition[3..].reversed().filter_map(group => labels.find("{group} total"))
+  [only_position(labels, definition[2])] + subtotals.map(at => Int(at)) + [@total_row()]
+}
+
+fn Export.columns_counting(self, kind: Str) -> List<Int> {
+  [only_position(@counts[0], @only_definition("type", kind)[2]), @total_column()]
+}
+
+// `originals` has the area and the type of each record.
+data Drawn { originals: List<(Text, Text)>, records: Tally, plan: Plan, file: Export }
+
+// Up to 200 records, exported with groups that were edited at random.
+fn Drawn.new(seed: u64, is_subtotals_on: Bool) -> Drawn {
+  var rng = random.new(seed), pairs = Map<(Text, Text), Size>()
+  originals: List<(Text, Text)> = List.filled_by(
+    1 + rng.below(200),
+    _ => ("{rng.below(1 + rng.below(8))}", "{rng.below(1 + rng.below(6))}"),
+  )
+  for pair in originals { pairs.get_or_insert(pair, 0) += 1 }
+  records = Tally.of(pairs)
+  var plan = Plan { threshold: 2 + rng.below(9) }
+  edit_trees(edit plan, records, 12, edit rng)
+  if is_subtotals_on { open_with_subtotals(edit plan, edit rng) }
+  Drawn { originals, records, plan, file: Export.of(records, plan) }
+}
+
+// Counts the original records again, in a table that lines up with the file's.
+fn Drawn.true_counts(self) -> List<List<Int>> {
+  var truth = @file.counts.map(cells => cells.map(_ => 0))
+  for (area, kind) in @originals {
+    for row in @file.rows_counting(area) {
+      for column in @file.columns_counting(kind) { truth[row][column] += 1 }
+    }
+  }
+
+  truth
+}
+
+// A category is listed with its groups, under the outermost one that's merged or else its own name.
+fn expect_definition(row: [Text], tree: Tree) {
+  groups = tree.branches.get(row[1]) else []
+  expect row[3..] == groups + List.filled(row.size - 3 - groups.size, "")
+
+  var name = copy row[1]
+  for at, group in reverse groups {
+    if tree.merged.has(groups[..at + 1]) { name = group }
+  }
+
+  expect row[2].cut(' ').0 == name.cut(' ').0  // What follows a space keeps headings apart.
+}
+
+test "the definitions match both trees, however they're edited" (seed: u64) {
+  Drawn { records, plan, file, .. } = Drawn.new(seed, each(false, true))
+  expect file.definitions.size == 1 + records.rows.size + records.columns.size
+  for row in file.definitions[1..] {
+    expect_definition(row, if row[0] == "area" { plan.trees.rows } else { plan.trees.columns })
+  }
+}
+
+test "each published count is the true one, and isn't small" (seed: u64) {
+  drawn = Drawn.new(seed, each(false, true))
+  (file, truth) = (drawn.file, drawn.true_counts())
+  for row in 1..=file.total_row() {
+    for column in 1..=file.total_column() {
+      if file.is_hidden(row, column) { continue }
+      expect file.counts[row][column] == "{truth[row][column]}"
+      expect truth[row][column] == 0 or truth[row][column] >= drawn.plan.threshold
+    }
+  }
+}
+
+test "no row or column has exactly one hidden cell" (seed: u64) {
+  file = Drawn.new(seed, each(false, true)).file
+  for cells in file.counts[1..] { expect cells.count(cell => cell == "hidden") != 1 }
+  for column in 1..=file.total_column() {
+    expect file.counts.count(cells => cells[column] == "hidden") != 1
+  }
+}
+
+test "each subtotal and total follows its rows, and no sum has exactly one hidden cell" (
+  seed: u64,
+) {
+  Drawn { records, file, .. } = Drawn.new(seed, each(false, true))
+
+  // A sum is of the rows directly under its result, or else of all the ordinary rows under it.
+  var direct = Map<Int, Set<Int>>(), ordinary = Map<Int, Set<Int>>()
+  for area in records.rows {
+    rows = file.rows_counting(area)
+    for level in 1..rows.size {
+      direct.get_or_insert(rows[level], Set()).add(rows[level - 1])
+      ordinary.get_or_insert(rows[level], Set()).add(rows[0])
+    }
+  }
+
+  expect ordinary[file.total_row()].size + direct.size == file.total_row()
+  for sum, parts in direct {
+    expect parts.keys().max() == sum - 1
+    for column in 1..=file.total_column() {
+      for rows in [parts.keys(), ordinary[sum].keys()] {
+        expect (rows + [sum]).count(row => file.is_hidden(row, column)) != 1
+      }
+    }
+  }
+}
+
+// This uses long division, so as to have no arithmetic in common with the program.
+fn percentage(count: Int, total: Int) -> Text {
+  var tenths = 1000 * count / total
+  if 2 * (1000 * count % total) >= total { tenths += 1 }
+  "{tenths / 10}.{tenths % 10}"
+}
+
+test "each cell has its true share, unless that could give a hidden count away" (seed: u64) {
+  drawn = Drawn.new(seed, each(false, true))
+  (file, truth) = (drawn.file, drawn.true_counts())
+  var expected = copy file.counts
+  expected[0][0].add(" (% of row)")
+  last = file.total_column()
+  for row in 1..=file.total_row() {
+    for column in 1..=last {
+      count = truth[row][column]
+      is_withheld = file.is_hidden(row, column) or (file.is_hidden(row, last) and count > 0)
+      expected[row][column] = if is_withheld { "" } else { percentage(count, truth[row][last]) }
+    }
+  }
+
+  expect file.shares == expected
+}
+
 // Every way to share out at most `most` records among this many places.
 fn ways_to_share(places: Size, most: Int) -> List<List<Int>> {
   if places == 0 { return [[]] }
@@ -396,15 +441,15 @@ data World { cells: List<Int>, own_counts: List<Int> }
 
 // Plays a reader who has only the file, and who knows that zeros are never hidden and that each
 // listed category has records. Returns all the sets of records that would fit.
-fn worlds_that_fit(grid: [List<Text>], definitions: [List<Text>], most: Int) -> List<World> {
-  (height, width) = (grid.size - 1, grid[0].size - 1)
-  rows = definitions
+fn Export.worlds_that_fit(self, most: Int) -> List<World> {
+  (height, width) = (@total_row(), @total_column())
+  rows = @definitions
     .filter(line => line[0] == "area")
-    .map(line => rows_counting(grid, definitions, line[1]).map(row => row - 1))
-  columns = definitions
+    .map(line => @rows_counting(line[1]).map(row => row - 1))
+  columns = @definitions
     .filter(line => line[0] == "type")
-    .map(line => only_position(grid[0], definitions, "type", line[1]) - 1)
-  shown = grid[1..].flat_map(cells => cells[1..].map(cell => cell.to_int()))
+    .map(line => @columns_counting(line[1]).map(column => column - 1))
+  shown = @counts[1..].flat_map(cells => cells[1..].map(cell => cell.to_int()))
 
   var worlds = List<World>()
   for way in ways_to_share(rows.size * columns.size, most) {
@@ -415,7 +460,7 @@ fn worlds_that_fit(grid: [List<Text>], definitions: [List<Text>], most: Int) -> 
       totals[area] += count
       totals[rows.size + kind] += count
       for row in rows[area] {
-        for column in [columns[kind], width - 1] { cells[row * width + column] += count }
+        for column in columns[kind] { cells[row * width + column] += count }
       }
     }
 
@@ -439,17 +484,12 @@ test "no hidden count can be worked out from the whole file" (seed: u64) {
 
   records = Tally.of(pairs)
   var plan = Plan { threshold: 2 + rng.below(4) }
-  for axis in Axis.all {
-    for _ in 0..rng.below(3) {
-      edit_at_random(edit plan.trees.on(axis), categories(records, axis), edit rng)
-    }
-  }
-
+  edit_trees(edit plan, records, 3, edit rng)
   expect_nothing_given_away(records, plan, total)
 }
 
 // Most of these categories have one record, and most are in a merged group.
-test "nor can the count of a rare category, however it's merged" (seed: u64) {
+test "the count of a rare category can't be worked out, however it's merged" (seed: u64) {
   var rng = random.new(seed), pairs = Map<(Text, Text), Size>()
   (areas, kinds) = [(5, 1), (1, 5), (3, 2), (2, 3)][rng.below(4)]
   total = max(areas, kinds) + rng.below(3)
@@ -470,7 +510,7 @@ test "nor can the count of a rare category, however it's merged" (seed: u64) {
   expect_nothing_given_away(records, plan, total)
 }
 
-test "nor does a subtotal give any of those away" (seed: u64) {
+test "no subtotal gives away a hidden count, or that of a rare category" (seed: u64) {
   var rng = random.new(seed), pairs = Map<(Text, Text), Size>()
   (areas, kinds) = [(5, 1), (4, 1), (3, 2), (2, 3)][rng.below(4)]
   total = areas + rng.below(9 - areas)
@@ -486,11 +526,9 @@ test "nor does a subtotal give any of those away" (seed: u64) {
 // The reader can't be sure of any hidden count, or that a category has some small number of
 // records. Nor do the shares rule out any set of records that fits the counts.
 fn expect_nothing_given_away(records: Tally, plan: Plan, total: Int) {
-  (top, bottom) = to_csv(records, titles, plan).cut_text("\r\n\r\n")
-  grid = csv.rows(top, ',')
-  definitions = csv.rows(bottom else panic("there are no definitions"), ',')
-  worlds = worlds_that_fit(grid, definitions, total + 1)
-  for at, cell in grid[1..].flat_map(cells => copy cells[1..]) {
+  file = Export.of(records, plan)
+  worlds = file.worlds_that_fit(total + 1)
+  for at, cell in file.counts[1..].flat_map(cells => copy cells[1..]) {
     expect cell != "hidden" or worlds.any(world => world.cells[at] != worlds[0].cells[at])
   }
 
@@ -498,8 +536,8 @@ fn expect_nothing_given_away(records: Tally, plan: Plan, total: Int) {
     expect not (0 < count < plan.threshold) or worlds.any(world => world.own_counts[at] != count)
   }
 
-  width = grid[0].size - 1
-  for row, cells in shares_grid(records, plan)[1..] {
+  width = file.total_column()
+  for row, cells in file.shares[1..] {
     for world in worlds {
       counts = world.cells[row * width..(row + 1) * width]
       for column, share in cells[1..] {

@@ -163,7 +163,7 @@ pub fn drawn_table(height: Size, width: Size, seed: u64) -> List<List<Int>> {
 }
 
 // The names are few, and some are those of categories, so that they clash.
-pub fn edit_at_random(edit tree: Tree, names: [Text], edit rng: random.Rng) {
+fn edit_at_random(edit tree: Tree, names: [Text], edit rng: random.Rng) {
   nodes = tree.outline(names)
   picked = List.filled_by(1 + rng.below(3), _ => nodes[rng.below(nodes.size)])
   name = ["0", "1", "Total", "A", "B", "C", "D", "0 (group)"][rng.below(8)]
@@ -174,6 +174,15 @@ pub fn edit_at_random(edit tree: Tree, names: [Text], edit rng: random.Rng) {
     (2 | 3, :group(group)) => tree.toggle_merged(group)
     (4, _) => tree.move(picked, tree.parent(other)) catch :into_itself { return }
     else => _ = tree.add_group(picked, name) catch :name_taken { return }
+  }
+}
+
+// Tries fewer than `limit` edits of each tree.
+pub fn edit_trees(edit plan: Plan, records: Tally, limit: Int, edit rng: random.Rng) {
+  for axis in Axis.all {
+    for _ in 0..rng.below(limit) {
+      edit_at_random(edit plan.trees.on(axis), categories(records, axis), edit rng)
+    }
   }
 }
 

@@ -1,7 +1,7 @@
 import random
 import ./helpers {
-  base_and, districts, drawn_table, edit_at_random, merging, noise_and_potholes, north,
-  one_noise_each, records_of, sketch, south, town, with_totals,
+  base_and, districts, drawn_table, edit_trees, merging, noise_and_potholes, north, one_noise_each,
+  records_of, sketch, south, town, with_totals,
 }
 
 fn summary(found: [Suggestion]) -> List<Text> {
@@ -140,12 +140,7 @@ test "among nested groups, a suggestion makes one merge, and the table shows its
   records = records_of(drawn_table(5, 5, seed) + [[1, 1, 1, 1, 1]])
   var rng = random.new(seed +% 1)
   var plan = Plan { threshold: 2 + rng.below(9) }
-  for axis in Axis.all {
-    for _ in 0..rng.below(6) {
-      edit_at_random(edit plan.trees.on(axis), categories(records, axis), edit rng)
-    }
-  }
-
+  edit_trees(edit plan, records, 6, edit rng)
   plan.trees.rows.subtotals = each(false, true)
   before = shown_counts(records, plan)
   for suggestion in merges(records, plan) {
