@@ -1,6 +1,6 @@
 import random
 import ./helpers {
-  base_and, busy_north, districts, drawn_districts, edit_trees, merging, noise_and_potholes, north,
+  base_and, districts, drawn_districts, edit_trees, four_places, merging, noise_and_potholes, north,
   one_noise_each, open_with_subtotals, outer, records_named, records_of, south, town,
 }
 import ./tree { Node, Tree }
@@ -201,7 +201,7 @@ test "the setting does nothing if no group gets a subtotal" {
 }
 
 test "shares come between the counts and the definitions" {
-  records = noise_and_potholes(busy_north + south)
+  records = noise_and_potholes(four_places)
   expect to_csv(records, default_titles, Plan {}, with_shares: true).lines()[5..15] == [
     "Total,94,127,221",
     "",
@@ -219,7 +219,7 @@ test "shares come between the counts and the definitions" {
 test "a subtotal and a merged group have shares of their own totals" {
   var plan = districts()
   plan.trees.rows.toggle_merged(["South"])
-  expect shares_of(noise_and_potholes(busy_north + south), plan) == [
+  expect shares_of(noise_and_potholes(four_places), plan) == [
     "Ash,28.6,71.4,100.0",
     "Bay,42.9,57.1,100.0",
     "North total,38.8,61.2,100.0",
@@ -241,7 +241,7 @@ test "a row's shares needn't add up to 100" {
 }
 
 test "shares add no second byte-order mark" {
-  records = noise_and_potholes(busy_north + [("Café", 6, 7), ("Dell", 50, 60)])
+  records = noise_and_potholes(four_places[..2] + [("Café", 6, 7), ("Dell", 50, 60)])
   text = to_csv(records, titles, Plan {}, with_shares: true)
   expect text.lines().has("Café,46.2,53.8,100.0")
   expect text.starts_with("\u{feff}") and text.count("\u{feff}") == 1

@@ -110,8 +110,10 @@ pub fn noise_and_potholes(places: [(Text, Size, Size)]) -> Tally {
 }
 
 pub const north: List<(Text, Size, Size)> = [("Ash", 3, 20), ("Bay", 30, 40)]
-pub const busy_north: List<(Text, Size, Size)> = [("Ash", 8, 20), ("Bay", 30, 40)]
 pub const south: List<(Text, Size, Size)> = [("Cove", 6, 7), ("Dell", 50, 60)]
+
+// These have no small count.
+pub const four_places: List<(Text, Size, Size)> = [("Ash", 8, 20), ("Bay", 30, 40)] + south
 
 // A plan in which North and South are open groups.
 pub fn districts(subtotals: Bool = true) -> Plan {

@@ -2,7 +2,7 @@
 import sockets { FakeSignals }
 import system { FakeDisk, FakeEnv, FakeLog, FakeStdin, FakeStdout }
 import unix { FakeTerminal }
-import ./helpers { busy_north, north, south }
+import ./helpers { four_places, north, south }
 
 fn disk_with_records() -> FakeDisk {
   var disk = FakeDisk.new()
@@ -169,7 +169,7 @@ test "subtotals are off in older groups, and stay with their field while it give
 
 test "shares are of whichever field gives the rows" {
   run_as_written()
-  write_noise_and_potholes(busy_north + south)
+  write_noise_and_potholes(four_places)
   export_with("--shares in.csv --rows type --columns neighborhood")
   expect text_of("published.csv").lines()[4..10] == [
     "",
@@ -183,7 +183,7 @@ test "shares are of whichever field gives the rows" {
 
 test "--shares isn't saved, and changes nothing else in the export" {
   run_as_written()
-  write_noise_and_potholes(busy_north + south)
+  write_noise_and_potholes(four_places)
   Fs.files["groups.json"] = concat([
     `{"threshold":5,"trees":{"neighborhood":{"merged":[["South"]],"branches":`,
     `{"Ash":["North"],"Bay":["North"],"Cove":["South"],"Dell":["South"]}}}}`,
@@ -204,7 +204,7 @@ const ctrl_c = "\x03"
 
 // Between the two runs of keys, something else replaces the groups file, or with none deletes it.
 fn run_meddled(first_keys: Str, groups: Str?, last_keys: Str) -> u8 {
-  write_noise_and_potholes(busy_north + south)
+  write_noise_and_potholes(four_places)
   Stdin.after(1s, first_keys)
   Stdin.after(1200ms, last_keys)
   tasks.cancel_when(
@@ -252,7 +252,7 @@ test "only looking makes no groups file" {
 
 test "a spreadsheet's empty rows change nothing in the export" {
   run_as_written()
-  write_noise_and_potholes(busy_north + south)
+  write_noise_and_potholes(four_places)
   export_with("in.csv --out plain.csv")
   Fs.files["in.csv"].extend(",\n".repeat(7) + " , \n\"\",\"\"\n,,,\n")
   export_with("in.csv")

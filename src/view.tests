@@ -4,10 +4,11 @@ import system { FakeDisk }
 import tasks
 import ./draft { Plan }
 import ./helpers {
-  base_and, busy_north, districts, merging, noise_and_potholes, north, one_noise_each, outer,
+  base_and, districts, four_places, merging, noise_and_potholes, north, one_noise_each, outer,
   records_of, south, town,
 }
 import ./search { Search }
+import ./tally { Tally }
 import ./workspace { Paths }
 
 with Fs, Disk, FileInfo, FileControl = FakeDisk.new(), Search = search.Latest.new()
@@ -17,10 +18,11 @@ const right = "\x1b[C"
 
 type Desk { app: App, files: Workspace, session: ui.Session }
 
-fn Desk.new(size: (Int, Int) = (80, 24)) -> Desk {
+// With no plan, it has the saved one, as the next session would.
+fn Desk.new(records: Tally = town(), plan: Plan? = none, size: (Int, Int) = (80, 24)) -> Desk {
   paths = Paths { records: "in.csv", groups: "groups.json", export: "out.csv" }
   files = Workspace.open(paths, PerAxis<Text> { rows: "area", columns: "type" })
-  Desk { app: App.new(town(), files.saved_plan()), files, session: ui.Session.new(size) }
+  Desk { app: App.new(records, plan else files.saved_plan()), files, session: ui.Session.new(size) }
 }
 
 // Returns the screen, with each run of spaces and line breaks as one space.
@@ -38,6 +40,15 @@ fn Desk.frame(edit self) -> tui.Frame {
   @session.render((edit provider) => with ui.View = edit provider { show(edit @app, edit @files) })
 }
 
+fn exported() -> Text { Fs.files["out.csv"].utf8_lossy() }
+
+// No single merge brings back all of the small counts.
+fn sparse_town() -> Tally {
+  records_of([[10, 30, 2], [20, 40, 3], [1, 60, 70], [80, 1, 90]])
+}
+
+// What's shown and what's hidden
+
 test "the screen says how much survives, and follows the threshold" {
   var desk = Desk.new()
   screen = desk.press("")
@@ -49,6 +60,13 @@ test "the screen says how much survives, and follows the threshold" {
   expect not desk.press(down).contains("can't go past")
 }
 
+test "the largest threshold hides everything, and can't be raised" {
+  var desk = Desk.new(town(), Plan { threshold: Int.max_value() })
+  screen = desk.press("+")
+  expect screen.contains("can't go past") and screen.contains(" 0% of records")
+  expect desk.press("v").contains(" 0% of 455")
+}
+
 test "v shows the hidden counts, and hides them again" {
   var desk = Desk.new()
   expect desk.press("v").contains("Ash [10] 30 (2) 42")
@@ -56,8 +74,7 @@ test "v shows the hidden counts, and hides them again" {
 }
 
 test "a total with one record for each of its categories is hidden, though it isn't small" {
-  var desk = Desk.new()
-  desk.app = App.new(base_and(one_noise_each(outer)), merging(outer))
+  var desk = Desk.new(base_and(one_noise_each(outer)), merging(outer))
   screen = desk.press("")
   expect screen.contains("Outer × 0 ×") and screen.contains("hidden totals: 2")
   expect screen.contains("80% of 77 records shown, in 3 of 5 counts")
@@ -65,19 +82,12 @@ test "a total with one record for each of its categories is hidden, though it is
   expect desk.press("v+").contains("Outer <6 0 <6")
 }
 
-// No single merge brings back all of the small counts.
-fn sparse_desk() -> Desk {
-  var desk = Desk.new()
-  desk.app = App.new(records_of([[10, 30, 2], [20, 40, 3], [1, 60, 70], [80, 1, 90]]), Plan {})
-  desk
-}
-
 fn shows_a_hidden_count(screen: Str) -> Bool {
   any digit in 0..10 { screen.contains("({digit}") or screen.contains("[{digit}") }
 }
 
 test "a preview hides its counts too, until v is pressed" {
-  var desk = sparse_desk()
+  var desk = Desk.new(sparse_town())
   screen = desk.press("s")
   expect screen.contains("Preview") and not shows_a_hidden_count(screen)
   expect not shows_a_hidden_count(desk.press(down))
@@ -85,27 +95,28 @@ test "a preview hides its counts too, until v is pressed" {
   expect not shows_a_hidden_count(desk.press("v"))
 }
 
-test "no other key shows a hidden count, on any screen" (choices: List<u8>) {
+test "no key but v shows a hidden count, on any screen" (choices: List<u8>) {
   keys: List<Text> =
     [down, right, "\r", "\t", "\x1b", "gA\r"] + "sS gmrdtuU+-/?eyn".char_list().map(key => "{key}")
-  var desk = sparse_desk()
+  var desk = Desk.new(sparse_town())
   for choice in choices.first_items(30) {
     expect not shows_a_hidden_count(desk.press(keys[choice % keys.size]))
   }
 }
 
 test "the top line leaves out a hidden grand total, until v is pressed" {
-  var desk = district_desk([("Ash", 12, 0), ("Bay", 0, 1)], Plan {})
+  var desk = Desk.new(noise_and_potholes([("Ash", 12, 0), ("Bay", 0, 1)]))
   expect desk.press("").contains(" 92% of records shown, in 1 of 2 counts")
   expect desk.press("v").contains(" 92% of 13 records shown, in 1 of 2 counts")
-  desk = district_desk([("Ash", 2, 1)], Plan {})
+  desk = Desk.new(noise_and_potholes([("Ash", 2, 1)]))
   expect desk.press("").contains(" 0% of records shown, in 0 of 2 counts")
-  desk = district_desk(busy_north + south, Plan {})
+  desk = Desk.new(noise_and_potholes(four_places))
   expect desk.press("").contains(" 100% of 221 records shown, in 8 of 8 counts")
 }
 
-test "so does the top line of a preview" {
-  var desk = district_desk([("Ash", 12, 0), ("Bay", 0, 1), ("Cove", 3, 0), ("Dell", 4, 0)], Plan {})
+test "the top line of a preview leaves out a hidden grand total" {
+  var desk =
+    Desk.new(noise_and_potholes([("Ash", 12, 0), ("Bay", 0, 1), ("Cove", 3, 0), ("Dell", 4, 0)]))
   screen = desk.press("s")
   expect screen.contains("Cove + Dell 7 0 7")
   expect screen.contains(" 95% of records shown, in 2 of 3 counts")
@@ -124,13 +135,14 @@ fn numbers_in(screen: Str) -> List<Int> {
 test "without v, any count that's anywhere on the screen is one that its table publishes" (
   seed: u64,
 ) {
-  var rng = random.new(seed), desk = Desk.new((120, 24))
+  var rng = random.new(seed)
   rows = List.filled_by(1 + rng.below(4), _ => {
     List.filled_by(3, _ => [0, 0, 0, 1, 4, 200 + rng.below(2000)][rng.below(6)])
   })
 
   // A small count that's alone in its row and its column needs the grand total as cover.
-  desk.app = App.new(records_of(rows + [[0, 0, each(0, 300), 1]]), districts(subtotals: false))
+  records = records_of(rows + [[0, 0, each(0, 300), 1]])
+  var desk = Desk.new(records, districts(subtotals: false), (120, 24))
   for _ in 0..8 {
     screen = desk.press(["s", "s", down, "\r", "\x1b", "t", "+", "-", "u", "vv"][rng.below(10)])
     sheet = desk.app.offer?.preview else desk.app.sheet
@@ -140,12 +152,22 @@ test "without v, any count that's anywhere on the screen is one that its table p
   }
 }
 
+// Moving about, and editing groups
+
 test "each tree keeps its own selection" {
   var desk = Desk.new()
   _ = desk.press("{down}{right}\t{down}")
   expect desk.app.selected() == :category("Rats")
   _ = desk.press("\t")
   expect desk.app.selected() == :category("Bay")
+}
+
+test "/ finds the next name that matches, and ? lists the keys" {
+  var desk = Desk.new()
+  _ = desk.press("/E\r/E\r/E\r")
+  expect desk.app.selected() == :category("Cove")
+  expect desk.press("/z\r").contains("Nothing in this tree")
+  expect desk.press("?").contains("undo or redo") and not desk.press("?").contains("undo or redo")
 }
 
 test "marked items become a merged group, which can be opened, renamed and dissolved" {
@@ -189,7 +211,7 @@ test "changes are undone and redone, until a new one is made" {
 }
 
 test "no keys break the screen, at any size" (choices: List<u8>, width: u8, height: u8) {
-  var desk = Desk.new((width, height % 40))
+  var desk = Desk.new(size: (width, height % 40))
   _ = desk.press("")
   for choice in choices.first_items(60) {
     events = desk.session.active_events()
@@ -199,6 +221,8 @@ test "no keys break the screen, at any size" (choices: List<u8>, width: u8, heig
     expect desk.app.marked.all(node => desk.app.outline().has(node))
   }
 }
+
+// Suggestions
 
 test "a suggestion is previewed, and changes nothing until it's accepted" {
   var desk = Desk.new()
@@ -212,7 +236,7 @@ test "a suggestion is previewed, and changes nothing until it's accepted" {
 }
 
 test "the suggestion that's selected is the one that's previewed and accepted" {
-  var desk = sparse_desk()
+  var desk = Desk.new(sparse_town())
   before = desk.app.sheet.draft.detail.shown_records
   choice = each(0..3)
   screen = desk.press("s{down.repeat(choice)}")
@@ -223,8 +247,7 @@ test "the suggestion that's selected is the one that's previewed and accepted" {
 }
 
 test "a suggestion that leaves fewer counts says so" {
-  var desk = Desk.new()
-  desk.app = App.new(records_of([[2, 9, 9, 9, 9], [9, 20, 20, 20, 20]]), Plan {})
+  var desk = Desk.new(records_of([[2, 9, 9, 9, 9], [9, 20, 20, 20, 20]]))
   expect desk.press("s").contains("-1 count")
 }
 
@@ -233,6 +256,8 @@ test "S suggests only merges of the selected line" {
   screen = desk.press("S")
   expect screen.contains("Ash + Bay") and not screen.contains("Noise + Rats")
 }
+
+// Slow searches
 
 fn let_search_finish() {
   tasks.cancel_when(() => { _ = tasks.sleep(1m) }, () => search.serve())
@@ -247,7 +272,7 @@ fn Desk.wait(edit self) -> Text {
 
 test "a slow search says so, and then offers what a quick one would" {
   key = each("s", "S")
-  var quick = sparse_desk(), slow = sparse_desk()
+  var quick = Desk.new(sparse_town()), slow = Desk.new(sparse_town())
   offered = quick.press(key)
   expect slow.press_while_busy(key).contains("Searching. Escape stops it.")
   slow.session.advance(1m)
@@ -255,7 +280,7 @@ test "a slow search says so, and then offers what a quick one would" {
   expect slow.wait() == offered
 }
 
-test "a slow search that finds nothing says that too" {
+test "a slow search that finds nothing says so" {
   var desk = Desk.new()
   expect desk.press_while_busy("---s").contains("Searching")
   screen = desk.wait()
@@ -270,7 +295,7 @@ test "q quits during a search" {
 test "whatever is typed during a search, stopping it leaves everything as it was" (seed: u64) {
   keys: List<Text> =
     [down, right, "\r", "\t", "gA\r"] + "sS mrdtuU+-=/?evy".char_list().map(key => "{key}")
-  var rng = random.new(seed), desk = sparse_desk()
+  var rng = random.new(seed), desk = Desk.new(sparse_town())
   before = desk.press("+ ")
   (plan, files) = (desk.app.sheet.plan, Fs.files)
   _ = desk.press_while_busy(["s", "S"][rng.below(2)])
@@ -285,7 +310,7 @@ test "whatever is typed during a search, stopping it leaves everything as it was
 }
 
 test "a search after a stopped one keeps its promise about the table as it is now" {
-  var desk = sparse_desk()
+  var desk = Desk.new(sparse_town())
   _ = desk.press_while_busy("s")
   let_search_finish()
   expect desk.press_while_busy("\x1b-s").contains("Searching")
@@ -296,16 +321,7 @@ test "a search after a stopped one keeps its promise about the table as it is no
   expect desk.app.sheet.draft.detail.shown_records == before + promised
 }
 
-fn exported() -> Text { Fs.files["out.csv"].utf8_lossy() }
-
-test "an export hides its counts even while they're on the screen, and asks before replacing" {
-  var desk = Desk.new()
-  expect desk.press("ve").contains("Exported") and exported().contains("Ash,hidden,30,hidden,42")
-  expect desk.press("s\re").contains("Replace it?")
-  expect not desk.press("n").contains("Exported") and exported().contains("hidden")
-  expect desk.press("ey").contains("Exported")
-    and exported().contains(`"Ash + Bay","30","70","5","105"`)
-}
+// Saving and exporting
 
 test "each change to either tree is saved within a second, without quitting" {
   var desk = Desk.new()
@@ -319,7 +335,7 @@ test "each change to either tree is saved within a second, without quitting" {
 }
 
 test "a new group is saved even if a search for merges starts at once" {
-  var desk = sparse_desk()
+  var desk = Desk.new(sparse_town())
   expect desk.press("  gWest\rs").contains("Preview")
   expect Desk.new().app.tree().has_group_named("West")
 }
@@ -327,7 +343,7 @@ test "a new group is saved even if a search for merges starts at once" {
 test "wherever the program is stopped, the groups on the screen have been saved" (seed: u64) {
   keys: List<Text> =
     [down, "\r", "\t", "\x1b", "gA\r", "gB\r"] + " smrdtuU+-".char_list().map(key => "{key}")
-  var rng = random.new(seed), desk = sparse_desk()
+  var rng = random.new(seed), desk = Desk.new(sparse_town())
   for _ in 0..20 {
     _ = desk.press(keys[rng.below(keys.size)])
     expect Desk.new().app.sheet.plan == desk.app.sheet.plan
@@ -379,7 +395,7 @@ fn Desk.would_reopen(self) -> Bool {
   Fs.files.has("groups.json") and next.app.sheet.plan == @app.sheet.plan
 }
 
-test "whatever else does to the file, it isn't saved over, and I'm warned unless it has my groups" (
+test "whatever something else does to the file, it isn't saved over, and I'm warned unless it has my groups" (
   seed: u64,
 ) {
   var rng = random.new(seed), desk = Desk.new()
@@ -412,30 +428,19 @@ test "whatever else does to the file, it isn't saved over, and I'm warned unless
   }
 }
 
-test "/ finds the next name that matches, and ? lists the keys" {
+test "an export hides its counts even while they're on the screen, and asks before replacing" {
   var desk = Desk.new()
-  _ = desk.press("/E\r/E\r/E\r")
-  expect desk.app.selected() == :category("Cove")
-  expect desk.press("/z\r").contains("Nothing in this tree")
-  expect desk.press("?").contains("undo or redo") and not desk.press("?").contains("undo or redo")
+  expect desk.press("ve").contains("Exported") and exported().contains("Ash,hidden,30,hidden,42")
+  expect desk.press("s\re").contains("Replace it?")
+  expect not desk.press("n").contains("Exported") and exported().contains("hidden")
+  expect desk.press("ey").contains("Exported")
+    and exported().contains(`"Ash + Bay","30","70","5","105"`)
 }
 
-test "the largest threshold hides everything, and can't be raised" {
-  var desk = Desk.new()
-  desk.app = App.new(town(), Plan { threshold: Int.max_value() })
-  screen = desk.press("+")
-  expect screen.contains("can't go past") and screen.contains(" 0% of records")
-  expect desk.press("v").contains(" 0% of 455")
-}
-
-fn district_desk(places: [(Text, Size, Size)], plan: Plan = districts()) -> Desk {
-  var desk = Desk.new()
-  desk.app = App.new(noise_and_potholes(places), plan)
-  desk
-}
+// Subtotals
 
 test "t turns subtotals on and off from either tree, and can be undone" {
-  var desk = district_desk(north + south, districts(subtotals: false))
+  var desk = Desk.new(noise_and_potholes(north + south), districts(subtotals: false))
   off = desk.press(each("", "\t"))
   expect off.contains("83% of 216") and not off.contains("Subtotals")
   expect off.contains("Ash <5 × 23") and off.contains("Cove × × 13")
@@ -449,7 +454,7 @@ test "t turns subtotals on and off from either tree, and can be undone" {
 }
 
 test "a subtotal's hidden counts look like any others" {
-  var desk = district_desk(north[..1] + south)
+  var desk = Desk.new(noise_and_potholes(north[..1] + south), districts())
   screen = desk.press("")
   expect screen.contains("Ash <5 × 23") and screen.contains("North total <5 × 23")
   expect screen.contains("South total × × 123")
@@ -458,12 +463,15 @@ test "a subtotal's hidden counts look like any others" {
 
 test "a subtotal with one record for each of its categories is hidden, though it isn't small" {
   places: List<Text> = ["Fern", "Glen", "Holt", "Ivy", "Kew"]
-  var desk = district_desk(places.map(place => (place, Size(1), Size(0))) + south, merging(places))
+  var desk = Desk.new(
+    noise_and_potholes(places.map(place => (place, Size(1), Size(0))) + south),
+    merging(places),
+  )
   expect desk.press("\rt").contains("Outer total × 0 ×")
 }
 
 test "a preview has the subtotals, and so has the table once it's accepted" {
-  var desk = district_desk(north + south + [("Elm", 2, 10)])
+  var desk = Desk.new(noise_and_potholes(north + south + [("Elm", 2, 10)]), districts())
   screen = desk.press("s")
   expect screen.contains("+35 records") and screen.contains("+2 counts")
   expect screen.contains("Subtotals") and screen.contains("North total 35 70 105")
@@ -472,7 +480,7 @@ test "a preview has the subtotals, and so has the table once it's accepted" {
 }
 
 test "S takes an open group of one row for that row, even if it has a subtotal" {
-  var desk = district_desk(north[..1] + south)
+  var desk = Desk.new(noise_and_potholes(north[..1] + south), districts())
   expect desk.press("S").contains("No single merge")
 }
 
@@ -482,7 +490,7 @@ fn Desk.texts_in(edit self, has_style: fn(Style) -> Bool) -> List<Text> {
 }
 
 test "subtotals stand out, and are highlighted with their groups" {
-  var desk = district_desk(north + south)
+  var desk = Desk.new(noise_and_potholes(north + south), districts())
   expect desk.texts_in(style => style.bold and style.italic)
     == ["North total", "33", "60", "93", "South total", "56", "67", "123"]
   expect desk.texts_in(style => style.underline) == ["Noise", "Ash", "Bay", "North total"]
@@ -498,7 +506,7 @@ test "selecting a group brings its subtotal into view, even on a page of nothing
   groups: List<Text> = List.filled_by(40, depth => "Zone {depth}")
   var plan = districts()
   plan.trees.rows.branches = Map.of_pairs([("Ash", groups)])
-  var desk = district_desk(north[..1], plan)
+  var desk = Desk.new(noise_and_potholes(north[..1]), plan)
   for group in groups {
     expect desk.press("").contains("{group} total <5")
     _ = desk.press(down)
