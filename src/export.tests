@@ -90,6 +90,12 @@ test "the file has a byte-order mark even if only its definitions need one" {
   expect to_csv(town(), titles, plan).starts_with("\u{feff}area")
 }
 
+test "two Unicode spellings of one name are two categories" {
+  records = noise_and_potholes([("Caf\u{e9}", 8, 20), ("Cafe\u{301}", 30, 40)])
+  expect table_of(records, Plan {})
+    == ["Cafe\u{301},30,40,70", "Caf\u{e9},8,20,28", "Total,38,60,98"]
+}
+
 // West and Cove add up to 3, and the definitions would say that West has at least 2.
 test "the categories that are listed for a group don't give its count away" {
   var plan = Plan {}
@@ -258,6 +264,15 @@ test "a published count has no share of a hidden total, unless it's zero" {
   expect table_of(records, Plan {})
     == ["Ash,hidden,0,hidden", "Bay,hidden,40,hidden", "Total,33,40,73"]
   expect shares_of(records, Plan {}) == ["Ash,,0.0,", "Bay,,,", "Total,45.2,54.8,100.0"]
+}
+
+// Ash and Cove cover each other, so Bay needn't be hidden. But earlier versions hid it.
+test "cover that a later count makes needless stays hidden, and has no share" {
+  records = noise_and_potholes([("Ash", 0, 3), ("Bay", 0, 14), ("Cove", 26, 2)])
+  expect table_of(records, Plan {})
+    == ["Ash,0,hidden,hidden", "Bay,0,hidden,hidden", "Cove,26,hidden,hidden", "Total,26,19,45"]
+  expect shares_of(records, Plan {})
+    == ["Ash,0.0,,", "Bay,0.0,,", "Cove,,,", "Total,57.8,42.2,100.0"]
 }
 
 // The cells of an export. The tests from here on go by these alone, as a reader would. In `counts`

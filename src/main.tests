@@ -2,6 +2,7 @@
 import sockets { FakeSignals }
 import system { FakeDisk, FakeEnv, FakeLog, FakeStdin, FakeStdout }
 import unix { FakeTerminal }
+import extra/tui
 import ./helpers { four_places, north, south }
 
 fn disk_with_records() -> FakeDisk {
@@ -18,6 +19,23 @@ with Env = FakeEnv { vars: Map(), arguments: ["in.csv"] },
   Stdin = FakeStdin { input: [], stays_open: true },
   Stdout, Console = FakeStdout.new(),
   Terminal = FakeTerminal.new()
+
+fn text_of(path: Str) -> Text { Fs.files[path].utf8_lossy() }
+
+fn export_with(arguments: Str) {
+  Env.arguments = arguments.words().map(word => "{word}")
+  Stdin.after(1s, "eq")
+  expect main() == 0
+}
+
+fn write_noise_and_potholes(places: [(Text, Size, Size)]) {
+  Fs.files["in.csv"] = copy "neighborhood,type\n".bytes
+  for (place, noise, potholes) in places {
+    Fs.files["in.csv"].extend(
+      "{place},Noise\n".repeat(noise) + "{place},Pothole\n".repeat(potholes)
+    )
+  }
+}
 
 test "q quits, and the terminal is put back" {
   // If the q were lost, the program would rightly keep running.
@@ -61,40 +79,28 @@ test "the program names the group that a groups file has twice" {
   expect main() == 1 and Log.lines[0].contains("more than one group is called In")
 }
 
-test "groups and a threshold that were set just before SIGTERM are there the next time" {
-  run_as_written()
-  Env.arguments = ["in.csv", "--threshold", "10"]
-  Stdin.after(1s, "  gWest\r")
-  Signals.after(1100ms, :term)
-  _ = main()
-
-  Env.arguments = ["in.csv"]
-  Stdin.after(1s, "eq")
-  expect main() == 0 and Fs.files["published.csv"].contains("West,hidden,hidden")
+test "a groups file that has a column twice is refused, and left as it was" {
+  groups = `{"threshold":5,"trees":{"type":{},"Type":{}}}`
+  Fs.files["groups.json"] = copy groups.bytes
+  expect main() == 1 and Log.lines[0].contains("the column Type is there more than once")
+  expect text_of("groups.json") == groups
 }
 
-test "a save that has just failed is made at the end, even after SIGTERM" {
-  run_as_written()
-  Disk.failing_changes = [0]
-  Stdin.after(1s, "gWest\r")
-  Signals.after(1100ms, :term)
-  _ = main()
-  expect Stdout.out.contains("not saved") and text_of("groups.json").contains("West")
+test "a stray quote is reported by its line, and a short row by its row" {
+  (damaged, message) =
+    each((`B"ay,Noise`, "on line 5"), ("Bay", "row 4 doesn't have as many cells as the header"))
+  Fs.files["in.csv"] = "neighborhood,type\n\"Old\nTown\",Noise\n\n{damaged}\n".into_bytes()
+  expect main() == 1 and Log.lines[0].contains(message)
 }
 
-test "groups that can't be saved are printed at the end" {
+test "a spreadsheet's empty rows change nothing in the export" {
   run_as_written()
-  Fs.free_bytes = 0
-  Stdin.after(1s, "gWest\rq")
-  expect main() == 1 and Stdout.out.contains(`"West"`)
-}
-
-fn text_of(path: Str) -> Text { Fs.files[path].utf8_lossy() }
-
-fn export_with(arguments: Str) {
-  Env.arguments = arguments.words().map(word => "{word}")
-  Stdin.after(1s, "eq")
-  expect main() == 0
+  write_noise_and_potholes(four_places)
+  export_with("in.csv --out plain.csv")
+  Fs.files["in.csv"].extend(",\n".repeat(7) + " , \n\"\",\"\"\n,,,\n")
+  export_with("in.csv")
+  expect text_of("published.csv") == text_of("plain.csv")
+  expect text_of("published.csv").contains("Total,94,127,221")
 }
 
 test "--threshold wins over the saved one, and is then saved in its place" {
@@ -127,15 +133,6 @@ test "the records are left alone, even if they're named as the export or the gro
   expect main() == 0 and Stdout.out.contains("Not exported")
   Env.arguments = ["in.csv", "--groups", "in.csv", "--threshold", "9"]
   expect main() == 1 and Fs.files["in.csv"] == records
-}
-
-fn write_noise_and_potholes(places: [(Text, Size, Size)]) {
-  Fs.files["in.csv"] = copy "neighborhood,type\n".bytes
-  for (place, noise, potholes) in places {
-    Fs.files["in.csv"].extend(
-      "{place},Noise\n".repeat(noise) + "{place},Pothole\n".repeat(potholes)
-    )
-  }
 }
 
 test "subtotals are off in older groups, and stay with their field while it gives the columns" {
@@ -199,6 +196,34 @@ test "--shares isn't saved, and changes nothing else in the export" {
   expect text_of("plain.csv") == "{parts[0]}\r\n\r\n{parts[2]}"
 }
 
+test "groups and a threshold that were set just before SIGTERM are there the next time" {
+  run_as_written()
+  Env.arguments = ["in.csv", "--threshold", "10"]
+  Stdin.after(1s, "  gWest\r")
+  Signals.after(1100ms, :term)
+  _ = main()
+
+  Env.arguments = ["in.csv"]
+  Stdin.after(1s, "eq")
+  expect main() == 0 and Fs.files["published.csv"].contains("West,hidden,hidden")
+}
+
+test "a save that has just failed is made at the end, even after SIGTERM" {
+  run_as_written()
+  Disk.failing_changes = [0]
+  Stdin.after(1s, "gWest\r")
+  Signals.after(1100ms, :term)
+  _ = main()
+  expect Stdout.out.contains("not saved") and text_of("groups.json").contains("West")
+}
+
+test "groups that can't be saved are printed at the end" {
+  run_as_written()
+  Fs.free_bytes = 0
+  Stdin.after(1s, "gWest\rq")
+  expect main() == 1 and Stdout.out.contains(`"West"`)
+}
+
 const older_groups = `{"threshold":5,"trees":{}}`
 const ctrl_c = "\x03"
 
@@ -244,18 +269,39 @@ test "groups that I only looked at aren't lost either" {
   expect run_meddled("v", older_groups, "q") == 1 and Stdout.out.contains(`"East"`)
 }
 
+fn screen_text() -> Text {
+  var screen = tui.Pane.new(80, 24, 0)
+  _ = screen.push(Stdout.out)
+  screen.frame(0).text()
+}
+
+test "with no key pressed, the warning comes when the file is changed, and goes when it's put back" {
+  run_as_written()
+  write_noise_and_potholes(four_places)
+  trees = `{"neighborhood":{"branches":{"Ash":["North"],"Bay":["North"],"Elm":["North"]}}}`
+  mine = concat([`{"threshold":5,"trees":`, trees, "}"])
+  Fs.files["groups.json"] = mine
+  Stdin.after(6s, "q")
+  var warnings = List<Bool>()
+  exit_code = tasks.cancel_when_with(
+    edit warnings,
+    () => main(),
+    (edit seen) => {
+      _ = tasks.sleep(1s)
+      for groups in [mine.replace("5", "9"), mine] {
+        Fs.files["groups.json"] = groups
+        _ = tasks.sleep(2s)
+        seen.push(screen_text().contains("Groups not saved"))
+      }
+
+      _ = tasks.sleep(1m)
+    },
+  )
+  expect warnings == [true, false] and exit_code == 0
+}
+
 test "only looking makes no groups file" {
   run_as_written()
   Stdin.after(1s, "vq")
   expect main() == 0 and Fs.files.keys() == ["in.csv"]
-}
-
-test "a spreadsheet's empty rows change nothing in the export" {
-  run_as_written()
-  write_noise_and_potholes(four_places)
-  export_with("in.csv --out plain.csv")
-  Fs.files["in.csv"].extend(",\n".repeat(7) + " , \n\"\",\"\"\n,,,\n")
-  export_with("in.csv")
-  expect text_of("published.csv") == text_of("plain.csv")
-  expect text_of("published.csv").contains("Total,94,127,221")
 }

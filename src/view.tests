@@ -13,8 +13,10 @@ import ./workspace { Paths }
 
 with Fs, Disk, FileInfo, FileControl = FakeDisk.new(), Search = search.Latest.new()
 
+const up = "\x1b[A"
 const down = "\x1b[B"
 const right = "\x1b[C"
+const left = "\x1b[D"
 
 type Desk { app: App, files: Workspace, session: ui.Session }
 
@@ -182,6 +184,27 @@ test "marked items become a merged group, which can be opened, renamed and disso
   expect desk.press(each("d", "r", "\r")).contains("That isn't a group.")
 }
 
+test "Space takes a mark back, and Escape closes a dialog before it clears the marks" {
+  var desk = Desk.new(noise_and_potholes(four_places))
+  expect desk.press("   {up} g").contains("New group of 2 items")
+  expect not desk.press("\x1b").contains("New group")
+  expect desk.app.marked == [:category("Ash"), :category("Bay")]
+  _ = desk.press("\x1b")
+  expect desk.press("g").contains("New group of 1 item ")
+  _ = desk.press("West\re")
+  expect exported().lines().has("West,50,60,110")
+}
+
+test "= raises the threshold, and Left stops at the first column" {
+  var desk = Desk.new(noise_and_potholes(four_places))
+  screen = desk.press("==")
+  expect screen.contains("Threshold 7")
+  expect screen.contains("81% of 221 records shown, in 4 of 8 counts")
+  expect desk.press("u").contains("Threshold 6")
+  _ = desk.press("{right}{left}{left}\tgLoud\re")
+  expect exported().lines()[0] == "area by type,Loud,Pothole,Total"
+}
+
 test "columns are grouped in the other tree, and marks don't follow there" {
   var desk = Desk.new()
   expect desk.press(" \t{down}  gPests\r").contains("Ash 32 10 42")
@@ -255,6 +278,15 @@ test "S suggests only merges of the selected line" {
   var desk = Desk.new()
   screen = desk.press("S")
   expect screen.contains("Ash + Bay") and not screen.contains("Noise + Rats")
+}
+
+test "S refuses an open group of several rows, and a category with no records" {
+  var plan = Plan {}
+  for place in ["Ash", "Bay", "Elm"] { plan.trees.rows.branches[place] = ["North"] }
+  var desk = Desk.new(noise_and_potholes(four_places), plan)
+  name: Str = each("North", "Elm")
+  expect desk.press("/{name}\r").contains("Elm (no records)") and desk.app.selected().name() == name
+  expect desk.press("S").contains("Select just one row or column of the table.")
 }
 
 // Slow searches
@@ -379,6 +411,13 @@ test "whichever call fails, the groups are saved or I'm told, and they're saved 
       expect Desk.new().app.sheet.plan == desk.app.sheet.plan
     }
   }
+}
+
+test "one failed call raises no warning, if the file holds my groups" {
+  var desk = Desk.new()
+  _ = desk.press("+")
+  Disk.failing_calls = [each(0..30)]
+  expect not desk.press(down).contains("not saved")
 }
 
 test "taking a change back doesn't end the warning, if the file has lost my groups" {
