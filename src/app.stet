@@ -55,7 +55,8 @@ pub type App {
   pub is_peeking: Bool = false,
   // What came of the last key.
   pub notice: Text = "",
-  pub save_warning: Text = "",
+  // Why the last save failed. It stays until the groups file holds the plan.
+  pub save_failure: Text? = none,
 }
 
 pub fn App.new(take records: Tally, plan: Plan) -> App {

@@ -32,22 +32,26 @@ pub fn show(edit app: App, edit files: Workspace) {
   if ui.is_pressed(:char('v')) { app.is_peeking = not app.is_peeking }
   if ui.is_pressed(:char('?'), help: "keys") { app.dialog = :help }
   if ui.is_pressed(:char('q'), help: "quit") { ui.quit() }
-  if not app.save_warning.is_empty() { ui.text(" {app.save_warning}", style: ui.theme().error) }
+  if app.save_failure is some(reason) {
+    ui.text(" Groups not saved: {reason}", style: ui.theme().error)
+  }
+
   ui.key_help()
   dialogs.show(edit app, files)
 }
 
 // This comes before the next key is handled, since that may start an export which holds the program
 // up until it's killed. The timer tries a failed save again, and notices what happens to the file
-// between keys. The warning stays until the file holds the plan.
+// between keys.
 fn autosave(edit app: App, edit files: Workspace) {
-  if ui.every("save", save_interval) or app.save_warning.is_empty() {
-    files.save_changes(app.sheet.plan) catch e { app.save_warning = "Groups not saved: {e}" }
+  if ui.every("save", save_interval) or app.save_failure is none {
+    app.save_failure = none
+    files.save_changes(app.sheet.plan) catch e { app.save_failure = "{e}" }
+  } else {
+    // The warning goes as soon as the file holds the plan, as it may after an undo.
+    files.reread_groups() catch _ { return }
+    if files.was_seen_to_hold(app.sheet.plan) { app.save_failure = none }
   }
-
-  if app.save_warning.is_empty() { return }
-  is_saved = files.is_saved(app.sheet.plan) catch _ { false }
-  if is_saved { app.save_warning.clear() }
 }
 
 fn tree_screen(edit app: App, files: Workspace) {

@@ -416,8 +416,9 @@ test "whichever call fails, the groups are saved or I'm told, and they're saved 
 test "one failed call raises no warning, if the file holds my groups" {
   var desk = Desk.new()
   _ = desk.press("+")
-  Disk.failing_calls = [each(0..30)]
-  expect not desk.press(down).contains("not saved")
+  if each(false, true) { desk.session.advance(save_interval) }
+  Disk.failing_calls = [each(0..80)]
+  expect not desk.press(each("", down)).contains("not saved")
 }
 
 test "taking a change back doesn't end the warning, if the file has lost my groups" {

@@ -43,21 +43,49 @@ fn SavedGroups.plan(self, fields: PerAxis<Text>) -> Plan {
   plan
 }
 
-// What was found in the groups file. `groups` is none if it wasn't valid.
+// The groups that are this session's own, and so the only ones that it may save over.
+type OwnGroups =
+  // These were opened or last written.
+  | confirmed(SavedGroups)
+  // A save failed, perhaps after it had replaced the file, so the file may hold either.
+  | in_doubt(before: SavedGroups, attempted: SavedGroups)
+
+fn OwnGroups.last_known(self) -> read SavedGroups {
+  match self {
+    :confirmed(groups) | :in_doubt(groups, _) => groups
+  }
+}
+
+fn OwnGroups.is_failed_save(self, groups: SavedGroups) -> Bool {
+  self is :in_doubt(_, attempted) and groups == attempted
+}
+
+// Returns the groups in a file, and fails unless they're this session's own.
+fn OwnGroups.recognize(self, bytes: [u8]) -> SavedGroups {
+  found = SavedGroups.parse(bytes) catch _ { fail Conflict.groups_changed }
+  if found != @last_known() and not @is_failed_save(found) { fail Conflict.groups_changed }
+  found
+}
+
+// `groups` is none if the file wasn't valid. A large file is slow to parse, so the bytes are kept
+// to tell whether it has changed.
 data Reading { bytes: List<u8>, groups: SavedGroups? }
+
+// The groups file as it was last seen, whoever wrote it.
+type Sighting =
+  | never_there
+  | deleted
+  | found(Frozen<Reading>)
+  // The groups came through a pipe, which can't be read a second time.
+  | streamed
 
 pub type Workspace {
   pub readonly paths: Paths,
   pub readonly fields: PerAxis<Text>,
   exports_shares: Bool,
-  // What the groups file held when this session opened it or last wrote it.
-  saved: SavedGroups,
-  // What it may hold instead, since a save can fail after it has replaced the file.
-  unconfirmed: SavedGroups? = none,
-  // This is none until there has been a file. It's kept because a large one is slow to parse.
-  latest: Frozen<Reading>? = none,
-  // Groups that came through a pipe can't be read a second time.
-  is_streamed: Bool = false,
+  // Every combination of these two can occur, since a save can fail whatever was last seen.
+  own: OwnGroups,
+  last_seen: Sighting,
 }
 
 pub table Conflict | message: LogLine {
@@ -82,19 +110,30 @@ pub fn Workspace.open(
 ) -> Workspace {
   bytes = io.read(paths.groups) catch io.Error { reason: :missing, .. } {
     empty = SavedGroups { threshold: default_threshold, trees: Map() }
-    return Workspace { paths, fields, exports_shares, saved: empty }
+    return Workspace {
+      paths,
+      fields,
+      exports_shares,
+      own: :confirmed(empty),
+      last_seen: :never_there,
+    }
   }
 
-  saved = SavedGroups.parse(bytes)
-  latest = Frozen.of(Reading { bytes, groups: saved })
+  groups = SavedGroups.parse(bytes)
   is_streamed = io.stat(paths.groups) is some(stat) and stat.kind is not :file
-  Workspace { paths, fields, exports_shares, saved, latest, is_streamed }
+  last_seen: Sighting = if is_streamed {
+    :streamed
+  } else {
+    :found(Frozen.of(Reading { bytes, groups }))
+  }
+
+  Workspace { paths, fields, exports_shares, own: :confirmed(groups), last_seen }
 }
 
-pub fn Workspace.saved_plan(self) -> Plan { @saved.plan(@fields) }
+pub fn Workspace.saved_plan(self) -> Plan { @own.last_known().plan(@fields) }
 
 fn Workspace.with_plan(self, plan: Plan) -> SavedGroups {
-  var updated = SavedGroups { ..@saved, threshold: plan.threshold }
+  var updated = SavedGroups { ..@own.last_known(), threshold: plan.threshold }
   for axis in Axis.all {
     updated.trees[column_key(@fields.on(axis))] = plan.trees.on(axis)
   }
@@ -105,43 +144,48 @@ fn Workspace.with_plan(self, plan: Plan) -> SavedGroups {
 // What the groups file holds once this plan is saved.
 pub fn Workspace.groups_json(self, plan: Plan) -> Text { @with_plan(plan).file_text() }
 
-// Whether the next session would open with this plan. Anything may have changed the file, so it's
-// read each time.
-pub fn Workspace.is_saved(edit self, plan: Plan) -> Bool {
-  if @is_streamed { return plan == @saved_plan() }
+pub fn Workspace.reread_groups(edit self) {
+  if @last_seen is :streamed { return }
 
   bytes = io.read(@paths.groups) catch io.Error { reason: :missing, .. } {
-    return @latest is none and @unconfirmed is none and plan == Plan {}
+    if @last_seen is :found(_) { @last_seen = :deleted }
+    return
   }
 
-  if @latest?.bytes != bytes {
-    groups: SavedGroups? = SavedGroups.parse(bytes) catch _ { none }
-    @latest = Frozen.of(Reading { bytes, groups })
-  }
+  if @last_seen is :found(reading) and reading.bytes == bytes { return }
+  groups: SavedGroups? = SavedGroups.parse(bytes) catch _ { none }
+  @last_seen = :found(Frozen.of(Reading { bytes, groups }))
+}
 
-  @latest?.groups is some(found) and found != @unconfirmed and found.plan(@fields) == plan
+// Whether the next session would open with this plan, going by the file as it was last seen. What a
+// failed save left there doesn't count, since a power cut could still lose it.
+pub fn Workspace.was_seen_to_hold(self, plan: Plan) -> Bool {
+  match @last_seen {
+    :never_there => @own is :confirmed(_) and plan == Plan {}
+    :deleted => false
+    :found(reading) => reading.groups is some(groups)
+      and not @own.is_failed_save(groups)
+      and groups.plan(@fields) == plan
+    :streamed => plan == @saved_plan()
+  }
 }
 
 pub fn Workspace.save_changes(edit self, plan: Plan) {
   claim never uses files except [files.read, io.update]
 
-  if @is_saved(plan) { return }
+  @reread_groups()
+  if @was_seen_to_hold(plan) { return }
 
   wanted = @with_plan(plan)
   contents = wanted.file_text().into_bytes()
   io.update(@paths.groups, wait: 2s, had => {
-    if had is some(bytes) {
-      found = SavedGroups.parse(bytes) catch _ { fail Conflict.groups_changed }
-      if found != @saved and found != @unconfirmed { fail Conflict.groups_changed }
-      @saved = found
-    }
-
-    @unconfirmed = wanted
+    before: SavedGroups = if had is some(bytes) { @own.recognize(bytes) } else { @own.last_known() }
+    @own = :in_doubt(before, wanted)
     contents
   })
 
-  @latest = Frozen.of(Reading { bytes: contents, groups: wanted })
-  (@saved, @unconfirmed, @is_streamed) = (wanted, none, false)
+  @last_seen = :found(Frozen.of(Reading { bytes: contents, groups: wanted }))
+  @own = :confirmed(wanted)
 }
 
 pub fn Workspace.has_export(self) -> Bool { io.exists(@paths.export) }
@@ -171,7 +215,7 @@ pub fn Workspace.write_export(self, records: Tally, plan: Plan) {
 fn Workspace.create_missing_groups(self) {
   if io.stat(@paths.groups) is not none { return }
 
-  text = @saved.file_text()
+  text = @own.last_known().file_text()
   io.update(@paths.groups, wait: 2s, had => copy (had else text.bytes)) catch e {
     // If no file can be made there, the export can't take its place either.
     if e.reason is not :missing | :denied | :read_only { fail e }
