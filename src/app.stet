@@ -72,11 +72,11 @@ pub fn App.selected(self) -> Node { @selected_on(@axis) }
 pub fn App.selected_on(self, axis: Axis) -> Node { @sheet.outlines.on(axis)[@cursors.on(axis)] }
 
 pub fn App.selected_lines(self, axis: Axis) -> List<Size> {
-  @sheet.lines_of(axis, @selected_on(axis))
+  @sheet.line_positions(axis, @selected_on(axis))
 }
 
 pub fn App.highlighted_lines(self, axis: Axis) -> List<Size> {
-  @selected_lines(axis) + @sheet.subtotals_of(axis, @selected_on(axis))
+  @selected_lines(axis) + @sheet.subtotal_positions(axis, @selected_on(axis))
 }
 
 pub fn App.move_cursor(edit self, at: Size) { @cursors.on(@axis) = at }

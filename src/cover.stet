@@ -22,8 +22,14 @@ const steps_before_looking_back = 256
 
 data Route { cost: Cost, points: List<Point> }
 
-// No route that costs more than `most` is wanted.
-data Search { start: Point, goal: Point, is_forward: Bool, most: Cost, is_narrowed: Bool = false }
+// One search for a route from `start` to `goal`. No route that costs more than `most` is wanted.
+data RouteHunt {
+  start: Point,
+  goal: Point,
+  is_forward: Bool,
+  most: Cost,
+  is_narrowed: Bool = false,
+}
 
 type Cover {
   counts: read Counts,
@@ -200,7 +206,7 @@ fn Cover.cheapest_route(
   _ = try @step_cost(try network.step(goal, start), is_forward)
 
   goal_set = @looped.find(goal)
-  var search = Search { start, goal, is_forward, most: to_beat - 1 }
+  var hunt = RouteHunt { start, goal, is_forward, most: to_beat - 1 }
   var queue = Heap<(Cost, Bool, Point)>(), steps = 0, next_look = steps_before_looking_back
   @reached.restart(start)
   queue.push((0, true, start), (a, b) => a < b)
@@ -209,19 +215,19 @@ fn Cover.cheapest_route(
     if cost > @reached.costs[from] { continue }
 
     steps += network.step_count(from)
-    if steps >= next_look and not search.is_narrowed {
-      @look_back(edit search, cost, steps / 2)
+    if steps >= next_look and not hunt.is_narrowed {
+      @look_back(edit hunt, cost, steps / 2)
       next_look = 2 * steps
     }
 
-    if not @may_matter(search, from, cost) { continue }
+    if not @may_matter(hunt, from, cost) { continue }
     network.each_step(from, (to, change) => {
       if from == start and to == goal { return }
       total = cost + (@step_cost(change, is_forward) else return)
-      if not @may_matter(search, to, total) or total >= @reached.costs[to] { return }
+      if not @may_matter(hunt, to, total) or total >= @reached.costs[to] { return }
       @reached.add(to, from, total)
       is_at_goal = @looped.find(to) == goal_set
-      if is_at_goal { search.most = total }
+      if is_at_goal { hunt.most = total }
       queue.push((total, not is_at_goal, to), (a, b) => a < b)
     })
   }
@@ -231,33 +237,33 @@ fn Cover.cheapest_route(
 
 // Whether a point that's reached at this cost could be on a cheapest route. All such points are
 // kept, and come up in the same order without the others, so narrowing never changes the route.
-fn Cover.may_matter(self, search: Search, point: Point, cost: Cost) -> Bool {
-  to_go = if search.is_narrowed { @behind.costs[point] } else { 0 }
-  to_go <= search.most - cost
+fn Cover.may_matter(self, hunt: RouteHunt, point: Point, cost: Cost) -> Bool {
+  to_go = if hunt.is_narrowed { @behind.costs[point] } else { 0 }
+  to_go <= hunt.most - cost
 }
 
 // Searches back from the goal, and narrows the search if that's over within `max_steps`. It needn't
 // go past a point that has been reached for `spent` or less, since the way there is settled.
-fn Cover.look_back(edit self, edit search: Search, spent: Cost, max_steps: Int) {
+fn Cover.look_back(edit self, edit hunt: RouteHunt, spent: Cost, max_steps: Int) {
   network = @links
   var queue = Heap<(Cost, Point)>(), steps = 0
-  @behind.restart(search.goal)
-  queue.push((0, search.goal), (a, b) => a < b)
-  while queue.pop((a, b) => a < b) is some((cost, to)) and cost <= search.most - spent {
+  @behind.restart(hunt.goal)
+  queue.push((0, hunt.goal), (a, b) => a < b)
+  while queue.pop((a, b) => a < b) is some((cost, to)) and cost <= hunt.most - spent {
     if cost > @behind.costs[to] { continue }
     steps += network.step_count(to)
     if steps > max_steps { return }
 
     network.each_step(to, (from, change) => {
-      if from == search.start and to == search.goal { return }
-      to_go = cost + (@step_cost(change, not search.is_forward) else return)
-      if to_go > search.most - spent or to_go >= @behind.costs[from] { return }
+      if from == hunt.start and to == hunt.goal { return }
+      to_go = cost + (@step_cost(change, not hunt.is_forward) else return)
+      if to_go > hunt.most - spent or to_go >= @behind.costs[from] { return }
       @behind.add(from, to, to_go)
       so_far = @reached.costs[from]
-      if so_far < search.most - to_go { search.most = so_far + to_go }
+      if so_far < hunt.most - to_go { hunt.most = so_far + to_go }
       if so_far > spent { queue.push((to_go, from), (a, b) => a < b) }
     })
   }
 
-  search.is_narrowed = true
+  hunt.is_narrowed = true
 }

@@ -32,7 +32,7 @@ pub fn Sheet.new(records: Frozen<Tally>, plan: Plan) -> Sheet {
 
 // The positions of the ordinary lines that count this node's records, in order. An open group has
 // several, and a category with no records has none.
-pub fn Sheet.lines_of(self, axis: Axis, node: Node) -> List<Size> {
+pub fn Sheet.line_positions(self, axis: Axis, node: Node) -> List<Size> {
   var found = List<Size>()
   for at, name in categories(@records.value, axis) {
     if @plan.trees.on(axis).holds(node, name) { found.push(@draft.layouts.on(axis).line_of[at]) }
@@ -44,7 +44,7 @@ pub fn Sheet.lines_of(self, axis: Axis, node: Node) -> List<Size> {
 }
 
 // The positions of a group's subtotal and of those inside it, in order, so its own is the last.
-pub fn Sheet.subtotals_of(self, axis: Axis, node: Node) -> List<Size> {
+pub fn Sheet.subtotal_positions(self, axis: Axis, node: Node) -> List<Size> {
   :group(branch) = node else return []
   layout = @draft.layouts.on(axis)
   var found = List<Size>()

@@ -88,7 +88,7 @@ fn filled_cells(counts: [Int]) -> List<Int> {
   List.filled_by(counts.size - 1, at => at).filter(at => counts[at] > 0)
 }
 
-fn lines_of(current: Draft, tree: Tree, axis: Axis) -> List<Line> {
+fn mergeable_lines(current: Draft, tree: Tree, axis: Axis) -> List<Line> {
   cells = current.counts.cells
   nodes = current.layouts.on(axis).lines
   rows = current.layouts.rows.ordinary_lines() + [current.layouts.rows.lines.size]
@@ -108,17 +108,17 @@ fn lines_of(current: Draft, tree: Tree, axis: Axis) -> List<Line> {
 
 fn shortlist(current: Draft, plan: Plan, axis: Axis, about: Node?, limit: Size) -> List<Candidate> {
   tree = plan.trees.on(axis)
-  lines = lines_of(current, tree, axis)
+  lines = mergeable_lines(current, tree, axis)
   subjects =
     List.filled_by(lines.size, at => at).filter(at => about is none or about == lines[at].node)
 
   // A subtotal is already the row that merging all of its group would give.
-  has_subtotals = axis is :rows and tree.subtotals
+  is_subtotals_on = axis is :rows and tree.subtotals
 
   // Each line gets a share of the list, so that one sparse line can't fill it.
   var found = List<Candidate>(), seen = Set<(Int, Int)>()
   for at in subjects {
-    if has_subtotals and is_group_of_two(lines, lines[at].parent) { continue }
+    if is_subtotals_on and is_group_of_two(lines, lines[at].parent) { continue }
     for (other, estimate) in partners(lines, at, plan.threshold)
         .first_items(limit.ceil_div(subjects.size)) {
       (first, second) = (min(at, other), max(at, other))
@@ -129,7 +129,7 @@ fn shortlist(current: Draft, plan: Plan, axis: Axis, about: Node?, limit: Size) 
   }
 
   for group in tree.groups() {
-    if has_subtotals or not subjects.any(at => lines[at].parent.starts_with(group)) { continue }
+    if is_subtotals_on or not subjects.any(at => lines[at].parent.starts_with(group)) { continue }
     members = lines.filter(line => line.parent.starts_with(group))
     found.push(Candidate {
       merge: :open_group(group),

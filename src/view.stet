@@ -88,7 +88,7 @@ fn offer_screen(edit app: App, offer: Offer) {
 
     merge = offer.selected()
     var selected = PerAxis<List<Size>> { rows: [], columns: [] }
-    selected.on(merge.axis) = preview.lines_of(merge.axis, :group(merge.group))
+    selected.on(merge.axis) = preview.line_positions(merge.axis, :group(merge.group))
     table_panel("Preview", preview, selected, app.is_peeking)
   })
 
@@ -184,7 +184,7 @@ fn tree_panel(edit app: App, fields: PerAxis<Text>) {
 
 // What isn't a line of the table is dimmed, unless it's an open group.
 fn tree_item(app: App, node: Node) {
-  lines = app.sheet.lines_of(app.axis, node)
+  lines = app.sheet.line_positions(app.axis, node)
   parent = app.tree().parent(node)
   is_absorbed = app.tree().merged.any(group => parent.starts_with(group))
   icon = match node {
