@@ -168,7 +168,7 @@ fn Cover.put_on_loop(edit self, row: Size, column: Size) {
 // A search is far quicker from the end that's on no loop yet, or else the one with fewer links.
 fn Cover.is_better_start(self, point: Point, other: Point) -> Bool {
   if @is_on_a_loop[point] != @is_on_a_loop[other] { return @is_on_a_loop[other] }
-  @links.count_at(point) <= @links.count_at(other)
+  @links.cell_count(point) <= @links.cell_count(other)
 }
 
 // What it costs to have this step in a loop, or none if it can't be in one that runs this way.

@@ -47,7 +47,7 @@ pub fn Links.new(counts: Counts) -> Links {
     for column, count in cells {
       if count == 0 { continue }
       (low, high) = links.ends(row, column)
-      links.filled[low].push(if low < height { column } else { row })
+      links.filled[low].push(if links.is_row(low) { column } else { row })
       links.filled[high].push(row)
     }
   }
@@ -57,30 +57,38 @@ pub fn Links.new(counts: Counts) -> Links {
 
 pub fn Links.point_count(self) -> Size { @filled.size }
 
-// The two points that a cell links, the lower first.
-pub fn Links.ends(self, row: Size, column: Size) -> (Point, Point) {
-  (low, high) = @first_ends[row]
-  (if low < @height { low } else { low + column }, high + column)
-}
+// Any other point is one sum in one column.
+fn Links.is_row(self, point: Point) -> Bool { point < @height }
 
 // The rows in the sum that this point stands for.
 fn Links.rows_at(self, point: Point) -> [Size] { @rows_in[(point - @height) / @width] }
 
-// This includes the zeros.
-pub fn Links.count_at(self, point: Point) -> Size {
-  if point >= @height { return @rows_at(point).size }
+// The column of the sum that this point stands for.
+fn Links.column_at(self, point: Point) -> Size { (point - @height) % @width }
+
+// The two points that a cell links, the lower first.
+pub fn Links.ends(self, row: Size, column: Size) -> (Point, Point) {
+  (low, high) = @first_ends[row]
+  (if @is_row(low) { low } else { low + column }, high + column)
+}
+
+// This counts the zeros, though no step goes along one. It decides where a search for cover starts,
+// and earlier versions counted them, so leaving them out would change exports.
+pub fn Links.cell_count(self, point: Point) -> Size {
+  if not @is_row(point) { return @rows_at(point).size }
   if @first_ends[point].0 == point { @width } else { 0 }
 }
 
+// The work that `each_step` does, so it leaves out the zeros. It affects only speed.
 pub fn Links.step_count(self, from: Point) -> Size { @filled[from].size }
 
 // A zero is never hidden, so no step goes along one.
 pub fn Links.each_step(self, from: Point, visit: fn(Point, Change)) {
-  if from < @height {
+  if @is_row(from) {
     first = @first_ends[from].1
     for column in @filled[from] { visit(first + column, @change(from, column, true)) }
   } else {
-    column = (from - @height) % @width
+    column = @column_at(from)
     for row in @filled[from] {
       (low, high) = @ends(row, column)
       visit(if from == low { high } else { low }, @change(row, column, from == low))
@@ -91,7 +99,7 @@ pub fn Links.each_step(self, from: Point, visit: fn(Point, Change)) {
 // Returns none if no cell links the two.
 pub fn Links.step(self, from: Point, to: Point) -> Change? {
   (low, high) = (min(from, to), max(from, to))
-  row = if low < @height { low } else { try @rows_at(low).last() }
+  row = if @is_row(low) { low } else { try @rows_at(low).last() }
   column = high - @first_ends[row].1
   if not (0 <= column < @width) or @ends(row, column).0 != low { return none }
   @change(row, column, from < to)
