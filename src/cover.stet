@@ -3,17 +3,17 @@
 // Each sensitive count in turn is put on the cheapest loop of links, where cells that are already
 // hidden are free. A reader knows that no count is below its floor, so a loop mustn't take 1 from a
 // count that's at its floor.
+//
+// Two different tables of the same records can undo each other, so this has to go on choosing just
+// the same cells. They depend on the costs in preference.stet, on the order of the counts, on the
+// end that each search starts from, and on how ties are broken. Only `Reached` and the narrowing by
+// `look_back` are there for speed alone.
 import graph { UnionFind }
 import ./counts { Counts }
 import ./floors { Floors }
 import ./links { Change, Links, Point }
+import ./preference { Cost, Preference }
 import ./published { Threshold, is_sensitive }
-
-type Cost = i128
-
-// In a table with subtotals, each of these is more than any route costs without such a cell.
-const subtotal_cost: Cost = 1 << 80
-const total_row_cost: Cost = 1 << 120
 
 const no_route: Cost = i128.max_value()
 
@@ -35,7 +35,7 @@ type Cover {
   counts: read Counts,
   floors: read Floors,
   links: read Links,
-  has_subtotals: Bool,
+  preference: Preference,
   hidden: List<List<Bool>>,
   // Within one of these sets, the loops found so far lead from any point to any other.
   looped: UnionFind = UnionFind.new(),
@@ -82,24 +82,30 @@ pub fn propose(counts: Counts, floors: Floors, threshold: Threshold) -> List<Lis
     is_sensitive(counts.cells[row][column], floors.at(row, column), threshold)
   }))
 
-  last = counts.height - 1
-  if counts.sums.subtotal_count() == 0 {
-    return with_cover(counts, floors, sensitive, sensitive[last])
+  if Preference.new(counts).is_total_row_last_resort() {
+    sparing_total_row(counts, floors, sensitive)
+  } else {
+    with_cover(counts, floors, sensitive, sensitive[counts.height - 1])
   }
+}
 
+// Costs choose the cover of one count at a time. This keeps cover out of the Total row across all
+// of them, so that none is left there that could be spared.
+fn sparing_total_row(counts: Counts, floors: Floors, sensitive: [List<Bool>]) -> List<List<Bool>> {
+  total_row = counts.height - 1
   unavoidable = List.filled_by(counts.width, column => {
-    sensitive[last][column] or can_only_rise(counts, floors, column)
+    sensitive[total_row][column] or can_only_rise(counts, floors, column)
   })
 
   // Cover that one count took from the Total row may not be needed once another has taken its own.
   var hidden = with_cover(counts, floors, sensitive, unavoidable)
   for column in 0..counts.width {
-    if unavoidable[column] or not hidden[last][column] { continue }
-    var fewer = copy hidden[last]
+    if unavoidable[column] or not hidden[total_row][column] { continue }
+    var fewer = copy hidden[total_row]
     fewer[column] = false
     if fewer == unavoidable { continue }
     attempt = with_cover(counts, floors, sensitive, fewer)
-    if attempt[last] == fewer { hidden = attempt }
+    if attempt[total_row] == fewer { hidden = attempt }
   }
 
   hidden
@@ -116,31 +122,26 @@ fn can_only_rise(counts: Counts, floors: Floors, column: Size) -> Bool {
   }
 }
 
-// `total_row` says which cells of the last row are hidden from the start.
+// `hidden_totals` says which cells of the Total row are hidden from the start.
 fn with_cover(
   counts: Counts,
   floors: Floors,
   sensitive: [List<Bool>],
-  total_row: [Bool],
+  hidden_totals: [Bool],
 ) -> List<List<Bool>> {
   network = Links.new(counts)
-  subtotal_count = counts.sums.subtotal_count()
   var cover = Cover {
     counts,
     floors,
     links: network,
-    has_subtotals: subtotal_count > 0,
-    hidden: sensitive[..counts.height - 1] + [copy total_row],
+    preference: Preference.new(counts),
+    hidden: sensitive[..counts.height - 1] + [copy hidden_totals],
     is_on_a_loop: List.filled(network.point_count(), false),
     reached: Reached.new(network.point_count()),
     behind: Reached.new(network.point_count()),
   }
 
-  // A search may wander through the whole table if neither of its ends is looped with the rest.
-  // That happens for each group when going down the rows, and for each column when going up.
-  goes_up = subtotal_count > counts.width
-  for step in 0..counts.height {
-    row = if goes_up { counts.height - 1 - step } else { step }
+  for row in covering_order(counts) {
     for column, needs_cover in sensitive[row] {
       if needs_cover { cover.put_on_loop(row, column) }
     }
@@ -149,11 +150,23 @@ fn with_cover(
   take cover.hidden
 }
 
+// Changing this order changes exports, since each count uses the cover of those before it for free.
+//
+// It was chosen because a search may wander through the whole table if neither of its ends is
+// looped with the rest. That happens for each group when going down the rows, and for each column
+// when going up.
+fn covering_order(counts: Counts) -> List<Size> {
+  downward = List.filled_by(counts.height, row => Size(row))
+  if counts.sums.subtotal_count() > counts.width { downward.reversed() } else { downward }
+}
+
 fn Cover.put_on_loop(edit self, row: Size, column: Size) {
   (low, high) = @links.ends(row, column)
   if @looped.find(low) == @looped.find(high) { return }
 
-  (start, goal) = if @is_better_start(low, high) { (low, high) } else { (high, low) }
+  (start, goal) = if @starts_search(low, high) { (low, high) } else { (high, low) }
+
+  // The loop can run either way round, and forward wins a tie.
   forward = @cheapest_route(start, goal, true, no_route)
   backward = @cheapest_route(start, goal, false, forward?.cost else no_route)
   route = backward else forward else panic("a cell makes a loop with its totals")
@@ -165,8 +178,11 @@ fn Cover.put_on_loop(edit self, row: Size, column: Size) {
   }
 }
 
-// A search is far quicker from the end that's on no loop yet, or else the one with fewer links.
-fn Cover.is_better_start(self, point: Point, other: Point) -> Bool {
+// Changing this choice changes exports, since a search from the other end may find another route.
+//
+// It was chosen because a search is far quicker from the end that's on no loop yet, or else the one
+// with fewer cells.
+fn Cover.starts_search(self, point: Point, other: Point) -> Bool {
   if @is_on_a_loop[point] != @is_on_a_loop[other] { return @is_on_a_loop[other] }
   @links.cell_count(point) <= @links.cell_count(other)
 }
@@ -177,20 +193,12 @@ fn Cover.step_cost(self, change: Change, is_forward: Bool) -> Cost? {
   count = @counts.cells[row][column]
   adds_one = (amount > 0) == is_forward
   if not adds_one and count == @floors.at(row, column) { return none }
-  if @hidden[row][column] { return 0 }
-
-  if @has_subtotals {
-    if row == @counts.height - 1 { return total_row_cost + count }
-    if @counts.sums.is_subtotal(row) { return subtotal_cost + count }
-  }
-
-  // A total costs more than any route through ordinary cells.
-  is_total = row == @counts.height - 1 or column == @counts.width - 1
-  if is_total { count + @counts.grand_total() } else { count }
+  if @hidden[row][column] { 0 } else { @preference.cost(row, column) }
 }
 
 // Dijkstra's search for the rest of a loop through the link from `goal` to `start`, for less than
-// `to_beat`. It can stop at any point that's already looped with the goal.
+// `to_beat`. It can stop at any point that's already looped with the goal. Among points that cost
+// the same, one of those comes first, and then the lowest.
 //
 // Hidden cells are free, so it could wander through all of them before it paid for one beside the
 // goal. So each time its work doubles, it looks back from the goal for the points that still
