@@ -1,4 +1,5 @@
 import random
+import ./flaws
 
 const places: List<Text> = ["Ash", "Bay", "Cove", "Dell"]
 
@@ -182,7 +183,7 @@ test "edits agree with the model, at any depth, and leave no flaw" (seed: u64) {
       rng.below(8),
     )
     expect tree == model.to_tree(categories)
-    expect tree.check() succeeds
+    expect flaws.check(tree) succeeds
   }
 }
 

@@ -3,6 +3,7 @@ import io
 import json { Json }
 import ./draft { Axis, PerAxis, Plan, default_threshold }
 import ./export
+import ./flaws
 import ./published { Threshold }
 import ./tally { Tally, column_key }
 import ./tree { Tree }
@@ -24,7 +25,7 @@ fn SavedGroups.parse(bytes: [u8]) -> SavedGroups {
   written = json.decode_strict<SavedGroups>(bytes)
   var trees = Map<Text, Tree>()
   for name, tree in written.trees {
-    tree.check()
+    flaws.check(tree)
     if trees.has(column_key(name)) { fail RepeatedColumn { name } }
     trees[column_key(name)] = tree
   }

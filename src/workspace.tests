@@ -3,8 +3,8 @@ import random
 import system { FakeDisk }
 import tasks
 import unicode
+import ./flaws { Flaw }
 import ./helpers { town }
-import ./tree { Flaw }
 
 with Fs, Disk, FileInfo, FileControl = FakeDisk.new()
 
