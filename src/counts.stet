@@ -1,7 +1,7 @@
 // The true counts of a grouped table, before anything is hidden.
+import ./layout { Layout }
 import ./sums { Sums }
 import ./tally { Entry }
-import ./tree { Layout }
 
 // The last row and the last column hold the totals, so that the rules for cells cover them too.
 pub data Counts { height: Size, width: Size, cells: List<List<Int>>, sums: Sums }

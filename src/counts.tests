@@ -10,7 +10,8 @@ test "merged categories are added together, and the totals come last" {
   var places = Tree {}
   _ = places.add_group([:category("Ash"), :category("Cove")], "North")
 
-  counts = Counts.of(records.entries, places.layout(records.rows), Tree {}.layout(records.columns))
+  counts =
+    Counts.of(records.entries, Layout.of(places, records.rows), Layout.of(Tree {}, records.columns))
   expect counts.cells == [[301, 0, 301], [0, 20, 20], [301, 20, 321]]
   expect counts.grand_total() == 321
 }

@@ -2,9 +2,10 @@
 import ./counts { Counts, is_in_line }
 import ./cover
 import ./floors { Floors }
+import ./layout { Layout }
 import ./published { Published, Threshold, is_small }
 import ./tally { Tally }
-import ./tree { Kind, Layout, Node, Tree }
+import ./tree { Kind, Node, Tree }
 
 pub type Axis = rows | columns
 
@@ -79,8 +80,8 @@ pub fn Draft.of(records: Tally, plan: Plan) -> Draft {
       != records.columns.count(name => plan.trees.columns.holds(line, name))
   }
 
-  rows = plan.trees.rows.layout(records.rows, with_subtotals: plan.trees.rows.subtotals)
-  columns = plan.trees.columns.layout(records.columns)
+  rows = Layout.of(plan.trees.rows, records.rows, with_subtotals: plan.trees.rows.subtotals)
+  columns = Layout.of(plan.trees.columns, records.columns)
   counts = Counts.of(records.entries, rows, columns)
 
   floors = Floors.of(rows, columns)

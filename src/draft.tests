@@ -21,7 +21,7 @@ test "no two headings are alike" {
   var groups = Tree {}
   _ = groups.add_group([:category("Bees")], "Noise")
   _ = groups.add_group([:category("Rats")], "Total")
-  expect headings(groups.layout(["Bees", "Noise", "Rats", "Total"]))
+  expect headings(Layout.of(groups, ["Bees", "Noise", "Rats", "Total"]))
     == ["Noise (group)", "Total (group)", "Noise", "Total (category)", "Total"]
 }
 

@@ -4,10 +4,10 @@ import csv
 import ./audit
 import ./draft { Axis, Draft, PerAxis, Plan, categories, headings }
 import ./floors { Floors }
+import ./layout { Layout }
 import ./published { Published }
 import ./shares { share_of }
 import ./tally { Tally }
-import ./tree { Layout }
 
 // Excel reads a file as UTF-8 only if it begins with this.
 const byte_order_mark = "\u{feff}"

@@ -1,6 +1,6 @@
 // The least that a reader knows each hidden count to be. Zeros are never hidden, and the export
 // lists only categories that have records, so a line's total is at least its number of categories.
-import ./tree { Layout }
+import ./layout { Layout }
 
 pub type Floor = Int where it >= 1
 

@@ -5,7 +5,7 @@ import ./floors { Floor, Floors }
 import ./published { Published, Threshold }
 import ./sums { Sums }
 import ./tally { Tally }
-import ./tree { Node, Tree }
+import ./tree { Branch, Node, Tree }
 
 // Adds the totals to a table.
 pub fn with_totals(rows: [List<Int>]) -> Counts {
@@ -122,6 +122,17 @@ pub fn districts(subtotals: Bool = true) -> Plan {
   for place in ["Ash", "Bay", "Elm"] { plan.trees.rows.branches[place] = ["North"] }
   for place in ["Cove", "Dell"] { plan.trees.rows.branches[place] = ["South"] }
   plan
+}
+
+pub const place_names: List<Text> = ["Ash", "Bay", "Cove", "Dell"]
+
+// North holds Dell and Shore, and Shore holds Bay and Cove.
+pub fn nested(merged: [Branch] = []) -> Tree {
+  var tree = Tree { merged: Set.of(merged) }
+  tree.branches["Bay"] = ["North", "Shore"]
+  tree.branches["Cove"] = ["North", "Shore"]
+  tree.branches["Dell"] = ["North"]
+  tree
 }
 
 // The height or width of a table that's small enough for `given_away`.

@@ -3,6 +3,7 @@ import ./helpers {
   base_and, districts, drawn_table, edit_trees, merging, noise_and_potholes, north, one_noise_each,
   records_of, sketch, south, town, with_totals,
 }
+import ./layout { line_for }
 
 fn summary(found: [Suggestion]) -> List<Text> {
   found.map(each => "{each.group.join("/")}: {each.more_records} {each.more_cells}")
@@ -131,7 +132,7 @@ fn shown_counts(records: Tally, plan: Plan) -> List<Int> {
 
 fn row_count(records: Tally, plan: Plan, group: Branch) -> Int {
   members = records.rows.filter(name => plan.trees.rows.holds(:group(group), name))
-  Set.of(members.map(name => plan.trees.rows.line_for(name))).size
+  Set.of(members.map(name => line_for(plan.trees.rows, name))).size
 }
 
 test "among nested groups, a suggestion makes one merge, and the table shows its promise" (

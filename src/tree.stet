@@ -1,11 +1,10 @@
-// The groups that the categories of one axis are nested in.
+// The groups that the categories of one axis are nested in, and the edits that can be made to them.
 //
 // Each category has a branch, which names the groups around it, and a group is whatever has its
 // branch as a prefix. So no value of a Tree can have a cycle, or a category that's in two places.
 import json { Json }
 import unicode
 import ./names
-import ./sums { Sums }
 
 // Names of groups, from the outermost inward. The empty branch is the top level.
 pub type Branch = List<Text>
@@ -33,7 +32,7 @@ pub fn Node.name(self) -> Str {
   }
 }
 
-fn Node.kind(self) -> Kind {
+pub fn Node.kind(self) -> Kind {
   if self is :category(_) { :category } else { :group }
 }
 
@@ -49,211 +48,6 @@ pub fn Tree.holds(self, node: Node, category: Str) -> Bool {
   }
 }
 
-spec fn Tree.is_open_to(self, branch: [Text], depth: Int) -> Bool {
-  every outer in 1..=depth { not @merged.has(branch[..outer]) }
-}
-
-// A line is a merged group or a category, and has no merged group around it.
-spec fn Tree.is_line(self, node: Node) -> Bool {
-  match node {
-    :category(name) => @is_open_to(@branch_of(name), @branch_of(name).size)
-    :group(branch) =>
-      branch.size > 0 and @merged.has(branch) and @is_open_to(branch, branch.size - 1)
-  }
-}
-
-proof fn lines_never_overlap(tree: Tree, a: Node, b: Node, category: Str) {
-  require tree.is_line(a), tree.is_line(b)
-  claim if tree.holds(a, category) and tree.holds(b, category) { a == b }
-
-  // If they differed, the shorter branch would be a merged group around the other line.
-  if tree.holds(a, category) and tree.holds(b, category) {
-    branch = tree.branch_of(category)
-    if a is :group(first) { prove branch[..first.size] == first }
-    if b is :group(second) { prove branch[..second.size] == second }
-    if a is :group(first) and b is :group(second) {
-      if first.size <= second.size {
-        prove second[..first.size] == first
-      } else {
-        prove first[..second.size] == second
-      }
-    }
-  }
-}
-
-// The row or column that a category is counted in: its outermost merged group, or else itself.
-pub fn Tree.line_for(self, category: Str) -> Node {
-  claim @is_line(result) and @holds(result, category)
-
-  branch = @branch_of(category)
-  for depth in 0..branch.size {
-    if @merged.has(branch[..depth + 1]) { return :group(branch[..depth + 1]) }
-  }
-
-  :category(category)
-}
-
-// An open group that has no merged group around it.
-spec fn Tree.is_open_group(self, node: Node) -> Bool {
-  node is :group(branch) and branch.size > 0 and @is_open_to(branch, branch.size)
-}
-
-// The groups that would count a category in their subtotals.
-fn Tree.open_groups_around(self, category: Str) -> List<Node> {
-  claim every node: Node {
-    result.has(node) == (@is_open_group(node) and @holds(node, category))
-  }
-
-  branch = @branch_of(category)
-  var found = List<Node>()
-  for depth in 0..branch.size {
-    invariant @is_open_to(branch, depth)
-    invariant every node: Node {
-      found.has(node)
-        == (node is :group(group) and 0 < group.size <= depth and branch.starts_with(group))
-    }
-
-    if @merged.has(branch[..depth + 1]) { break }
-    found.push(:group(branch[..depth + 1]))
-  }
-
-  found
-}
-
-// The rows, or the columns, of a table. An open group among the `lines` is a subtotal. For each
-// category, `line_of` has the position of its ordinary line, and `subtotals_of` those of the
-// subtotals that count it too.
-pub data Layout {
-  lines: List<Node>,
-  line_of: List<Size>,
-  subtotals_of: List<Set<Size>>,
-  sums: Sums,
-}
-
-pub fn Layout.kind(self, at: Int) -> Kind {
-  if @sums.is_subtotal(at) { :subtotal } else { @lines[at].kind() }
-}
-
-pub fn Layout.ordinary_lines(self) -> List<Size> {
-  List.filled_by(@lines.size, at => Size(at)).filter(at => not @sums.is_subtotal(at))
-}
-
-pub fn Tree.layout(self, categories: [Text], with_subtotals: Bool = false) -> Layout {
-  // Each category is counted in the lines that hold it, and just one of those isn't a subtotal.
-  claim result.line_of.size == categories.size and result.subtotals_of.size == categories.size
-  claim every at in result.line_of { at < result.lines.size and not result.sums.is_subtotal(at) }
-  claim every subtotals in result.subtotals_of {
-    every at in subtotals { result.sums.is_subtotal(at) }
-  }
-
-  claim every index, category in categories {
-    every at, line in result.lines {
-      @holds(line, category) == (at == result.line_of[index] or result.subtotals_of[index].has(at))
-    }
-  }
-
-  // Each line is part of the subtotal of the group that it's directly in, or else of the total.
-  claim result.sums.height() == result.lines.size + 1
-  claim every at, line in result.lines {
-    @is_part_of(line, result.lines, result.sums.part_of[at], with_subtotals)
-  }
-
-  wanted = categories.map(category => @line_for(category))
-  around =
-    categories.map(category => if with_subtotals { @open_groups_around(category) } else { [] })
-  prove every groups in around {
-    every group in groups { @is_open_group(group) }
-  }
-
-  lines = @in_table_order(wanted, around)
-  line_of: List<Size> = wanted.map(line => position(lines, line))
-  subtotals_of = around.map(groups => positions(lines, groups))
-  nesting = Sums {
-    part_of: lines.keys().map(line => @sum_for(line, lines, with_subtotals)),
-    subtotal_flags: lines.keys().map(line => @is_open(line)),
-  }
-
-  prove every index, category in categories {
-    every line in lines.keys() {
-      if @is_line(line) and @holds(line, category) { line == wanted[index] }
-    }
-  } by {
-    lines_never_overlap(self, line, wanted[index], category)
-  }
-
-  prove every index, category in categories {
-    every line in lines.keys() {
-      @holds(line, category) == (line == wanted[index] or around[index].has(line))
-    }
-  }
-
-  prove every index in 0..categories.size {
-    every at in subtotals_of[index] { at < lines.size and @is_open_group(lines.keys()[at]) }
-  }
-
-  prove every at, line in lines.keys() {
-    if @is_open_group(line) { nesting.is_subtotal(at) }
-  }
-
-  Layout { lines: lines.keys(), line_of, subtotals_of, sums: nesting }
-}
-
-fn Tree.is_open(self, node: Node) -> Bool { node is :group(branch) and not @merged.has(branch) }
-
-// At each level, groups come by name, then loose categories, and then the subtotal.
-fn Tree.in_table_order(self, ordinary: [Node], around: [List<Node>]) -> Set<Node> {
-  proved require every line in ordinary { @is_line(line) }
-  proved require every groups in around {
-    every group in groups { @is_open_group(group) }
-  }
-
-  claim every line in result.keys() { @is_line(line) or @is_open_group(line) }
-  claim if around.all(groups => groups.is_empty()) {
-    every line in result.keys() { @is_line(line) }
-  }
-
-  subtotals = Set.of(around.flat_map(groups => groups)).keys()
-  prove every line in subtotals { @is_open_group(line) }
-  Set.of((ordinary + subtotals).sorted_by(line => {
-    var key = @sort_key(line)
-    if @is_open(line) { key.push((Int(Kind.subtotal), ("", ""))) }
-    key
-  }))
-}
-
-spec fn Tree.is_part_of(self, line: Node, lines: [Node], sum: Int, with_subtotals: Bool) -> Bool {
-  parent = match line {
-    :category(name) => @branch_of(name)
-    :group(branch) => branch[..max(branch.size - 1, 0)]
-  }
-
-  if with_subtotals and parent.size > 0 {
-    lines.get(sum) is some(:group(group)) and group == parent
-  } else {
-    sum == lines.size
-  }
-}
-
-fn Tree.sum_for(self, line: Node, lines: Set<Node>, with_subtotals: Bool) -> Size {
-  claim @is_part_of(line, lines.keys(), result, with_subtotals)
-
-  if not with_subtotals { return lines.size }
-  parent = @parent(line)
-  if parent.is_empty() { lines.size } else { position(lines, :group(parent)) }
-}
-
-fn position(lines: Set<Node>, line: Node) -> Size {
-  lines.position(line) else panic("each line is in the set")
-}
-
-fn positions(lines: Set<Node>, wanted: [Node]) -> Set<Size> {
-  claim every at: Size {
-    result.has(at) == (at < lines.size and wanted.has(lines.keys()[at]))
-  }
-
-  Set.of(wanted.map(line => position(lines, line)))
-}
-
 // The branch of the group that `node` is directly in.
 pub fn Tree.parent(self, node: Node) -> Branch {
   match node {
@@ -262,7 +56,7 @@ pub fn Tree.parent(self, node: Node) -> Branch {
   }
 }
 
-fn Tree.sort_key(self, node: Node) -> List<(Int, (Text, Text))> {
+pub fn Tree.sort_key(self, node: Node) -> List<(Int, (Text, Text))> {
   var key = @parent(node).map(group => (Int(Kind.group), names.sort_key(group)))
   key.push((Int(node.kind()), names.sort_key(node.name())))
   key
