@@ -4,19 +4,15 @@ Then it does so again with subtotals for 12 districts, and then with shares too.
 
 Usage: large.py [RECORDS NEIGHBORHOODS TYPES]
 """
-import collections, csv, json, os, random, sys
+import collections, csv, os, random, sys
 
 import session
+from inputs import long_tail, write_groups, write_records
 from session import REDRAW
 
 THRESHOLD = 6
 DISTRICTS = [f"District {n}" for n in range(12)]
 record_count, place_count, type_count = map(int, sys.argv[1:] or [1_000_000, 260, 200])
-
-
-def long_tail(prefix, count):
-    names = [f"{prefix} {n}" for n in range(count)]
-    return random.choices(names, [1 / (n + 1) for n in range(count)], k=record_count)
 
 
 def run(height, width, steps, options=()):
@@ -71,17 +67,15 @@ def with_shares(rows):
 
 
 random.seed(1)
-records = list(zip(long_tail("Place", place_count), long_tail("Type", type_count)))
-with open("in.csv", "w", newline="") as file:
-    csv.writer(file).writerows([("neighborhood", "type")] + records)
+places, kinds = long_tail(place_count, record_count), long_tail(type_count, record_count)
+records = [(f"Place {place}", f"Type {kind}") for place, kind in zip(places, kinds)]
+write_records(records, line_end="\r\n")
 
 run(40, 120, [("s", "Preview"), ("\r", "rename")])
 check_export(take_export(), {})
 
 district_of = {f"Place {n}": DISTRICTS[n % len(DISTRICTS)] for n in range(place_count)}
-with open("groups.json", "w") as file:
-    branches = {place: [district] for place, district in district_of.items()}
-    json.dump({"threshold": THRESHOLD, "trees": {"neighborhood": {"branches": branches}}}, file)
+write_groups(THRESHOLD, {place: [district] for place, district in district_of.items()})
 
 visits = [(f"/{district}\r{REDRAW}", f"{district} total") for district in DISTRICTS]
 run(24, 80, [("t", "Subtotals"), *visits])

@@ -1,4 +1,8 @@
-"""Runs the built program on a terminal of its own, for the scripts beside this one."""
+"""Runs the built program on a terminal of its own, for the Python scripts beside this one.
+
+They can't use driver.stet. They're in Python because speed.py's digests depend on its random
+numbers, and so that large.py's count shares nothing with the program.
+"""
 import fcntl, os, pty, select, struct, subprocess, termios, time
 
 REDRAW = "\x0c"  # Otherwise only the characters that change are sent.

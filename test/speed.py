@@ -4,9 +4,10 @@
 Each export has to match its digest. Don't change one to suit a faster search, since two different
 tables of the same records can undo each other.
 """
-import hashlib, json, os, random
+import hashlib, os, random
 
 import session
+from inputs import long_tail, write_groups, write_records
 from session import REDRAW
 
 # About 1 s and 10 s are wanted. These leave room for a slow or busy machine.
@@ -15,11 +16,8 @@ STEP_LIMIT, SEARCH_LIMIT = 3, 30
 
 def check(name, records, digest, branch_of=None):
     print(name)
-    with open("in.csv", "w") as file:
-        file.write("neighborhood,type\n" + "".join(f"P {p},T {t}\n" for p, t in records))
-    with open("groups.json", "w") as file:
-        branches = {f"P {p}": branch_of(p) for p, _ in records if branch_of}
-        json.dump({"threshold": 5, "trees": {"neighborhood": {"branches": branches}}}, file)
+    write_records((f"P {p}", f"T {t}") for p, t in records)
+    write_groups(5, {f"P {p}": branch_of(p) for p, _ in records if branch_of})
 
     changes = [(f"+{REDRAW}", "Threshold 6"), (f"-{REDRAW}", "Threshold 5")]
     search = [("s", "Preview"), ("\r", "rename"), (f"u{REDRAW}", "too small")]
@@ -32,15 +30,11 @@ def check(name, records, digest, branch_of=None):
         os.remove("published.csv")
 
 
-def long_tail(count):
-    return random.choices(range(count), [1 / (n + 1) for n in range(count)], k=400_000)
-
-
 offices = [(t // 2, t) for t in range(1000) for _ in range(3 if t % 2 else 20 + t % 97)]
 check("Each type in one office", offices, "e35e89087bbdaa9d")
 
 random.seed(1)
-blocks = list(zip(long_tail(10_000), long_tail(20)))
+blocks = list(zip(long_tail(10_000, 400_000), long_tail(20, 400_000)))
 check("Blocks in 2,500 groups", blocks, "9b6c0be0600aa1cf", lambda p: [f"D{p % 2500}"])
 check("Those groups in one more", blocks, "d6fe218e49a2f73e", lambda p: ["City", f"D{p % 2500}"])
 check("Each block in its own group", blocks, "56737bafface5d9e", lambda p: [f"D{p}"])
