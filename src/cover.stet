@@ -193,7 +193,7 @@ fn Cover.step_cost(self, change: Change, is_forward: Bool) -> Cost? {
   count = @counts.cells[row][column]
   adds_one = (amount > 0) == is_forward
   if not adds_one and count == @floors.at(row, column) { return none }
-  if @hidden[row][column] { 0 } else { @preference.cost(row, column) }
+  if @hidden[row][column] { 0 } else { @preference.cost(row, column, count) }
 }
 
 // Dijkstra's search for the rest of a loop through the link from `goal` to `start`, for less than

@@ -23,8 +23,8 @@ fn Preference.tier(self, row: Size, column: Size) -> Tier {
   if column == @counts.width - 1 { :total } else { :ordinary }
 }
 
-// What's lost by hiding a cell. Each tier costs more than any route through those before it.
-pub fn Preference.cost(self, row: Size, column: Size) -> Cost {
+// What's lost by hiding a count. Each tier costs more than any route through those before it.
+pub fn Preference.cost(self, row: Size, column: Size, count: Int) -> Cost {
   surcharge: Cost = match @tier(row, column) {
     :ordinary => 0
     :total => @counts.grand_total()
@@ -32,5 +32,5 @@ pub fn Preference.cost(self, row: Size, column: Size) -> Cost {
     :last_resort => 1 << 120
   }
 
-  surcharge + @counts.cells[row][column]
+  surcharge + count
 }
