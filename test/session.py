@@ -38,3 +38,4 @@ def run(height, width, steps, options=()):
         return times
     finally:
         child.kill()
+        os.close(terminal)
