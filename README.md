@@ -1,31 +1,64 @@
 # Small Count Grouper
 
-A terminal program for merging categories before a table is published. It hides very small counts,
-hides more wherever a total would give one away, and shows how much detail survives as you nest the
-categories into groups. It suggests merges, and exports the table with its group definitions.
+This terminal program helps you publish a table of counts, such as a city's service requests by
+neighborhood and type. A very small count could point to a household, so the program hides each count
+that is above zero and below a threshold, which is 5 unless you change it.
+
+That isn't enough by itself, since a reader could subtract the rest of the row from its total. So the
+program also hides other counts, until none can be worked out that way. Those are called *cover*.
+
+To hide less, you merge categories into broader groups, and watch how much detail survives. The
+program suggests merges, and exports the table with the definitions of its groups.
+
+## An example
+examples/four_places.csv has 216 requests, one on each line. From this folder, with no groups.json or
+published.csv left from an earlier run, build the program and open that file:
 
     stet build
-    tmp/main examples/requests.csv
+    tmp/main examples/four_places.csv
 
 ```
- Threshold 5  ████████████████░░░  84% of 500 records shown, in 29 of 56 counts
+ Threshold 5  █████████████████░░░░  83% of 216 records shown, in 4 of 8 counts
 ╭ neighborhood ────────╮╭ Table ───────────────────────────────────────────────╮
-│ Airport              ││                     Missed                           │
-│ Downtown             ││            Graffiti  trash Noise Pothole Total       │
-│ Harbor               ││───────────────────────────────────── columns 1-4 of 6│
-│ Millbrook            ││Airport           <5     <5     0       0     5       │
-│ North Hills          ││Downtown          13     23    44      36   140       │
-│ Oak Park             ││Harbor            <5     15    16      11    53       │
-│ Old Town             ││Millbrook          5     14    12       9    45       │
-│ Quarry               ││North Hills       <5     <5     ×       ×    18       │
+│ Ash                  ││                                                      │
+│ Bay                  ││      Noise Pothole Total                             │
+│ Cove                 ││──────────────────────────────────────────────────────│
+│ Dell                 ││Ash      <5       ×    23                             │
+│                      ││Bay      30      40    70                             │
+│                      ││Cove      ×       ×    13                             │
+│                      ││Dell     50      60   110                             │
+│                      ││Total    89     127   216                             │
 ```
 
-`<5` is a small count, and `×` is hidden to cover one. A total is also `×` if it equals the number of
-categories under it, which would show that each has one record. The export writes all as `hidden`.
+Ash has only 3 requests about noise, so that count is drawn as `<5`. The three `×` are its cover.
 
+1. Press Space twice, to mark Ash and Bay.
+2. Press `g`, type `North` and press Enter. The two become one row, and nothing is hidden any more.
+3. Press `e` to export, and `q` to quit.
+
+Your group is now saved in groups.json, and published.csv has the table and its definitions:
+
+```
+neighborhood by type,Noise,Pothole,Total
+North,33,60,93
+Cove,6,7,13
+Dell,50,60,110
+Total,89,127,216
+
+Field,Category,Counted under,Group level 1
+neighborhood,Ash,North,North
+neighborhood,Bay,North,North
+neighborhood,Cove,Cove,
+neighborhood,Dell,Dell,
+type,Noise,Noise,
+type,Pothole,Pothole,
+```
+
+## Using it
 | Key | What it does |
 |-|-|
-| Space, then `g` | Marks items, and puts them in a new group. Groups can hold groups |
+| Up, Down | Moves through the tree of categories and groups |
+| Space, then `g` | Marks items, and puts them in a new, merged group. Groups can hold groups |
 | Enter | Merges a group into one line (■), or opens it to publish its members (□) |
 | Tab | Switches between the rows' tree and the columns' tree |
 | `s` | Suggests merges, with a preview of each. `S` does so for the selected item. Escape stops a long search |
@@ -33,6 +66,10 @@ categories under it, which would show that each has one record. The export write
 | `+`, `-` | Changes the threshold |
 | `e` | Exports to published.csv: the table, any shares, and the group definitions, with blank lines between |
 | `?` | Lists the rest: move, rename, dissolve, find, undo, and view the hidden counts |
+
+Besides small counts and their cover, a total is hidden if it equals the number of categories under
+it, which would show that each has one record. It's drawn as `×`. The export writes every hidden count
+as `hidden`.
 
 The input is UTF-8 CSV, with a header and one row for each record. A record with nothing at all in it
 isn't counted, since it looks just like a spreadsheet's empty row. One with anything in any column
@@ -42,21 +79,22 @@ Your groups and threshold are saved in groups.json as you work. If that file is 
 again. If something else changes it, it's left alone. For as long as it doesn't hold your groups, the
 screen says "Groups not saved", and leaving prints them, with exit code 1.
 
-To choose other columns or files:
+The table's rows come from the column called "neighborhood", and its columns from "type". Options
+choose other columns or files, as for this larger example:
 
     tmp/main examples/requests.csv --rows type --columns neighborhood --threshold 10 \
       --groups tmp/groups.json --out tmp/table.csv
 
-Records can't come from standard input, which is where the keys are read.
-
-Long headings are shortened on the screen, so two that begin alike may look the same. The export has
-them whole.
-
 ## Publishing two levels
 To publish districts and their neighborhoods, put both in one table. Two exports would undo each other.
-1. Mark a district's neighborhoods with Space, press `g` and name the district.
-2. Press Enter to open the group (□), so that each neighborhood has its own row.
-3. When every district has its group, press `t` for subtotals, and `e` to export.
+To go on from the first example, run `tmp/main examples/four_places.csv` again.
+
+1. Press Enter to open North (□), so that Ash and Bay have their own rows.
+2. Press Down three times and Space twice, to mark Cove and Dell.
+3. Press `g`, type `South` and press Enter. Press Enter again to open South.
+4. Press `t` for subtotals, `e` to export, `y` to replace the first export, and `q` to quit.
+
+Now published.csv begins with this table:
 
 ```
 neighborhood by type,Noise,Pothole,Total
@@ -73,8 +111,8 @@ Each open group gets a subtotal, at any depth, and selecting the group brings it
 have subtotals. For subtotals of types, give the types the rows with `--rows` and `--columns`. The
 setting is saved with the groups.
 
-Subtotals give a reader more to subtract, so more may be hidden. Cover comes from ordinary cells if
-they will do, then from the totals of ordinary rows, then from subtotals, and last from the Total row.
+Subtotals give a reader more to subtract, so more may be hidden. Totals and subtotals are used as cover
+only if ordinary cells won't do.
 
 ## Shares
 Start the program with `--shares`, and each export has a second table, between the counts and the
@@ -117,7 +155,7 @@ The last two are slow because suggestions weigh each line against every other, a
 to find cover can grow with the square of the number of subtotals.
 
 ## What's proved
-For any records, groups and threshold, with subtotals or without:
+These are proved for any records, groups and threshold, with subtotals or without:
 - No published count, subtotal or total is above zero and below the threshold. If you give
   `--threshold`, the program starts with that one, and not the saved one.
 - No published total of a row, subtotal or column equals the number of categories under it, at any
@@ -154,8 +192,8 @@ An export is refused if either check fails, and it's proved that neither can be 
 
 ## What's only tested
 - The program never hides a zero, and hides few other records. It doesn't always find the fewest.
-- With subtotals, cover comes in the order given above, and a column's ordinary cells and its total
-  never have exactly one hidden count among them.
+- With subtotals, cover comes in the order that NOTES.md gives, and a column's ordinary cells and
+  its total never have exactly one hidden count among them.
 - Exports are the same as earlier versions gave. The search for cover is compared with one that takes
   no shortcuts, on drawn tables, and six large exports are compared with their recorded digests.
 - The export's group definitions match both trees, and it has a byte-order mark unless it's all ASCII.
@@ -187,3 +225,12 @@ An export is refused if either check fails, and it's proved that neither can be 
   name that was cut off becomes a category, and a second header becomes a record.
 - The screen is for you alone. Even without `v`, it says which counts are small, and its summary and
   suggestions are worked out from the hidden ones. At a threshold of 2, every small count is 1.
+
+## Other limits
+- A total is sometimes hidden though it could be shown, and so is an ordinary count. Cover is chosen
+  for one count at a time, and may stay hidden when later cover has made it needless.
+- Long headings are shortened on the screen, so two that begin alike may look the same, and a long
+  subtotal's heading can lose its "total". The export has them whole.
+- Two Unicode spellings of one name are two categories that look alike. For example, the "é" of
+  "Café" can be one character, or an "e" followed by an accent.
+- Records can't come from standard input, which is where the keys are read.

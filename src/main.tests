@@ -22,6 +22,12 @@ with Env = FakeEnv { vars: Map(), arguments: ["in.csv"] },
 
 fn text_of(path: Str) -> Text { Fs.files[path].utf8_lossy() }
 
+fn screen_text() -> Text {
+  var screen = tui.Pane.new(80, 24, 0)
+  _ = screen.push(Stdout.out)
+  screen.frame(0).text()
+}
+
 fn export_with(arguments: Str) {
   Env.arguments = arguments.words().map(word => "{word}")
   Stdin.after(1s, "eq")
@@ -35,6 +41,47 @@ fn write_noise_and_potholes(places: [(Text, Size, Size)]) {
       "{place},Noise\n".repeat(noise) + "{place},Pothole\n".repeat(potholes)
     )
   }
+}
+
+const example_records: [u8] = embed "../examples/four_places.csv"
+
+// The table of those records, with subtotals for North and South.
+const district_rows: List<Text> = [
+  "Ash,hidden,hidden,23",
+  "Bay,hidden,hidden,70",
+  "North total,33,60,93",
+  "Cove,6,7,13",
+  "Dell,50,60,110",
+  "South total,56,67,123",
+  "Total,89,127,216",
+  "",
+]
+
+test "the examples in README.md run as they're shown" {
+  run_as_written()
+  Fs.files["in.csv"] = copy example_records
+  Stdin.after(1s, "  gNorth\req")
+  expect main() == 0
+  expect text_of("published.csv").replace("\r\n", "\n") == """
+    neighborhood by type,Noise,Pothole,Total
+    North,33,60,93
+    Cove,6,7,13
+    Dell,50,60,110
+    Total,89,127,216
+
+    Field,Category,Counted under,Group level 1
+    neighborhood,Ash,North,North
+    neighborhood,Bay,North,North
+    neighborhood,Cove,Cove,
+    neighborhood,Dell,Dell,
+    type,Noise,Noise,
+    type,Pothole,Pothole,
+
+    """
+
+  Stdin.after(1s, "\r{"\x1b[B".repeat(3)}  gSouth\r\rteyq")
+  expect main() == 0
+    and text_of("published.csv").lines()[1..9].map(line => "{line}") == district_rows
 }
 
 test "q quits, and the terminal is put back" {
@@ -152,16 +199,7 @@ test "subtotals are off in older groups, and stay with their field while it give
   expect main() == 0 and not text_of("published.csv").contains("North total")
 
   export_with("in.csv --out after.csv")
-  expect text_of("after.csv").lines()[1..9] == [
-    "Ash,hidden,hidden,23",
-    "Bay,hidden,hidden,70",
-    "North total,33,60,93",
-    "Cove,6,7,13",
-    "Dell,50,60,110",
-    "South total,56,67,123",
-    "Total,89,127,216",
-    "",
-  ]
+  expect text_of("after.csv").lines()[1..9].map(line => "{line}") == district_rows
 }
 
 test "shares are of whichever field gives the rows" {
@@ -267,12 +305,6 @@ test "groups that I only looked at aren't lost either" {
     copy `{"threshold":5,"trees":{"neighborhood":{"branches":{"Ash":["East"]}}}}`.bytes
   expect run_meddled("v", none, "q") == 0 and Fs.files.has("groups.json")
   expect run_meddled("v", older_groups, "q") == 1 and Stdout.out.contains(`"East"`)
-}
-
-fn screen_text() -> Text {
-  var screen = tui.Pane.new(80, 24, 0)
-  _ = screen.push(Stdout.out)
-  screen.frame(0).text()
 }
 
 test "with no key pressed, the warning comes when the file is changed, and goes when it's put back" {
