@@ -122,12 +122,12 @@ fn can_only_rise(counts: Counts, floors: Floors, column: Size) -> Bool {
   }
 }
 
-// `hidden_totals` says which cells of the Total row are hidden from the start.
+// `hidden_in_total_row` says which cells of the Total row are hidden from the start.
 fn with_cover(
   counts: Counts,
   floors: Floors,
   sensitive: [List<Bool>],
-  hidden_totals: [Bool],
+  hidden_in_total_row: [Bool],
 ) -> List<List<Bool>> {
   network = Links.new(counts)
   var cover = Cover {
@@ -135,7 +135,7 @@ fn with_cover(
     floors,
     links: network,
     preference: Preference.new(counts),
-    hidden: sensitive[..counts.height - 1] + [copy hidden_totals],
+    hidden: sensitive[..counts.height - 1] + [copy hidden_in_total_row],
     is_on_a_loop: List.filled(network.point_count(), false),
     reached: Reached.new(network.point_count()),
     behind: Reached.new(network.point_count()),
