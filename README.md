@@ -107,9 +107,9 @@ South total,56,67,123
 Total,89,127,216
 ```
 
-Each open group gets a subtotal, at any depth, and selecting the group brings it into view. Only rows
-have subtotals. For subtotals of types, give the types the rows with `--rows` and `--columns`. The
-setting is saved with the groups.
+Each open group gets a subtotal after its last member, at any depth, and selecting the group brings
+it into view. Only rows have subtotals. For subtotals of types, give the types the rows with `--rows`
+and `--columns`. The setting is saved with the groups.
 
 Subtotals give a reader more to subtract, so more may be hidden. Totals and subtotals are used as cover
 only if ordinary cells won't do.
